@@ -1,0 +1,128 @@
+// When a region sounds, and when two that sound together are a mistake.
+import ./midi { Midi }
+import ./zones { Area, Axis, Span, Strike, Takes }
+
+// How a region responds along one axis. Its gain rises from nothing across `fade_in`, and falls to
+// nothing across `fade_out`.
+pub data Response { span: Span, fade_in: Span? = none, fade_out: Span? = none }
+
+// A fade is silent at its outer end, unless it's so short that this is its loud end too.
+fn Response.lowest_audible(self) -> Int {
+  fade = @fade_in else return @span.low
+  max(@span.low, min(fade.low + 1, fade.high))
+}
+
+fn Response.highest_audible(self) -> Int {
+  fade = @fade_out else return @span.high
+  min(@span.high, max(fade.high - 1, fade.low))
+}
+
+fn Response.is_audible(self, value: Midi) -> Bool {
+  claim if result { @span.has(value) }
+  claim if @fade_in is some(fade) and value <= fade.low < fade.high { not result }
+  claim if @fade_out is some(fade) and fade.low < fade.high <= value { not result }
+
+  @lowest_audible() <= value <= @highest_audible()
+}
+
+fn Response.reaches(self, span: Span) -> Bool {
+  max(@lowest_audible(), span.low) <= min(@highest_audible(), span.high)
+}
+
+// Whether `low..=high` begins or ends partway through the span.
+fn splits(span: Span, low: Int, high: Int) -> Bool {
+  span.low < low <= span.high or span.low <= high < span.high
+}
+
+// Whether no sound and no fade begins or ends partway through the span.
+pub fn Response.is_steady(self, span: Span) -> Bool {
+  not splits(span, @lowest_audible(), @highest_audible())
+    and not (@fade_in is some(rise) and splits(span, rise.low, rise.high))
+    and not (@fade_out is some(fall) and splits(span, fall.low, fall.high))
+}
+
+// Whether `value` is in a crossfade from this response to `next`. This one has to both come and go
+// first, or a middle layer that was pasted twice would pass as a crossfade with its copy.
+fn Response.fades_into(self, next: Response, value: Midi) -> Bool {
+  (some(fall), some(rise)) = (@fade_out, next.fade_in) else return false
+  if @fade_in is some(own_rise) and own_rise.low >= rise.low { return false }
+  if next.fade_out is some(next_fall) and next_fall.high <= fall.high { return false }
+  fall.has(value) or rise.has(value)
+}
+
+fn Response.crossfades(self, other: Response, value: Midi) -> Bool {
+  @fades_into(other, value) or other.fades_into(self, value)
+}
+
+// Whether a region plays when its key goes down, or when it's let go.
+pub type Trigger = attack | release
+
+// All that decides when a region sounds. `region` and `layer` are positions in its instrument.
+pub data Voice {
+  region: Size,
+  layer: Size,
+  trigger: Trigger,
+  keys: Response,
+  velocities: Response,
+  pedal: Response,
+  takes: Takes,
+}
+
+pub fn Voice.response(self, axis: Axis) -> Response {
+  match axis {
+    :key => @keys
+    :pedal => @pedal
+    :velocity => @velocities
+  }
+}
+
+pub fn Voice.sounds(self, strike: Strike) -> Bool {
+  @keys.is_audible(strike.key)
+    and @velocities.is_audible(strike.velocity)
+    and @pedal.is_audible(strike.pedal)
+    and @takes.has(strike.turn)
+}
+
+pub fn Voice.reaches(self, area: Area) -> Bool {
+  claim every strike: Strike {
+    if area.has(strike) and @sounds(strike) { result }
+  }
+
+  @keys.reaches(area.keys) and @velocities.reaches(area.velocities) and @pedal.reaches(area.pedal)
+}
+
+fn Voice.crossfades(self, other: Voice, strike: Strike) -> Bool {
+  @keys.crossfades(other.keys, strike.key)
+    or @velocities.crossfades(other.velocities, strike.velocity)
+    or @pedal.crossfades(other.pedal, strike.pedal)
+}
+
+// Whether both sound on this strike, though the map doesn't declare that they should.
+pub fn Voice.doubles(self, other: Voice, strike: Strike) -> Bool {
+  // Declared layers and crossfades never count.
+  claim if @layer != other.layer or @crossfades(other, strike) { not result }
+
+  // A region that was pasted twice always counts, whatever its fades.
+  claim if @region != other.region and other == (Voice { ..self, region: other.region }) {
+    result == @sounds(strike)
+  }
+
+  @region != other.region
+    and @layer == other.layer
+    and @trigger == other.trigger
+    and @sounds(strike)
+    and other.sounds(strike)
+    and not @crossfades(other, strike)
+}
+
+// The usual crossfade, in which one region fades out just where the next fades in, is never an
+// overlap on any strike. Each may have a second fade, on its far side.
+pub proof fn matching_fades_never_double(lower: Voice, upper: Voice, axis: Axis, fade: Span) {
+  require fade.low < fade.high
+  require lower.response(axis).fade_out == fade, upper.response(axis).fade_in == fade
+  require if lower.response(axis).fade_in is some(rise) { rise.low < fade.low }
+  require if upper.response(axis).fade_out is some(fall) { fall.high > fade.high }
+  claim every strike: Strike {
+    not lower.doubles(upper, strike) and not upper.doubles(lower, strike)
+  }
+}
