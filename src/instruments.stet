@@ -1,0 +1,118 @@
+// Reads a map into regions that each have all of their inherited settings.
+import ./input { Mistake }
+import ./midi { Midi }
+import ./opcodes { Bounds, Control, Inherited }
+import ./sfz
+import ./voices { Response, Voice }
+import ./zones { Area, Span, Takes }
+
+pub data Region { line: Int, sample: Text, voice: Voice }
+
+pub data Instrument {
+  range: Area,
+  regions: List<Region> = [],
+  layers: List<Text> = [],
+  unchecked: Set<Text> = Set(),  // The settings that the checker has no use for, such as volume.
+}
+
+pub fn parse(text: Str) -> Instrument {
+  var control = Control {}, global = Inherited {}, master = Inherited {}, group = Inherited {}
+  var instrument = Instrument { range: declared_range(control, 1) }
+  for section in sfz.parse(text) {
+    match section.header {
+      "control" => {
+        for setting in section.settings {
+          if not control.apply(setting) { instrument.ignore(setting, section) }
+        }
+
+        instrument.range = declared_range(control, section.line)
+      }
+      "global" => {
+        global = instrument.inherit(Inherited {}, section)
+        master = global
+        group = global
+      }
+      "master" => {
+        master = instrument.inherit(global, section)
+        group = master
+      }
+      "group" => group = instrument.inherit(master, section)
+      "region" => {
+        settings = instrument.inherit(group, section)
+        instrument.add_region(settings, control.default_path, section.line)
+      }
+      "curve" | "effect" => _ = instrument.unchecked.add("<{section.header}>")
+      else => fail Mistake { line: section.line, message: "<{section.header}> isn't supported" }
+    }
+  }
+
+  instrument
+}
+
+fn Instrument.inherit(edit self, take parent: Inherited, section: sfz.Section) -> Inherited {
+  var settings = parent
+  for setting in section.settings {
+    if not settings.apply(setting) { @ignore(setting, section) }
+  }
+
+  settings
+}
+
+fn Instrument.ignore(edit self, setting: sfz.Setting, section: sfz.Section) {
+  if opcodes.is_unsafe_to_ignore(setting) {
+    message = "{setting.name}={setting.value} isn't supported under <{section.header}>"
+    fail Mistake { line: setting.line, message }
+  }
+
+  @unchecked.add(setting.name)
+}
+
+fn Instrument.add_region(edit self, settings: Inherited, folder: Str, line: Int) {
+  if settings.sample.is_empty() { fail Mistake { line, message: "the region has no sample" } }
+  (position, cycle) = (settings.seq_position, settings.seq_length)
+  if position > cycle {
+    fail Mistake { line, message: "seq_position={position} is above seq_length={cycle}" }
+  }
+
+  layer = @layers.find(settings.layer) else @layers.size
+  if layer == @layers.size { @layers.push(settings.layer) }
+
+  voice = Voice {
+    region: @regions.size,
+    layer,
+    trigger: settings.trigger,
+    keys: response(settings.keys, "key", line),
+    velocities: response(settings.velocities, "vel", line),
+    pedal: response(settings.pedal, "cc64", line),
+    takes: Takes { first: position, last: position, cycle },
+  }
+
+  @regions.push(Region { line, sample: folder + settings.sample, voice })
+}
+
+fn declared_range(control: Control, line: Int) -> Area {
+  Area {
+    keys: span(control.low_key, control.high_key, "check_", "key", line),
+    velocities: span(control.low_velocity, control.high_velocity, "check_", "vel", line),
+    pedal: zones.full_span,
+  }
+}
+
+fn response(bounds: Bounds, suffix: Str, line: Int) -> Response {
+  rise = span(bounds.fade_in_low, bounds.fade_in_high, "xfin_", suffix, line)
+  fall = span(bounds.fade_out_low, bounds.fade_out_high, "xfout_", suffix, line)
+  Response {
+    span: span(bounds.low, bounds.high, "", suffix, line),
+    fade_in: if rise.high > 0 { rise } else { none },
+    fade_out: if fall.low < 127 { fall } else { none },
+  }
+}
+
+// `prefix` and `suffix` are what comes around lo and hi in the two settings' names.
+fn span(low: Midi, high: Midi, prefix: Str, suffix: Str, line: Int) -> Span {
+  if low > high {
+    fail Mistake { line, message: "{prefix}lo{suffix}={low} is above {prefix}hi{suffix}={high}" }
+  }
+
+  Span { low, high }
+}

@@ -1,0 +1,78 @@
+fn between(low: Midi, high: Midi) -> Span { Span { low, high } }
+
+fn refusal(text: Str) -> Text {
+  _ = parse(text) catch mistake { return "{mistake.line}: {mistake.message}" }
+  "accepted"
+}
+
+test "the nearest header's setting wins, and a header forgets those at and below its level" {
+  instrument = parse("""
+    <global> lovel=1 <region> sample=a
+    <master> lovel=2 <region> sample=a
+    <group> lovel=3 <region> sample=a lovel=4 <region> sample=a
+    <group> <region> sample=a
+    <group> lovel=5 <master> <region> sample=a
+    <master> lovel=6 <global> <group> <region> sample=a
+    """)
+  expect instrument.regions.map(region => region.voice.velocities.span.low) == [1, 2, 4, 3, 2, 1, 0]
+}
+
+test "every setting reaches the region's voice" {
+  instrument = parse("""
+    <control> default_path=piano/
+    <region> sample=a.wav
+    <group> check_layer=room trigger=release seq_length=3 locc64=64 xfout_locc64=100
+    <region> sample=b.wav key=c4 hikey=62 hivel=90 xfin_lovel=10 xfin_hivel=20 seq_position=2
+    """)
+  expect instrument.layers == ["main", "room"]
+  expect instrument.regions.map(region => "{region.line} {region.sample}")
+    == ["2 piano/a.wav", "4 piano/b.wav"]
+  expect instrument.regions[1].voice == Voice {
+    region: 1,
+    layer: 1,
+    trigger: :release,
+    keys: Response { span: between(60, 62) },
+    velocities: Response { span: between(0, 90), fade_in: between(10, 20) },
+    pedal: Response { span: between(64, 127), fade_out: between(100, 127) },
+    takes: Takes { first: 2, last: 2, cycle: 3 },
+  }
+}
+
+test "the range is all of MIDI unless the map declares one" {
+  expect parse("").range
+    == Area { keys: between(0, 127), velocities: between(1, 127), pedal: between(0, 127) }
+  expect parse("<control> check_lokey=a0 check_hikey=c8 check_lovel=5 check_hivel=99").range
+    == Area { keys: between(21, 108), velocities: between(5, 99), pedal: between(0, 127) }
+}
+
+test "settings that don't choose regions are listed as unchecked" {
+  expect parse("<group> volume=-3 hikye=60 volume=1 end=900 <curve> v000=0").unchecked.keys()
+    == ["volume", "hikye", "end", "<curve>"]
+}
+
+test "a setting that could change the verdict is refused" {
+  setting = each(
+    "lorand=0.5",
+    "hicc1=63",
+    "sw_last=24",
+    "on_locc64=1",
+    "xfin_locc1=0",
+    "end=-1",
+    "check_layre=a",
+    "check_lokey=21",
+  )
+  expect refusal("<group>\n{setting}") == "2: {setting} isn't supported under <group>"
+}
+
+test "a region that makes no sense is refused" {
+  expect refusal("<regoin>") == "1: <regoin> isn't supported"
+  expect refusal("<region> key=60") == "1: the region has no sample"
+  expect refusal("<region> sample= key=60") == "1: sample= must be given a name"
+  expect refusal("<group> hivel=128") == "1: hivel=128 must be a whole number from 0 to 127"
+  expect refusal("<group> key=h4") == "1: key=h4 must be a key from 0 to 127, or C-1 to G9"
+  expect refusal("<group> trigger=legato")
+    == "1: trigger=legato must be attack, release or release_key"
+  expect refusal("<group> lokey=61\n<region> sample=a hikey=60") == "2: lokey=61 is above hikey=60"
+  expect refusal("<region> sample=a xfin_lovel=9") == "1: xfin_lovel=9 is above xfin_hivel=0"
+  expect refusal("<region> sample=a seq_position=2") == "1: seq_position=2 is above seq_length=1"
+}

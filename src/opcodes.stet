@@ -1,0 +1,142 @@
+// What SFZ's settings, which it calls opcodes, mean to the checker.
+import ./input { Mistake }
+import ./midi { Midi }
+import ./sfz { Setting }
+import ./voices { Trigger }
+import ./zones { Take }
+
+const max_seq_length = 100  // This limit is SFZ's.
+
+// The settings under <control>.
+pub data Control {
+  default_path: Text = "",
+  low_key: Midi = 0,
+  high_key: Midi = 127,
+  low_velocity: Midi = 1,  // In MIDI, velocity 0 lets a key go.
+  high_velocity: Midi = 127,
+}
+
+// Returns false for a setting that it doesn't know.
+pub fn Control.apply(edit self, setting: Setting) -> Bool {
+  match setting.name {
+    "default_path" => @default_path = setting.value
+    "check_lokey" => @low_key = key(setting)
+    "check_hikey" => @high_key = key(setting)
+    "check_lovel" => @low_velocity = number(setting, 1, 127)
+    "check_hivel" => @high_velocity = number(setting, 1, 127)
+    else => return false
+  }
+
+  true
+}
+
+// The six settings that each axis has, with SFZ's defaults.
+pub data Bounds {
+  low: Midi = 0,
+  high: Midi = 127,
+  fade_in_low: Midi = 0,
+  fade_in_high: Midi = 0,
+  fade_out_low: Midi = 127,
+  fade_out_high: Midi = 127,
+}
+
+fn Bounds.apply(
+  edit self,
+  setting: Setting,
+  suffix: Str,
+  parse: fn(Setting) -> Midi fails Mistake,
+) -> Bool {
+  prefix = setting.name.strip_suffix(suffix) else return false
+  match prefix {
+    "lo" => @low = parse(setting)
+    "hi" => @high = parse(setting)
+    "xfin_lo" => @fade_in_low = parse(setting)
+    "xfin_hi" => @fade_in_high = parse(setting)
+    "xfout_lo" => @fade_out_low = parse(setting)
+    "xfout_hi" => @fade_out_high = parse(setting)
+    else => return false
+  }
+
+  true
+}
+
+// The settings that pass from <global> through <master> and <group> to <region>.
+pub data Inherited {
+  sample: Text = "",
+  layer: Text = "main",
+  trigger: Trigger = :attack,
+  keys: Bounds = Bounds {},
+  velocities: Bounds = Bounds {},
+  pedal: Bounds = Bounds {},
+  seq_length: Take = 1,
+  seq_position: Take = 1,
+}
+
+// Returns false for a setting that it doesn't know.
+pub fn Inherited.apply(edit self, setting: Setting) -> Bool {
+  match setting.name {
+    "sample" => @sample = name(setting)
+    "check_layer" => @layer = name(setting)
+    "trigger" => @trigger = trigger(setting)
+    "seq_length" => @seq_length = number(setting, 1, max_seq_length)
+    "seq_position" => @seq_position = number(setting, 1, max_seq_length)
+    "key" => {
+      @keys.low = key(setting)
+      @keys.high = @keys.low
+    }
+    else => return @keys.apply(setting, "key", key)
+      or @velocities.apply(setting, "vel", level)
+      or @pedal.apply(setting, "cc64", level)
+  }
+
+  true
+}
+
+// Each of these follows lo or hi in the name of a condition, as in lorand or hicc1.
+const other_conditions: List<Text> = [
+  "cc", "hdcc", "realcc", "rand", "chan", "polyaft", "bend", "bpm", "prog", "timer",
+]
+
+const deciding_prefixes: List<Text> = ["sw_", "on_", "start_", "xfin_", "xfout_", "check_"]
+
+// Whether a setting that nothing has applied could change what sounds, so that a verdict that
+// ignored it couldn't be trusted.
+pub fn is_unsafe_to_ignore(setting: Setting) -> Bool {
+  if setting.name is "note_offset" | "octave_offset" | "default_path" { return true }
+
+  // This is how SFZ mutes a region.
+  if setting.name == "end" { return setting.value.to_int() is some(frame) and frame <= 0 }
+  if deciding_prefixes.any(prefix => setting.name.starts_with(prefix)) { return true }
+  bounded = setting.name.strip_prefix("lo") else setting.name.strip_prefix("hi") else return false
+  other_conditions.any(condition => bounded.starts_with(condition))
+}
+
+fn must_be(setting: Setting, expected: Str) -> Mistake {
+  Mistake { line: setting.line, message: "{setting.name}={setting.value} must be {expected}" }
+}
+
+fn number(setting: Setting, low: Int, high: Int) -> Int {
+  claim if succeeds { low <= result <= high }
+
+  if setting.value.to_int() is some(value) and low <= value <= high { return value }
+  fail must_be(setting, "a whole number from {low} to {high}")
+}
+
+fn level(setting: Setting) -> Midi { number(setting, 0, 127) }
+
+fn key(setting: Setting) -> Midi {
+  midi.parse_key(setting.value) else fail must_be(setting, "a key from 0 to 127, or C-1 to G9")
+}
+
+fn name(setting: Setting) -> Text {
+  if setting.value.is_empty() { fail must_be(setting, "given a name") }
+  setting.value
+}
+
+fn trigger(setting: Setting) -> Trigger {
+  match setting.value {
+    "attack" => :attack
+    "release" | "release_key" => :release
+    else => fail must_be(setting, "attack, release or release_key")
+  }
+}
