@@ -1,0 +1,88 @@
+// Words an instrument's faults for the engineer.
+import printf
+import ./checks { Fault }
+import ./instruments { Instrument }
+import ./midi
+import ./zones { Area, Span, Takes, Zone }
+
+pub data Report { lines: List<Text> = [], fault_count: Int = 0 }
+
+pub fn of(name: Str, instrument: Instrument) -> Report {
+  var report = Report {}
+  report.add_line(
+    "{name}: {instrument.regions.size.with_noun("region", "regions")}, checked on {describe_area(instrument.range)}"
+  )
+  for fault in checks.faults() {
+    for patch in checks.find(fault, instrument).sorted_by(patch => position(patch.zone)) {
+      report.fault_count += 1
+      report.add_line("  {title(fault)}: {describe_zone(patch.zone)}")
+      for index in patch.regions.keys().sorted() {
+        region = instrument.regions[index]
+        report.add_line("    line {region.line}: {region.sample}")
+      }
+    }
+  }
+
+  if not instrument.unchecked.is_empty() {
+    report.add_line("  not checked: {instrument.unchecked.keys().sorted().join(", ")}")
+  }
+
+  verdict = if report.fault_count == 0 {
+    "no faults"
+  } else {
+    report.fault_count.with_noun("fault", "faults")
+  }
+
+  report.add_line("{name}: {verdict}")
+  report
+}
+
+// Maps come from other people, and mustn't be able to send escapes to the terminal.
+fn Report.add_line(edit self, line: Str) { @lines.push(printf.replace_control_chars(line)) }
+
+fn position(zone: Zone) -> (Int, Int, Int, Int) {
+  (zone.area.keys.low, zone.area.velocities.low, zone.area.pedal.low, zone.takes.first)
+}
+
+fn title(fault: Fault) -> Text {
+  match fault {
+    :hole => "hole"
+    :overlap => "overlap"
+  }
+}
+
+// The pedal and the takes are left out where they make no difference.
+fn describe_zone(zone: Zone) -> Text {
+  var text = describe_area(zone.area)
+  if zone.takes != zones.every_take { text.add(", {describe_takes(zone.takes)}") }
+  text
+}
+
+fn describe_area(area: Area) -> Text {
+  var text =
+    "{describe_keys(area.keys)}, velocity {numbers(area.velocities.low, area.velocities.high)}"
+  if area.pedal != zones.full_span { text.add(", pedal {describe_pedal(area.pedal)}") }
+  text
+}
+
+fn describe_keys(keys: Span) -> Text {
+  if keys.low == keys.high { return "key {midi.key_name(keys.low)} ({keys.low})" }
+  "keys {midi.key_name(keys.low)} to {midi.key_name(keys.high)} ({keys.low}-{keys.high})"
+}
+
+fn describe_pedal(pedal: Span) -> Text {
+  match (pedal.low, pedal.high) {
+    (0, 63) => "up"
+    (64, 127) => "down"
+    else => "at {numbers(pedal.low, pedal.high)}"
+  }
+}
+
+fn describe_takes(takes: Takes) -> Text {
+  noun = if takes.first == takes.last { "take" } else { "takes" }
+  "{noun} {numbers(takes.first, takes.last)} of {takes.cycle}"
+}
+
+fn numbers(low: Int, high: Int) -> Text {
+  if low == high { "{low}" } else { "{low}-{high}" }
+}

@@ -1,0 +1,59 @@
+// Returns the report's lines about faults, for a map of the keys C4 to D4.
+fn faults_in(map: Str) -> Text {
+  report = of("map", instruments.parse("{map}\n<control> check_lokey=60 check_hikey=62"))
+  report.lines.filter_map(line => line.strip_prefix("  ")).join("\n")
+}
+
+test "holes say which pedal positions and takes they're on" {
+  expect faults_in("""
+    <region> sample=a.wav key=60 hicc64=63
+    <region> sample=a.wav key=61 hicc64=62
+    <region> sample=a.wav key=61 locc64=64
+    <region> sample=a.wav key=62 seq_length=3
+    """)
+    == """
+      hole: key C4 (60), velocity 1-127, pedal down
+      hole: key C#4 (61), velocity 1-127, pedal at 63
+      hole: key D4 (62), velocity 1-127, takes 2-3 of 3
+      """
+}
+
+test "an overlap lists its regions" {
+  expect faults_in("<region> sample=a.wav\n<region> sample=b.wav lovel=127 hicc64=63") == """
+    overlap: keys C4 to D4 (60-62), velocity 127, pedal up
+      line 1: a.wav
+      line 2: b.wav
+    """
+}
+
+test "declared layers aren't overlaps" {
+  expect faults_in("<region> sample=a.wav <region> sample=b.wav check_layer=room") == ""
+}
+
+test "a crossfade on any axis isn't an overlap" {
+  axis = each("key", "vel", "cc64")
+  expect faults_in("""
+    <region> sample=a.wav xfout_lo{axis}=60 xfout_hi{axis}=62
+    <region> sample=b.wav xfin_lo{axis}=60 xfin_hi{axis}=62
+    """)
+    == ""
+}
+
+test "fades that both reach nothing leave a hole" {
+  expect faults_in("""
+    <region> sample=a.wav xfout_lovel=50 xfout_hivel=60
+    <region> sample=b.wav xfin_lovel=60 xfin_hivel=70
+    """)
+    == "hole: keys C4 to D4 (60-62), velocity 60"
+}
+
+test "a release sample neither fills a hole nor doubles the note" {
+  expect faults_in("<region> sample=a.wav hikey=61 <region> sample=b.wav trigger=release")
+    == "hole: key D4 (62), velocity 1-127"
+}
+
+test "a map can't send escapes to the terminal" {
+  expect not faults_in("<group> sample=\u{1B}[2J <region> <region>").contains("\u{1B}")
+}
+
+expect faults_in("<region> sample=a.wav volume=3 pan=1") == "not checked: pan, volume"
