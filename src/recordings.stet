@@ -1,0 +1,66 @@
+// The studio's inventory of recordings.
+import csv
+import ./input { Mistake }
+import ./midi { Midi }
+
+pub type Frames = Int where it >= 0
+
+// A noise or a drum has no pitch.
+pub data Recording { frames: Frames, pitch: Midi? }
+
+pub type Inventory { by_name: Map<Text, Recording> }
+
+pub fn Inventory.get(self, file: Str) -> Recording? { @by_name.get(standard_name(file)) }
+
+// Maps that are written on Windows have backslashes. Case is kept, since it matters on Linux.
+fn standard_name(file: Str) -> Text {
+  path = file.replace("\\", "/")
+  root = if path.starts_with("/") { "/" } else { "" }
+  root + path.split('/').filter(name => name != "" and name != ".").join("/")
+}
+
+// Reads CSV that has the columns file, frames and pitch, and perhaps others.
+pub fn parse(text: Str) -> Inventory {
+  parse_rows(text) catch csv.ParseError(error) {
+    fail Mistake { line: error.line, message: "{error.kind.message()}" }
+  }
+}
+
+fn parse_rows(text: Str) -> Inventory {
+  var rows = csv.named_reader(text, ',')
+  rows.rename_columns(name => name.trim().lower_ascii())
+  (file_at, frames_at, pitch_at) =
+    (column(rows, "file"), column(rows, "frames"), column(rows, "pitch"))
+
+  var by_name = Map<Text, Recording>()
+  while rows.next() {
+    line = rows.line
+    name = standard_name(rows.row[file_at].trim())
+    if name.is_empty() { fail Mistake { line, message: "the file has no name" } }
+    if by_name.has(name) { fail Mistake { line, message: "{name} is listed twice" } }
+    by_name[name] = Recording {
+      frames: parse_frames(rows.row[frames_at].trim(), line),
+      pitch: parse_pitch(rows.row[pitch_at].trim(), line),
+    }
+  }
+
+  Inventory { by_name }
+}
+
+fn column(rows: csv.Reader, name: Str) -> Size {
+  rows.names.find(name) else fail Mistake { line: rows.line, message: "no column is named {name}" }
+}
+
+fn parse_frames(cell: Str, line: Int) -> Frames {
+  if cell.to_int() is some(frames) and frames >= 0 { return frames }
+  fail Mistake { line, message: "frames must be a whole number from 0 up, and not \"{cell}\"" }
+}
+
+fn parse_pitch(cell: Str, line: Int) -> Midi? {
+  if cell.is_empty() { return none }
+  if midi.parse_key(cell) is some(key) { return key }
+  fail Mistake {
+    line,
+    message: "pitch must be blank or a key such as 60 or C4, and not \"{cell}\"",
+  }
+}

@@ -1,0 +1,28 @@
+fn refusal(text: Str) -> Text {
+  _ = parse(text) catch mistake { return "{mistake.line}: {mistake.message}" }
+  "accepted"
+}
+
+test "columns are found by name, as a spreadsheet saves them" {
+  inventory =
+    parse("\u{FEFF}Pitch, File,mic,Frames\r\nF#4,\"a, soft.wav\",x, 900\r\n,thump.wav,y,20\r\n")
+  expect inventory.get("a, soft.wav") == Recording { frames: 900, pitch: 66 }
+  expect inventory.get("thump.wav") == Recording { frames: 20, pitch: none }
+}
+
+test "a name matches however its folders are separated, but only in its own case" {
+  inventory = parse("file,frames,pitch\n./piano/a.wav,1,60")
+  expect inventory.get(each("piano/a.wav", `piano\a.wav`, "piano//./a.wav")) is not none
+  expect inventory.get(each("piano/A.wav", "/piano/a.wav", "a.wav")) is none
+}
+
+test "a damaged inventory is refused" {
+  head = "file,frames,pitch\na,1,60\n"
+  expect refusal("") == "1: no column is named file"
+  expect refusal("file,frames") == "1: no column is named pitch"
+  expect refusal(head + "./a,2,60") == "3: a is listed twice"
+  expect refusal(head + ",2,60") == "3: the file has no name"
+  expect refusal(head + "b,{each("1.5", "-1", "")},60").starts_with("3: frames must be")
+  expect refusal(head + "b,1,440").starts_with("3: pitch must be")
+  expect refusal(head + "\"b,1,60") == "3: a quote isn't closed"
+}
