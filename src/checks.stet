@@ -1,15 +1,21 @@
 // Finds an instrument's faults.
-import ./instruments { Instrument }
+import ./instruments { Instrument, Region }
+import ./recordings { Inventory }
 import ./sweep { Patch }
 import ./zones { Strike }
 
-pub type Fault = hole | overlap
+pub type Fault = hole | overlap | missing_recording
 
 // Every kind of fault to look for, in the order that they're reported.
-pub fn faults() -> List<Fault> { [:hole, :overlap] }
+pub fn faults() -> List<Fault> { [:hole, :overlap, :missing_recording] }
 
 // What each fault means, for one strike.
-spec fn is_faulty(fault: Fault, instrument: Instrument, strike: Strike) -> Bool {
+spec fn is_faulty(
+  fault: Fault,
+  instrument: Instrument,
+  inventory: Inventory,
+  strike: Strike,
+) -> Bool {
   regions = instrument.regions
   match fault {
     :hole => instrument.range.has(strike) and every region in regions {
@@ -18,14 +24,26 @@ spec fn is_faulty(fault: Fault, instrument: Instrument, strike: Strike) -> Bool 
     :overlap => instrument.range.has(strike) and any region in regions {
       any other in regions { region.voice.doubles(other.voice, strike) }
     }
+    :missing_recording => any region in regions {
+      is_triggered(region, strike) and is_missing(region, inventory)
+    }
   }
 }
 
-pub fn find(fault: Fault, instrument: Instrument) -> List<Patch> {
+spec fn is_triggered(region: Region, strike: Strike) -> Bool {
+  voice = region.voice
+  zones.playable.has(strike)
+    and voice.keys.span.has(strike.key)
+    and voice.velocities.span.has(strike.velocity)
+    and voice.pedal.span.has(strike.pedal)
+    and voice.takes.has(strike.turn)
+}
+
+pub fn find(fault: Fault, instrument: Instrument, inventory: Inventory) -> List<Patch> {
   // The ranges hold every faulty strike, and no other.
   claim if succeeds {
     every strike: Strike {
-      sweep.covers(result, strike) == is_faulty(fault, instrument, strike)
+      sweep.covers(result, strike) == is_faulty(fault, instrument, inventory, strike)
     }
   }
 
@@ -33,5 +51,18 @@ pub fn find(fault: Fault, instrument: Instrument) -> List<Patch> {
   match fault {
     :hole => sweep.find(:silent, voices.filter(voice => voice.trigger == :attack), instrument.range)
     :overlap => sweep.find(:doubled, voices, instrument.range)
+    :missing_recording => find_regions(instrument, region => is_missing(region, inventory))
   }
+}
+
+// A broken region is a fault wherever it's triggered, even outside the declared range.
+fn find_regions(instrument: Instrument, is_broken: fn(Region) -> Bool) -> List<Patch> {
+  broken = instrument.regions.filter(is_broken)
+  sweep.find(:sounding, broken.map(region => region.voice.without_fades()), zones.playable)
+}
+
+// A recording with no frames is as silent as one that isn't there.
+fn is_missing(region: Region, inventory: Inventory) -> Bool {
+  recording = inventory.get(region.sample) else return true
+  recording.frames == 0
 }

@@ -17,7 +17,7 @@ pub data Instrument {
 
 pub fn parse(text: Str) -> Instrument {
   var control = Control {}, global = Inherited {}, master = Inherited {}, group = Inherited {}
-  var instrument = Instrument { range: declared_range(control, 1) }
+  var instrument = Instrument { range: zones.playable }
   for section in sfz.parse(text) {
     match section.header {
       "control" => {
@@ -69,6 +69,7 @@ fn Instrument.ignore(edit self, setting: sfz.Setting, section: sfz.Section) {
 
 fn Instrument.add_region(edit self, settings: Inherited, folder: Str, line: Int) {
   if settings.sample.is_empty() { fail Mistake { line, message: "the region has no sample" } }
+  if settings.velocities.high == 0 { fail Mistake { line, message: "hivel=0 can't be struck" } }
   (position, cycle) = (settings.seq_position, settings.seq_length)
   if position > cycle {
     fail Mistake { line, message: "seq_position={position} is above seq_length={cycle}" }

@@ -67,6 +67,7 @@ test "a setting that could change the verdict is refused" {
 test "a region that makes no sense is refused" {
   expect refusal("<regoin>") == "1: <regoin> isn't supported"
   expect refusal("<region> key=60") == "1: the region has no sample"
+  expect refusal("<region> sample=a hivel=0") == "1: hivel=0 can't be struck"
   expect refusal("<region> sample= key=60") == "1: sample= must be given a name"
   expect refusal("<group> hivel=128") == "1: hivel=128 must be a whole number from 0 to 127"
   expect refusal("<group> key=h4") == "1: key=h4 must be a key from 0 to 127, or C-1 to G9"

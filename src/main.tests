@@ -4,6 +4,7 @@ import server/scenarios { CommandResult, run_command, write_file }
 fn with_studio(scene: fn()) {
   scenarios.run(main, autostart: false, () => {
     write_file("good.sfz", "<control> check_lokey=60 check_hikey=60 <region> sample=a.wav")
+    write_file("studio.csv", "file,frames,pitch\na.wav,1000,C4\n")
     write_file("empty.sfz", "")
     scene()
   })
@@ -21,13 +22,13 @@ const empty_report = """
 
 test "a clean map exits with 0" with scenarios {
   with_studio(() => {
-    expect run_command("good.sfz") == CommandResult { stdout: good_report }
+    expect run_command("-i studio.csv good.sfz") == CommandResult { stdout: good_report }
   })
 }
 
 test "a fault in any map exits with 1" with scenarios {
   with_studio(() => {
-    expect run_command("empty.sfz good.sfz")
+    expect run_command("-i studio.csv empty.sfz good.sfz")
       == CommandResult { exit_code: 1, stdout: empty_report + good_report }
   })
 }
@@ -39,7 +40,7 @@ test "a map that can't be checked exits with 2, and the rest are still checked" 
       "long.sfz",
       [97, 98, 99, 100].map(length => "<region> sample=a.wav seq_length={length}").join("\n"),
     )
-    expect run_command("absent.sfz typo.sfz long.sfz empty.sfz") == CommandResult {
+    expect run_command("-i studio.csv absent.sfz typo.sfz long.sfz empty.sfz") == CommandResult {
       exit_code: 2,
       stdout: empty_report,
       stderr: """
@@ -52,6 +53,17 @@ test "a map that can't be checked exits with 2, and the rest are still checked" 
   })
 }
 
-test "a map has to be named" with scenarios {
-  with_studio(() => { expect run_command("").exit_code == 2 })
+test "a map and an inventory have to be named" with scenarios {
+  with_studio(() => {
+    expect run_command(each("good.sfz", "-i studio.csv")).exit_code == 2
+  })
+}
+
+test "nothing is checked without a usable inventory" with scenarios {
+  with_studio(() => {
+    expect run_command("-i absent.csv good.sfz")
+      == CommandResult { exit_code: 2, stderr: "mapcheck: absent.csv: no such file or folder\n" }
+    expect run_command("-i good.sfz good.sfz")
+      == CommandResult { exit_code: 2, stderr: "mapcheck: good.sfz:1: no column is named file\n" }
+  })
 }

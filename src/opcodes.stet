@@ -12,7 +12,7 @@ pub data Control {
   default_path: Text = "",
   low_key: Midi = 0,
   high_key: Midi = 127,
-  low_velocity: Midi = 1,  // In MIDI, velocity 0 lets a key go.
+  low_velocity: Midi = 1,
   high_velocity: Midi = 127,
 }
 

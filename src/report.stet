@@ -1,40 +1,38 @@
 // Words an instrument's faults for the engineer.
 import printf
 import ./checks { Fault }
-import ./instruments { Instrument }
+import ./instruments { Instrument, Region }
 import ./midi
+import ./recordings { Inventory, Recording }
 import ./zones { Area, Span, Takes, Zone }
 
 pub data Report { lines: List<Text> = [], fault_count: Int = 0 }
 
-pub fn of(name: Str, instrument: Instrument) -> Report {
+pub fn of(name: Str, instrument: Instrument, inventory: Inventory) -> Report {
   var report = Report {}
-  report.add_line(
-    "{name}: {instrument.regions.size.with_noun("region", "regions")}, checked on {describe_area(instrument.range)}"
-  )
-  for fault in checks.faults() {
-    for patch in checks.find(fault, instrument).sorted_by(patch => position(patch.zone)) {
-      report.fault_count += 1
-      report.add_line("  {title(fault)}: {describe_zone(patch.zone)}")
-      for index in patch.regions.keys().sorted() {
-        region = instrument.regions[index]
-        report.add_line("    line {region.line}: {region.sample}")
-      }
-    }
-  }
-
+  regions = instrument.regions.size.with_noun("region", "regions")
+  report.add_line("{name}: {regions}, checked on {describe_area(instrument.range)}")
+  for fault in checks.faults() { report.add_faults(fault, instrument, inventory) }
   if not instrument.unchecked.is_empty() {
     report.add_line("  not checked: {instrument.unchecked.keys().sorted().join(", ")}")
   }
 
-  verdict = if report.fault_count == 0 {
-    "no faults"
-  } else {
-    report.fault_count.with_noun("fault", "faults")
-  }
-
-  report.add_line("{name}: {verdict}")
+  count = report.fault_count
+  report.add_line(
+    "{name}: {if count == 0 { "no faults" } else { count.with_noun("fault", "faults") }}"
+  )
   report
+}
+
+fn Report.add_faults(edit self, fault: Fault, instrument: Instrument, inventory: Inventory) {
+  for patch in checks.find(fault, instrument, inventory).sorted_by(patch => position(patch.zone)) {
+    @fault_count += 1
+    @add_line("  {title(fault)}: {describe_zone(patch.zone)}")
+    for index in patch.regions.keys().sorted() {
+      region = instrument.regions[index]
+      @add_line("    line {region.line}: {explain(fault, region, inventory.get(region.sample))}")
+    }
+  }
 }
 
 // Maps come from other people, and mustn't be able to send escapes to the terminal.
@@ -48,6 +46,16 @@ fn title(fault: Fault) -> Text {
   match fault {
     :hole => "hole"
     :overlap => "overlap"
+    :missing_recording => "missing recording"
+  }
+}
+
+fn explain(fault: Fault, region: Region, recording: Recording?) -> Text {
+  sample = region.sample
+  match fault {
+    :hole | :overlap => sample
+    :missing_recording if recording is none => "{sample} isn't in the inventory"
+    :missing_recording => "{sample} has no frames"
   }
 }
 

@@ -1,6 +1,9 @@
+const studio = "file,frames,pitch\na.wav,1000,C4\nb.wav,500,C4\nempty.wav,0,C4"
+
 // Returns the report's lines about faults, for a map of the keys C4 to D4.
 fn faults_in(map: Str) -> Text {
-  report = of("map", instruments.parse("{map}\n<control> check_lokey=60 check_hikey=62"))
+  instrument = instruments.parse("{map}\n<control> check_lokey=60 check_hikey=62")
+  report = of("map", instrument, recordings.parse(studio))
   report.lines.filter_map(line => line.strip_prefix("  ")).join("\n")
 }
 
@@ -57,3 +60,25 @@ test "a map can't send escapes to the terminal" {
 }
 
 expect faults_in("<region> sample=a.wav volume=3 pan=1") == "not checked: pan, volume"
+
+test "neighboring missing recordings are one range, and aren't holes as well" {
+  expect faults_in("""
+    <region> sample=a.wav key=60
+    <region> sample=lost.wav key=61
+    <region> sample=empty.wav lokey=62 hikey=62
+    """)
+    == """
+      missing recording: keys C#4 to D4 (61-62), velocity 1-127
+        line 2: lost.wav isn't in the inventory
+        line 3: empty.wav has no frames
+      """
+}
+
+test "a recording is missed even outside the declared range, and faded to nothing" {
+  expect faults_in(
+    "<region> sample=a.wav\n<region> sample=lost.wav key=21 xfin_lokey=30 xfin_hikey=40"
+  ) == """
+    missing recording: key A0 (21), velocity 1-127
+      line 2: lost.wav isn't in the inventory
+    """
+}

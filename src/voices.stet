@@ -83,6 +83,16 @@ pub fn Voice.sounds(self, strike: Strike) -> Bool {
     and @takes.has(strike.turn)
 }
 
+// A player loads and starts a recording even where it's faded to nothing.
+pub fn Voice.without_fades(self) -> Voice {
+  Voice {
+    ..self,
+    keys: Response { span: @keys.span },
+    velocities: Response { span: @velocities.span },
+    pedal: Response { span: @pedal.span },
+  }
+}
+
 pub fn Voice.reaches(self, area: Area) -> Bool {
   claim every strike: Strike {
     if area.has(strike) and @sounds(strike) { result }

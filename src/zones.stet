@@ -28,6 +28,13 @@ pub type Axis = key | pedal | velocity
 
 pub data Area { keys: Span, velocities: Span, pedal: Span }
 
+// In MIDI, velocity 0 lets a key go.
+pub const playable = Area {
+  keys: full_span,
+  velocities: Span { low: 1, high: 127 },
+  pedal: full_span,
+}
+
 pub fn Area.has(self, strike: Strike) -> Bool {
   @keys.has(strike.key) and @velocities.has(strike.velocity) and @pedal.has(strike.pedal)
 }

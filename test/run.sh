@@ -18,15 +18,17 @@ expect_text() {
   grep -qF -- "$2" "$1" || { echo "expected '$2' in $1, but got: $(cat "$1")"; exit 1; }
 }
 
+printf 'file,frames,pitch\na.wav,1000,C4\n' > studio.csv
+
 echo '<control> check_lokey=60 check_hikey=61 <region> sample=a.wav' > good.sfz
-expect_exit 0 "$PROGRAM" good.sfz
+expect_exit 0 "$PROGRAM" -i studio.csv good.sfz
 expect_text out 'good.sfz: no faults'
 
 echo '<control> check_lokey=60 check_hikey=61 <region> sample=a.wav key=60' > bad.sfz
-expect_exit 1 "$PROGRAM" bad.sfz
+expect_exit 1 "$PROGRAM" -i studio.csv bad.sfz
 expect_text out 'hole: key C#4 (61), velocity 1-127'
 
-expect_exit 2 "$PROGRAM" missing
+expect_exit 2 "$PROGRAM" -i studio.csv missing
 expect_text err 'no such file or folder'
 
 expect_exit 0 "$PROGRAM" --help
