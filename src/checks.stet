@@ -4,10 +4,10 @@ import ./recordings { Inventory }
 import ./sweep { Patch }
 import ./zones { Strike }
 
-pub type Fault = hole | overlap | missing_recording
+pub type Fault = hole | overlap | missing_recording | bad_loop
 
 // Every kind of fault to look for, in the order that they're reported.
-pub fn faults() -> List<Fault> { [:hole, :overlap, :missing_recording] }
+pub fn faults() -> List<Fault> { [:hole, :overlap, :missing_recording, :bad_loop] }
 
 // What each fault means, for one strike.
 spec fn is_faulty(
@@ -26,6 +26,9 @@ spec fn is_faulty(
     }
     :missing_recording => any region in regions {
       is_triggered(region, strike) and is_missing(region, inventory)
+    }
+    :bad_loop => any region in regions {
+      is_triggered(region, strike) and has_bad_loop(region, inventory)
     }
   }
 }
@@ -52,6 +55,7 @@ pub fn find(fault: Fault, instrument: Instrument, inventory: Inventory) -> List<
     :hole => sweep.find(:silent, voices.filter(voice => voice.trigger == :attack), instrument.range)
     :overlap => sweep.find(:doubled, voices, instrument.range)
     :missing_recording => find_regions(instrument, region => is_missing(region, inventory))
+    :bad_loop => find_regions(instrument, region => has_bad_loop(region, inventory))
   }
 }
 
@@ -65,4 +69,13 @@ fn find_regions(instrument: Instrument, is_broken: fn(Region) -> Bool) -> List<P
 fn is_missing(region: Region, inventory: Inventory) -> Bool {
   recording = inventory.get(region.sample) else return true
   recording.frames == 0
+}
+
+fn has_bad_loop(region: Region, inventory: Inventory) -> Bool {
+  claim if region.played_loop is some(played) and inventory.get(region.sample) is some(recording) {
+    result == not played.fits(recording.frames)
+  }
+
+  played = region.played_loop else return false
+  played.defect(inventory.get(region.sample)?.frames) is not none
 }

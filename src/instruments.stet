@@ -1,12 +1,13 @@
 // Reads a map into regions that each have all of their inherited settings.
 import ./input { Mistake }
+import ./loops { Loop }
 import ./midi { Midi }
 import ./opcodes { Bounds, Control, Inherited }
 import ./sfz
 import ./voices { Response, Voice }
 import ./zones { Area, Span, Takes }
 
-pub data Region { line: Int, sample: Text, voice: Voice }
+pub data Region { line: Int, sample: Text, voice: Voice, played_loop: Loop? }
 
 pub data Instrument {
   range: Area,
@@ -88,7 +89,8 @@ fn Instrument.add_region(edit self, settings: Inherited, folder: Str, line: Int)
     takes: Takes { first: position, last: position, cycle },
   }
 
-  @regions.push(Region { line, sample: folder + settings.sample, voice })
+  sample = folder + settings.sample
+  @regions.push(Region { line, sample, voice, played_loop: settings.played_loop() })
 }
 
 fn declared_range(control: Control, line: Int) -> Area {

@@ -1,5 +1,6 @@
 // What SFZ's settings, which it calls opcodes, mean to the checker.
 import ./input { Mistake }
+import ./loops { Loop }
 import ./midi { Midi }
 import ./sfz { Setting }
 import ./voices { Trigger }
@@ -60,6 +61,13 @@ fn Bounds.apply(
   true
 }
 
+pub table LoopMode | is_looped: Bool {
+  no_loop          | false
+  one_shot         | false
+  loop_continuous  | true
+  loop_sustain     | true
+}
+
 // The settings that pass from <global> through <master> and <group> to <region>.
 pub data Inherited {
   sample: Text = "",
@@ -70,6 +78,15 @@ pub data Inherited {
   pedal: Bounds = Bounds {},
   seq_length: Take = 1,
   seq_position: Take = 1,
+  loop_mode: LoopMode? = none,
+  loop_start: loops.Point? = none,
+  loop_end: loops.Point? = none,
+}
+
+// With no loop_mode, giving either point asks for a loop.
+pub fn Inherited.played_loop(self) -> Loop? {
+  is_looped = @loop_mode?.is_looped else (@loop_start is not none or @loop_end is not none)
+  if is_looped { Loop { start: @loop_start else :frame(0), end: @loop_end } } else { none }
 }
 
 // Returns false for a setting that it doesn't know.
@@ -80,6 +97,9 @@ pub fn Inherited.apply(edit self, setting: Setting) -> Bool {
     "trigger" => @trigger = trigger(setting)
     "seq_length" => @seq_length = number(setting, 1, max_seq_length)
     "seq_position" => @seq_position = number(setting, 1, max_seq_length)
+    "loop_mode" | "loopmode" => @loop_mode = loop_mode(setting)
+    "loop_start" | "loopstart" => @loop_start = loops.parse_point(setting.value)
+    "loop_end" | "loopend" => @loop_end = loops.parse_point(setting.value)
     "key" => {
       @keys.low = key(setting)
       @keys.high = @keys.low
@@ -139,4 +159,9 @@ fn trigger(setting: Setting) -> Trigger {
     "release" | "release_key" => :release
     else => fail must_be(setting, "attack, release or release_key")
   }
+}
+
+fn loop_mode(setting: Setting) -> LoopMode {
+  LoopMode.from_name(setting.value)
+    else fail must_be(setting, "no_loop, one_shot, loop_continuous or loop_sustain")
 }

@@ -2,6 +2,7 @@
 import printf
 import ./checks { Fault }
 import ./instruments { Instrument, Region }
+import ./loops
 import ./midi
 import ./recordings { Inventory, Recording }
 import ./zones { Area, Span, Takes, Zone }
@@ -47,6 +48,7 @@ fn title(fault: Fault) -> Text {
     :hole => "hole"
     :overlap => "overlap"
     :missing_recording => "missing recording"
+    :bad_loop => "bad loop"
   }
 }
 
@@ -56,6 +58,20 @@ fn explain(fault: Fault, region: Region, recording: Recording?) -> Text {
     :hole | :overlap => sample
     :missing_recording if recording is none => "{sample} isn't in the inventory"
     :missing_recording => "{sample} has no frames"
+    :bad_loop => {
+      played = region.played_loop else panic("a region with a bad loop has a loop")
+      defect = played.defect(recording?.frames) else panic("a bad loop has a defect")
+      "{sample} {describe_defect(defect)}"
+    }
+  }
+}
+
+fn describe_defect(defect: loops.Defect) -> Text {
+  match defect {
+    :not_whole(point) => "loops at \"{point}\", which isn't a whole frame number"
+    :backward(start, end) => "loops from frame {start}, which isn't before the end at {end}"
+    :before_recording(start) => "loops from frame {start}, but its first frame is 0"
+    :past_recording(end, last_frame) => "loops to frame {end}, but its last frame is {last_frame}"
   }
 }
 

@@ -82,3 +82,22 @@ test "a recording is missed even outside the declared range, and faded to nothin
       line 2: lost.wav isn't in the inventory
     """
 }
+
+test "an inherited loop is judged against each region's own recording" {
+  expect faults_in("""
+    <group> loop_start=10 loop_end=500
+    <region> sample=a.wav key=60
+    <region> sample=b.wav key=61
+    <region> sample=a.wav key=62 loopstart=500
+    <region> sample=a.wav key=63 loop_start=-1 loop_mode=loop_sustain
+    <region> sample=a.wav key=64 loop_end=20.5 loop_mode=loop_continuous
+    <region> sample=b.wav key=65 loop_mode={each("no_loop", "one_shot")}
+    """)
+    == """
+      bad loop: keys C#4 to E4 (61-64), velocity 1-127
+        line 3: b.wav loops to frame 500, but its last frame is 499
+        line 4: a.wav loops from frame 500, which isn't before the end at 500
+        line 5: a.wav loops from frame -1, but its first frame is 0
+        line 6: a.wav loops at "20.5", which isn't a whole frame number
+      """
+}

@@ -1,0 +1,58 @@
+// The rule for loop points.
+
+pub type Point = frame(Int) | not_whole(Text)
+
+// A fraction is never rounded, but 100.0 is frame 100.
+pub fn parse_point(text: Str) -> Point {
+  (whole, fraction) = text.cut('.')
+  is_whole = (fraction else "").bytes.all(digit => digit == '0')
+  if is_whole and whole.to_int() is some(frame) { :frame(frame) } else { :not_whole(text) }
+}
+
+// Frames are counted from 0, and `end` is the last one played. With no end, the loop runs to the
+// recording's last frame.
+pub data Loop { start: Point, end: Point? }
+
+pub type Defect =
+  | not_whole(Text)
+  | backward(start: Int, end: Int)
+  | before_recording(start: Int)
+  | past_recording(end: Int, last_frame: Int)
+
+// `frames` is none if the recording is missing. What can be judged without it still is.
+pub fn Loop.defect(self, frames: Int?) -> Defect? {
+  claim if frames is some(length) { (result is none) == @fits(length) }
+
+  // A player that follows a loop that passed never reads outside the recording.
+  claim if result is none
+      and frames is some(length)
+      and @start is :frame(start)
+      and @end is some(:frame(end)) {
+    every frame in start..=end { 0 <= frame < length }
+  }
+
+  start = match @start {
+    :frame(frame) => frame
+    :not_whole(text) => return :not_whole(text)
+  }
+
+  if start < 0 { return :before_recording(start) }
+  end = match @end {
+    some(:frame(frame)) => frame
+    some(:not_whole(text)) => return :not_whole(text)
+    none => (try frames) - 1
+  }
+
+  if start >= end { return :backward(start, end) }
+  if frames is some(length) and end >= length { return :past_recording(end, length - 1) }
+  none
+}
+
+// "A loop must start before it ends and lie wholly within its recording, counted in whole frames."
+pub spec fn Loop.fits(self, frames: Int) -> Bool {
+  match (@start, @end) {
+    (:frame(start), some(:frame(end))) => 0 <= start < end < frames
+    (:frame(start), none) => 0 <= start < frames - 1
+    else => false
+  }
+}
