@@ -1,13 +1,17 @@
 // Finds an instrument's faults.
 import ./instruments { Instrument, Region }
+import ./midi { Midi }
 import ./recordings { Inventory }
 import ./sweep { Patch }
-import ./zones { Strike }
+import ./voices { Response, Voice }
+import ./zones { Span, Strike }
 
-pub type Fault = hole | overlap | missing_recording | bad_loop
+pub type Fault = hole | overlap | missing_recording | bad_loop | overstretched | wrong_pitch
 
 // Every kind of fault to look for, in the order that they're reported.
-pub fn faults() -> List<Fault> { [:hole, :overlap, :missing_recording, :bad_loop] }
+pub fn faults() -> List<Fault> {
+  [:hole, :overlap, :missing_recording, :bad_loop, :overstretched, :wrong_pitch]
+}
 
 // What each fault means, for one strike.
 spec fn is_faulty(
@@ -30,6 +34,12 @@ spec fn is_faulty(
     :bad_loop => any region in regions {
       is_triggered(region, strike) and has_bad_loop(region, inventory)
     }
+    :overstretched => instrument.range.has(strike) and any region in regions {
+      region.voice.sounds(strike) and is_overstretched(region, inventory, strike.key)
+    }
+    :wrong_pitch => any region in regions {
+      is_triggered(region, strike) and has_wrong_pitch(region, inventory)
+    }
   }
 }
 
@@ -50,12 +60,18 @@ pub fn find(fault: Fault, instrument: Instrument, inventory: Inventory) -> List<
     }
   }
 
-  voices = instrument.regions.map(region => region.voice)
+  playing = instrument.regions.map(region => region.voice)
   match fault {
-    :hole => sweep.find(:silent, voices.filter(voice => voice.trigger == :attack), instrument.range)
-    :overlap => sweep.find(:doubled, voices, instrument.range)
+    :hole =>
+      sweep.find(:silent, playing.filter(voice => voice.trigger == :attack), instrument.range)
+    :overlap => sweep.find(:doubled, playing, instrument.range)
     :missing_recording => find_regions(instrument, region => is_missing(region, inventory))
     :bad_loop => find_regions(instrument, region => has_bad_loop(region, inventory))
+    :overstretched => {
+      stretched = instrument.regions.flat_map(region => overstretched_parts(region, inventory))
+      sweep.find(:sounding, stretched, instrument.range)
+    }
+    :wrong_pitch => find_regions(instrument, region => has_wrong_pitch(region, inventory))
   }
 }
 
@@ -78,4 +94,42 @@ fn has_bad_loop(region: Region, inventory: Inventory) -> Bool {
 
   played = region.played_loop else return false
   played.defect(inventory.get(region.sample)?.frames) is not none
+}
+
+spec fn is_overstretched(region: Region, inventory: Inventory, key: Midi) -> Bool {
+  inventory.pitch(region.sample) is some(recorded) and region.tuning.overstretches(key, recorded)
+}
+
+// Returns the region's voice, narrowed to each key that's overstretched.
+fn overstretched_parts(region: Region, inventory: Inventory) -> List<Voice> {
+  claim every strike: Strike {
+    (any part in result { part.sounds(strike) })
+      == (region.voice.sounds(strike) and is_overstretched(region, inventory, strike.key))
+  }
+
+  recorded = inventory.pitch(region.sample) else return []
+  voice = region.voice
+  var parts = List<Voice>()
+  for key in voice.keys.span.low..voice.keys.span.high + 1 {
+    invariant every strike: Strike {
+      (any part in parts { part.sounds(strike) })
+        == (strike.key < key
+          and voice.sounds(strike)
+          and region.tuning.overstretches(strike.key, recorded))
+    }
+
+    if region.tuning.overstretches(key, recorded) {
+      parts.push(Voice {
+        ..voice,
+        keys: Response { ..voice.keys, span: Span { low: key, high: key } },
+      })
+    }
+  }
+
+  parts
+}
+
+fn has_wrong_pitch(region: Region, inventory: Inventory) -> Bool {
+  inventory.pitch(region.sample) is some(recorded)
+    and region.tuning.mistaken_root(recorded) is not none
 }

@@ -3,11 +3,12 @@ import ./input { Mistake }
 import ./loops { Loop }
 import ./midi { Midi }
 import ./opcodes { Bounds, Control, Inherited }
+import ./pitches { Semitones, Tuning }
 import ./sfz
 import ./voices { Response, Voice }
 import ./zones { Area, Span, Takes }
 
-pub data Region { line: Int, sample: Text, voice: Voice, played_loop: Loop? }
+pub data Region { line: Int, sample: Text, voice: Voice, tuning: Tuning, played_loop: Loop? }
 
 pub data Instrument {
   range: Area,
@@ -16,8 +17,9 @@ pub data Instrument {
   unchecked: Set<Text> = Set(),  // The settings that the checker has no use for, such as volume.
 }
 
-pub fn parse(text: Str) -> Instrument {
-  var control = Control {}, global = Inherited {}, master = Inherited {}, group = Inherited {}
+pub fn parse(text: Str, max_stretch: Semitones = pitches.default_max_stretch) -> Instrument {
+  defaults = Inherited { tuning: Tuning { max_stretch } }
+  var control = Control {}, global = defaults, master = defaults, group = defaults
   var instrument = Instrument { range: zones.playable }
   for section in sfz.parse(text) {
     match section.header {
@@ -29,7 +31,7 @@ pub fn parse(text: Str) -> Instrument {
         instrument.range = declared_range(control, section.line)
       }
       "global" => {
-        global = instrument.inherit(Inherited {}, section)
+        global = instrument.inherit(defaults, section)
         master = global
         group = global
       }
@@ -90,7 +92,13 @@ fn Instrument.add_region(edit self, settings: Inherited, folder: Str, line: Int)
   }
 
   sample = folder + settings.sample
-  @regions.push(Region { line, sample, voice, played_loop: settings.played_loop() })
+  @regions.push(Region {
+    line,
+    sample,
+    voice,
+    tuning: settings.tuning,
+    played_loop: settings.played_loop(),
+  })
 }
 
 fn declared_range(control: Control, line: Int) -> Area {

@@ -4,6 +4,7 @@ import io
 import system
 import ./input { Mistake }
 import ./instruments
+import ./pitches { Semitones }
 import ./recordings { Inventory }
 import ./report
 import ./rotations
@@ -11,8 +12,9 @@ import ./rotations
 // Checks sampled instruments for silent notes, doubling, broken loops and missing recordings.
 // Exits with 0 if there are no faults, 1 if there are, and 2 if something couldn't be checked.
 data Options {
-  inventory: cli.File,  // the recordings, as CSV with the columns file, frames and pitch
-  maps: Maps,           // the instruments, as SFZ files
+  inventory: cli.File,                                   // a CSV of file, frames and pitch
+  max_stretch: Semitones = pitches.default_max_stretch,  // semitones, unless the map says
+  maps: Maps,                                            // the instruments, as SFZ files
 }
 
 type Maps = List<cli.File> where it.size > 0
@@ -34,16 +36,18 @@ fn main() -> u8 {
   }
 
   var exit_code = exit_clean
-  for map in options.maps { exit_code = max(exit_code, check_map(map, inventory)) }
+  for map in options.maps {
+    exit_code = max(exit_code, check_map(map, inventory, options.max_stretch))
+  }
+
   exit_code
 }
 
-fn check_map(file: cli.File, inventory: Inventory) -> u8 {
-  checked = report.of(
-    file.text(),
-    instruments.parse(io.read_text(file.path())),
-    inventory,
-  ) catch e {
+fn check_map(file: cli.File, inventory: Inventory, max_stretch: Semitones) -> u8 {
+  checked = {
+    instrument = instruments.parse(io.read_text(file.path()), max_stretch)
+    report.of(file.text(), instrument, inventory)
+  } catch e {
     return match e {
       io.Error(error) => give_up("{error.unquoted()}")
       Mistake(mistake) => refuse(file, mistake)

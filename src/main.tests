@@ -67,3 +67,14 @@ test "nothing is checked without a usable inventory" with scenarios {
       == CommandResult { exit_code: 2, stderr: "mapcheck: good.sfz:1: no column is named file\n" }
   })
 }
+
+test "--max-stretch sets the limit where the map doesn't" with scenarios {
+  with_studio(() => {
+    wide = "<control> check_lokey=60 check_hikey=64 <global> <region> sample=a.wav"
+    write_file("wide.sfz", wide)
+    write_file("strict.sfz", "{wide} check_stretch=3")
+    expect run_command("-i studio.csv wide.sfz").exit_code == 1
+    expect run_command("-i studio.csv --max-stretch 4 wide.sfz").exit_code == 0
+    expect run_command("-i studio.csv --max-stretch 4 strict.sfz").exit_code == 1
+  })
+}

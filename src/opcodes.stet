@@ -2,6 +2,7 @@
 import ./input { Mistake }
 import ./loops { Loop }
 import ./midi { Midi }
+import ./pitches { Tuning }
 import ./sfz { Setting }
 import ./voices { Trigger }
 import ./zones { Take }
@@ -78,6 +79,7 @@ pub data Inherited {
   pedal: Bounds = Bounds {},
   seq_length: Take = 1,
   seq_position: Take = 1,
+  tuning: Tuning,
   loop_mode: LoopMode? = none,
   loop_start: loops.Point? = none,
   loop_end: loops.Point? = none,
@@ -100,9 +102,15 @@ pub fn Inherited.apply(edit self, setting: Setting) -> Bool {
     "loop_mode" | "loopmode" => @loop_mode = loop_mode(setting)
     "loop_start" | "loopstart" => @loop_start = loops.parse_point(setting.value)
     "loop_end" | "loopend" => @loop_end = loops.parse_point(setting.value)
+    "pitch_keycenter" => @tuning.root = if setting.value == "sample" { none } else { key(setting) }
+    "pitch_keytrack" => @tuning.cents_per_key = number(setting, -1200, 1200)
+    "transpose" => @tuning.transpose = number(setting, -127, 127)
+    "tune" | "pitch" => @tuning.tune = cents(setting)
+    "check_stretch" => @tuning.max_stretch = number(setting, 0, 127)
     "key" => {
       @keys.low = key(setting)
       @keys.high = @keys.low
+      @tuning.root = @keys.low
     }
     else => return @keys.apply(setting, "key", key)
       or @velocities.apply(setting, "vel", level)
@@ -140,6 +148,12 @@ fn number(setting: Setting, low: Int, high: Int) -> Int {
 
   if setting.value.to_int() is some(value) and low <= value <= high { return value }
   fail must_be(setting, "a whole number from {low} to {high}")
+}
+
+// Some editors write fractions of a cent, which are too small to matter here.
+fn cents(setting: Setting) -> pitches.Cents {
+  setting.value.to_float()?.round().to_int(-9600, 9600)
+    else fail must_be(setting, "a number from -9600 to 9600")
 }
 
 fn level(setting: Setting) -> Midi { number(setting, 0, 127) }

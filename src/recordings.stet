@@ -12,6 +12,8 @@ pub type Inventory { by_name: Map<Text, Recording> }
 
 pub fn Inventory.get(self, file: Str) -> Recording? { @by_name.get(standard_name(file)) }
 
+pub fn Inventory.pitch(self, file: Str) -> Midi? { (try @get(file)).pitch }
+
 // Maps that are written on Windows have backslashes. Case is kept, since it matters on Linux.
 fn standard_name(file: Str) -> Text {
   path = file.replace("\\", "/")

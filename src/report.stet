@@ -3,7 +3,7 @@ import printf
 import ./checks { Fault }
 import ./instruments { Instrument, Region }
 import ./loops
-import ./midi
+import ./midi { Midi }
 import ./recordings { Inventory, Recording }
 import ./zones { Area, Span, Takes, Zone }
 
@@ -31,7 +31,9 @@ fn Report.add_faults(edit self, fault: Fault, instrument: Instrument, inventory:
     @add_line("  {title(fault)}: {describe_zone(patch.zone)}")
     for index in patch.regions.keys().sorted() {
       region = instrument.regions[index]
-      @add_line("    line {region.line}: {explain(fault, region, inventory.get(region.sample))}")
+      @add_line(
+        "    line {region.line}: {explain(fault, patch.zone, region, inventory.get(region.sample))}"
+      )
     }
   }
 }
@@ -49,10 +51,12 @@ fn title(fault: Fault) -> Text {
     :overlap => "overlap"
     :missing_recording => "missing recording"
     :bad_loop => "bad loop"
+    :overstretched => "overstretched"
+    :wrong_pitch => "wrong pitch"
   }
 }
 
-fn explain(fault: Fault, region: Region, recording: Recording?) -> Text {
+fn explain(fault: Fault, zone: Zone, region: Region, recording: Recording?) -> Text {
   sample = region.sample
   match fault {
     :hole | :overlap => sample
@@ -63,7 +67,28 @@ fn explain(fault: Fault, region: Region, recording: Recording?) -> Text {
       defect = played.defect(recording?.frames) else panic("a bad loop has a defect")
       "{sample} {describe_defect(defect)}"
     }
+    :overstretched => "{sample} {describe_stretch(region, zone.area.keys, pitch_of(recording))}"
+    :wrong_pitch => {
+      root = region.tuning.root else panic("a mistaken root is one that the map chose")
+      "{sample} is recorded at {describe_key(pitch_of(recording))}, but mapped as {describe_key(root)}"
+    }
   }
+}
+
+fn pitch_of(recording: Recording?) -> Midi {
+  if recording is some(found) and found.pitch is some(pitch) { return pitch }
+  panic("only a recording with a pitch has faults of pitch")
+}
+
+// The worst stretch is at one end of the keys that the region shares with the fault.
+fn describe_stretch(region: Region, keys: Span, recorded: Midi) -> Text {
+  own = region.voice.keys.span
+  lowest = region.tuning.stretch(max(keys.low, own.low), recorded)
+  highest = region.tuning.stretch(min(keys.high, own.high), recorded)
+  worst = if lowest.abs() > highest.abs() { lowest } else { highest }
+  distance =
+    "{worst.abs().with_noun("semitone", "semitones")} {if worst < 0 { "below" } else { "above" }}"
+  "reaches {distance} its {midi.key_name(recorded)}, and the limit is {region.tuning.max_stretch}"
 }
 
 fn describe_defect(defect: loops.Defect) -> Text {
@@ -89,8 +114,10 @@ fn describe_area(area: Area) -> Text {
   text
 }
 
+fn describe_key(key: Midi) -> Text { "{midi.key_name(key)} ({key})" }
+
 fn describe_keys(keys: Span) -> Text {
-  if keys.low == keys.high { return "key {midi.key_name(keys.low)} ({keys.low})" }
+  if keys.low == keys.high { return "key {describe_key(keys.low)}" }
   "keys {midi.key_name(keys.low)} to {midi.key_name(keys.high)} ({keys.low}-{keys.high})"
 }
 

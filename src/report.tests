@@ -1,4 +1,11 @@
-const studio = "file,frames,pitch\na.wav,1000,C4\nb.wav,500,C4\nempty.wav,0,C4"
+const studio = """
+  file,frames,pitch
+  a.wav,1000,
+  b.wav,500,
+  empty.wav,0,
+  c4.wav,1000,C4
+  f4.wav,1000,F4
+  """
 
 // Returns the report's lines about faults, for a map of the keys C4 to D4.
 fn faults_in(map: Str) -> Text {
@@ -100,4 +107,28 @@ test "an inherited loop is judged against each region's own recording" {
         line 5: a.wav loops from frame -1, but its first frame is 0
         line 6: a.wav loops at "20.5", which isn't a whole frame number
       """
+}
+
+test "overstretched keys merge across regions, within the declared range" {
+  expect faults_in("""
+    <region> sample=c4.wav hikey=61 check_stretch=0 tune=-2.5
+    <region> sample=f4.wav lokey=62 pitch_keycenter=sample transpose=-1
+    """)
+    == """
+      overstretched: keys C#4 to D4 (61-62), velocity 1-127
+        line 1: c4.wav reaches 1 semitone above its C4, and the limit is 0
+        line 2: f4.wav reaches 4 semitones below its F4, and the limit is 3
+      """
+}
+
+test "noises and fixed pitches aren't overstretched" {
+  expect faults_in("<region> sample=a.wav pitch_keycenter=0") == ""
+  expect faults_in("<region> sample=f4.wav pitch_keycenter=f4 pitch_keytrack=0") == ""
+}
+
+test "a recording that's mapped as another pitch is reported" {
+  expect faults_in("<region> sample=c4.wav hikey=61\n<region> sample=f4.wav key=62") == """
+    wrong pitch: key D4 (62), velocity 1-127
+      line 2: f4.wav is recorded at F4 (65), but mapped as D4 (62)
+    """
 }

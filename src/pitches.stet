@@ -1,0 +1,45 @@
+// How far a region moves its recording from the pitch that it was recorded at.
+import ./midi { Midi }
+
+pub type Semitones = Int where 0 <= it <= 127
+
+// These limits are SFZ's.
+pub type Transpose = Int where -127 <= it <= 127
+pub type Cents = Int where -9600 <= it <= 9600
+pub type CentsPerKey = Int where -1200 <= it <= 1200
+
+pub const default_max_stretch: Semitones = 3
+
+// `root` is the key that plays the recording unchanged, or none to take that from the recording.
+pub data Tuning {
+  root: Midi? = 60,
+  transpose: Transpose = 0,
+  tune: Cents = 0,
+  cents_per_key: CentsPerKey = 100,
+  max_stretch: Semitones = default_max_stretch,
+}
+
+// Half a semitone rounds toward zero, so that fine tuning doesn't tip a key over its limit.
+fn nearest_semitone(cents: Int) -> Int { cents.sign() * ((cents.abs() + 49) / 100) }
+
+// Returns how many semitones the recording is raised on this key.
+pub fn Tuning.stretch(self, key: Midi, recorded: Midi) -> Int {
+  nearest_semitone((key - (@root else recorded)) * @cents_per_key + @transpose * 100 + @tune)
+}
+
+pub fn Tuning.overstretches(self, key: Midi, recorded: Midi) -> Bool {
+  // On an ordinary region, these are exactly the keys that are too far from the recorded pitch.
+  claim if (@root else recorded) == recorded and @cents_per_key == 100 and -50 < @tune < 50 {
+    result == not (recorded - @max_stretch <= key + @transpose <= recorded + @max_stretch)
+  }
+
+  @stretch(key, recorded).abs() > @max_stretch
+}
+
+// Returns the root if the map takes the recording for another pitch than it has, so that it plays
+// out of tune. Transposing may make up the difference, and a fixed pitch makes no use of its root.
+pub fn Tuning.mistaken_root(self, recorded: Midi) -> Midi? {
+  root = try @root
+  is_in_tune = root == recorded or root == recorded + @stretch(root, recorded)
+  if is_in_tune or @cents_per_key == 0 { none } else { root }
+}
