@@ -4,13 +4,23 @@ import ./midi { Midi }
 import ./recordings { Inventory }
 import ./sweep { Patch }
 import ./voices { Response, Voice }
-import ./zones { Span, Strike }
+import ./zones { Area, Span, Strike }
 
-pub type Fault = hole | overlap | missing_recording | bad_loop | overstretched | wrong_pitch
+pub type Fault =
+  | hole
+  | hole_in_layer(Size)  // Without this, a layer of hammer noise would hide every missing string.
+  | overlap
+  | missing_recording
+  | bad_loop
+  | overstretched
+  | wrong_pitch
 
 // Every kind of fault to look for, in the order that they're reported.
-pub fn faults() -> List<Fault> {
-  [:hole, :overlap, :missing_recording, :bad_loop, :overstretched, :wrong_pitch]
+pub fn faults(instrument: Instrument) -> List<Fault> {
+  var kinds: List<Fault> = [:hole]
+  for layer in 0..instrument.layers.size { kinds.push(:hole_in_layer(layer)) }
+  kinds.extend([:overlap, :missing_recording, :bad_loop, :overstretched, :wrong_pitch])
+  kinds
 }
 
 // What each fault means, for one strike.
@@ -22,9 +32,14 @@ spec fn is_faulty(
 ) -> Bool {
   regions = instrument.regions
   match fault {
-    :hole => instrument.range.has(strike) and every region in regions {
-      not (region.voice.trigger == :attack and region.voice.sounds(strike))
-    }
+    :hole => instrument.range.has(strike)
+      and every region in regions { not starts_note(region, strike) }
+    :hole_in_layer(layer) => layer_extent(instrument, layer) is some(extent)
+      and extent.has(strike)
+      and (any region in regions { starts_note(region, strike) })
+      and every region in regions {
+        region.voice.layer != layer or not starts_note(region, strike)
+      }
     :overlap => instrument.range.has(strike) and any region in regions {
       any other in regions { region.voice.doubles(other.voice, strike) }
     }
@@ -41,6 +56,10 @@ spec fn is_faulty(
       is_triggered(region, strike) and has_wrong_pitch(region, inventory)
     }
   }
+}
+
+spec fn starts_note(region: Region, strike: Strike) -> Bool {
+  region.voice.trigger == :attack and region.voice.sounds(strike)
 }
 
 spec fn is_triggered(region: Region, strike: Strike) -> Bool {
@@ -61,9 +80,13 @@ pub fn find(fault: Fault, instrument: Instrument, inventory: Inventory) -> List<
   }
 
   playing = instrument.regions.map(region => region.voice)
+  attacks = playing.filter(voice => voice.trigger == :attack)
   match fault {
-    :hole =>
-      sweep.find(:silent, playing.filter(voice => voice.trigger == :attack), instrument.range)
+    :hole => sweep.find(:silent, attacks, instrument.range)
+    :hole_in_layer(layer) => {
+      extent = layer_extent(instrument, layer) else return []
+      sweep.find(:lacks_layer(layer), attacks, extent)
+    }
     :overlap => sweep.find(:doubled, playing, instrument.range)
     :missing_recording => find_regions(instrument, region => is_missing(region, inventory))
     :bad_loop => find_regions(instrument, region => has_bad_loop(region, inventory))
@@ -73,6 +96,18 @@ pub fn find(fault: Fault, instrument: Instrument, inventory: Inventory) -> List<
     }
     :wrong_pitch => find_regions(instrument, region => has_wrong_pitch(region, inventory))
   }
+}
+
+// A layer may cover just part of the declared range, as resonance does with the pedal down.
+fn layer_extent(instrument: Instrument, layer: Size) -> Area? {
+  var extent: Area? = none
+  for region in instrument.regions {
+    if region.voice.layer != layer or region.voice.trigger != :attack { continue }
+    part = region.voice.audible_part(instrument.range) else continue
+    extent = part.hull(extent else part)
+  }
+
+  extent
 }
 
 // A broken region is a fault wherever it's triggered, even outside the declared range.

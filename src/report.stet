@@ -13,7 +13,7 @@ pub fn of(name: Str, instrument: Instrument, inventory: Inventory) -> Report {
   var report = Report {}
   regions = instrument.regions.size.with_noun("region", "regions")
   report.add_line("{name}: {regions}, checked on {describe_area(instrument.range)}")
-  for fault in checks.faults() { report.add_faults(fault, instrument, inventory) }
+  for fault in checks.faults(instrument) { report.add_faults(fault, instrument, inventory) }
   if not instrument.unchecked.is_empty() {
     report.add_line("  not checked: {instrument.unchecked.keys().sorted().join(", ")}")
   }
@@ -28,7 +28,7 @@ pub fn of(name: Str, instrument: Instrument, inventory: Inventory) -> Report {
 fn Report.add_faults(edit self, fault: Fault, instrument: Instrument, inventory: Inventory) {
   for patch in checks.find(fault, instrument, inventory).sorted_by(patch => position(patch.zone)) {
     @fault_count += 1
-    @add_line("  {title(fault)}: {describe_zone(patch.zone)}")
+    @add_line("  {title(fault, instrument)}: {describe_zone(patch.zone)}")
     for index in patch.regions.keys().sorted() {
       region = instrument.regions[index]
       @add_line(
@@ -45,9 +45,10 @@ fn position(zone: Zone) -> (Int, Int, Int, Int) {
   (zone.area.keys.low, zone.area.velocities.low, zone.area.pedal.low, zone.takes.first)
 }
 
-fn title(fault: Fault) -> Text {
+fn title(fault: Fault, instrument: Instrument) -> Text {
   match fault {
     :hole => "hole"
+    :hole_in_layer(layer) => "hole in layer {instrument.layers[layer]}"
     :overlap => "overlap"
     :missing_recording => "missing recording"
     :bad_loop => "bad loop"
@@ -59,7 +60,7 @@ fn title(fault: Fault) -> Text {
 fn explain(fault: Fault, zone: Zone, region: Region, recording: Recording?) -> Text {
   sample = region.sample
   match fault {
-    :hole | :overlap => sample
+    :hole | :hole_in_layer(_) | :overlap => sample
     :missing_recording if recording is none => "{sample} isn't in the inventory"
     :missing_recording => "{sample} has no frames"
     :bad_loop => {

@@ -132,3 +132,25 @@ test "a recording that's mapped as another pitch is reported" {
       line 2: f4.wav is recorded at F4 (65), but mapped as D4 (62)
     """
 }
+
+test "one layer doesn't hide a hole in another" {
+  expect faults_in("""
+    <region> sample=a.wav key=60
+    <region> sample=a.wav key=62
+    <region> sample=b.wav check_layer=hammers
+    """)
+    == "hole in layer main: key C#4 (61), velocity 1-127"
+}
+
+test "a layer may cover only part of the range" {
+  limit = each("locc64=64", "hikey=60", "lovel=100", "xfin_lovel=60 xfin_hivel=100", "key=90")
+  expect faults_in("<region> sample=a.wav <region> sample=b.wav check_layer=extra {limit}") == ""
+}
+
+test "a hole in every layer is reported once" {
+  expect faults_in("""
+    <group> sample=a.wav <region> key=60 <region> key=62
+    <group> sample=b.wav check_layer=room <region> key=60 <region> key=62
+    """)
+    == "hole: key C#4 (61), velocity 1-127"
+}

@@ -62,7 +62,7 @@ pub fn find(condition: Condition, playing: [Voice], area: Area) -> List<Patch>
     }
   }
 
-  nearby = playing.filter(voice => voice.reaches(area))
+  nearby = playing.filter(voice => voice.audible_part(area) is not none)
   axis = changing_axis(nearby, area) else return find_in_steady_area(condition, nearby, area)
   (lower, upper) = area.halves(axis)
   merge(find(condition, nearby, lower), find(condition, nearby, upper), axis)

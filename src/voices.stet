@@ -25,8 +25,9 @@ fn Response.is_audible(self, value: Midi) -> Bool {
   @lowest_audible() <= value <= @highest_audible()
 }
 
-fn Response.reaches(self, span: Span) -> Bool {
-  max(@lowest_audible(), span.low) <= min(@highest_audible(), span.high)
+fn Response.audible_part(self, span: Span) -> Span? {
+  (low, high) = (max(@lowest_audible(), span.low), min(@highest_audible(), span.high))
+  if low <= high { Span { low, high } } else { none }
 }
 
 // Whether `low..=high` begins or ends partway through the span.
@@ -93,12 +94,17 @@ pub fn Voice.without_fades(self) -> Voice {
   }
 }
 
-pub fn Voice.reaches(self, area: Area) -> Bool {
+// Returns the part of the area where the voice sounds on some take.
+pub fn Voice.audible_part(self, area: Area) -> Area? {
   claim every strike: Strike {
-    if area.has(strike) and @sounds(strike) { result }
+    if area.has(strike) and @sounds(strike) { result is some(part) and part.has(strike) }
   }
 
-  @keys.reaches(area.keys) and @velocities.reaches(area.velocities) and @pedal.reaches(area.pedal)
+  Area {
+    keys: try @keys.audible_part(area.keys),
+    velocities: try @velocities.audible_part(area.velocities),
+    pedal: try @pedal.audible_part(area.pedal),
+  }
 }
 
 fn Voice.crossfades(self, other: Voice, strike: Strike) -> Bool {

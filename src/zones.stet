@@ -14,7 +14,9 @@ pub const full_span = Span { low: 0, high: 127 }
 
 pub fn Span.has(self, value: Midi) -> Bool { @low <= value <= @high }
 
-pub fn Span.meets(self, other: Span) -> Bool { @low <= other.high and other.low <= @high }
+fn Span.hull(self, other: Span) -> Span {
+  Span { low: min(@low, other.low), high: max(@high, other.high) }
+}
 
 // The takes from `first` to `last`, each time around a rotation of `cycle` takes.
 pub data Takes { first: Take, last: Take, cycle: Take } where first <= last <= cycle
@@ -52,6 +54,15 @@ pub fn Area.with_span(self, axis: Axis, span: Span) -> Area {
     :key => Area { ..self, keys: span }
     :pedal => Area { ..self, pedal: span }
     :velocity => Area { ..self, velocities: span }
+  }
+}
+
+// The smallest area that holds both.
+pub fn Area.hull(self, other: Area) -> Area {
+  Area {
+    keys: @keys.hull(other.keys),
+    velocities: @velocities.hull(other.velocities),
+    pedal: @pedal.hull(other.pedal),
   }
 }
 
