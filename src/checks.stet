@@ -135,7 +135,7 @@ spec fn is_overstretched(region: Region, inventory: Inventory, key: Midi) -> Boo
   inventory.pitch(region.sample) is some(recorded) and region.tuning.overstretches(key, recorded)
 }
 
-// Returns the region's voice, narrowed to each key that's overstretched.
+// Returns the region's voice, narrowed to each run of overstretched keys.
 fn overstretched_parts(region: Region, inventory: Inventory) -> List<Voice> {
   claim every strike: Strike {
     (any part in result { part.sounds(strike) })
@@ -144,24 +144,8 @@ fn overstretched_parts(region: Region, inventory: Inventory) -> List<Voice> {
 
   recorded = inventory.pitch(region.sample) else return []
   voice = region.voice
-  var parts = List<Voice>()
-  for key in voice.keys.span.low..voice.keys.span.high + 1 {
-    invariant every strike: Strike {
-      (any part in parts { part.sounds(strike) })
-        == (strike.key < key
-          and voice.sounds(strike)
-          and region.tuning.overstretches(strike.key, recorded))
-    }
-
-    if region.tuning.overstretches(key, recorded) {
-      parts.push(Voice {
-        ..voice,
-        keys: Response { ..voice.keys, span: Span { low: key, high: key } },
-      })
-    }
-  }
-
-  parts
+  runs = region.tuning.overstretched_runs(voice.keys.span, recorded)
+  runs.map(span => Voice { ..voice, keys: Response { ..voice.keys, span } })
 }
 
 fn has_wrong_pitch(region: Region, inventory: Inventory) -> Bool {

@@ -1,5 +1,6 @@
 // How far a region moves its recording from the pitch that it was recorded at.
 import ./midi { Midi }
+import ./zones { Span }
 
 pub type Semitones = Int where 0 <= it <= 127
 
@@ -34,6 +35,36 @@ pub fn Tuning.overstretches(self, key: Midi, recorded: Midi) -> Bool {
   }
 
   @stretch(key, recorded).abs() > @max_stretch
+}
+
+// Returns each run of overstretched keys among `keys`.
+pub fn Tuning.overstretched_runs(self, keys: Span, recorded: Midi) -> List<Span> {
+  claim every key: Midi {
+    (any run in result { run.has(key) }) == (keys.has(key) and @overstretches(key, recorded))
+  }
+
+  var runs = List<Span>(), first: Int = keys.low
+  for key in keys.low..keys.high + 1 {
+    invariant keys.low <= first <= key
+    invariant first == key or (key <= keys.high and @overstretches(key, recorded))
+    invariant every open: Midi {
+      if first <= open < key { @overstretches(open, recorded) }
+    }
+
+    invariant every done: Midi {
+      (any run in runs { run.has(done) })
+        == (keys.low <= done < first and @overstretches(done, recorded))
+    }
+
+    if @overstretches(key, recorded) {
+      if key < keys.high and @overstretches(key + 1, recorded) { continue }
+      runs.push(Span { low: first, high: key })
+    }
+
+    first = key + 1
+  }
+
+  runs
 }
 
 // Returns the root if the map takes the recording for another pitch than it has, so that it plays

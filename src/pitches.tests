@@ -21,3 +21,8 @@ test "a root is mistaken only if it puts the recording out of tune" {
   expect Tuning { root: none }.mistaken_root(62) is none
   expect Tuning { cents_per_key: 0 }.mistaken_root(62) is none
 }
+
+test "overstretched keys come in a run on each side of the root" {
+  expect Tuning {}.overstretched_runs(zones.full_span, 60)
+    == [Span { low: 0, high: 56 }, Span { low: 64, high: 127 }]
+}
