@@ -63,12 +63,7 @@ spec fn starts_note(region: Region, strike: Strike) -> Bool {
 }
 
 spec fn is_triggered(region: Region, strike: Strike) -> Bool {
-  voice = region.voice
-  zones.playable.has(strike)
-    and voice.keys.span.has(strike.key)
-    and voice.velocities.span.has(strike.velocity)
-    and voice.pedal.span.has(strike.pedal)
-    and voice.takes.has(strike.turn)
+  zones.playable.has(strike) and region.voice.is_triggered(strike)
 }
 
 pub fn find(fault: Fault, instrument: Instrument, inventory: Inventory) -> List<Patch> {

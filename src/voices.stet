@@ -19,6 +19,7 @@ fn Response.highest_audible(self) -> Int {
 
 fn Response.is_audible(self, value: Midi) -> Bool {
   claim if result { @span.has(value) }
+  claim if @fade_in is none and @fade_out is none { result == @span.has(value) }
   claim if @fade_in is some(fade) and value <= fade.low < fade.high { not result }
   claim if @fade_out is some(fade) and fade.low < fade.high <= value { not result }
 
@@ -75,6 +76,14 @@ pub fn Voice.response(self, axis: Axis) -> Response {
     :pedal => @pedal
     :velocity => @velocities
   }
+}
+
+// Whether the strike starts the region, even if a fade then silences it.
+pub spec fn Voice.is_triggered(self, strike: Strike) -> Bool {
+  @keys.span.has(strike.key)
+    and @velocities.span.has(strike.velocity)
+    and @pedal.span.has(strike.pedal)
+    and @takes.has(strike.turn)
 }
 
 pub fn Voice.sounds(self, strike: Strike) -> Bool {
@@ -141,4 +150,11 @@ pub proof fn matching_fades_never_double(lower: Voice, upper: Voice, axis: Axis,
   claim every strike: Strike {
     not lower.doubles(upper, strike) and not upper.doubles(lower, strike)
   }
+}
+
+// Where the map declares no layer and no fade, nothing excuses two regions that share a strike.
+pub proof fn undeclared_overlaps_always_double(one: Voice, other: Voice, strike: Strike) {
+  require one.region != other.region, one.layer == other.layer, one.trigger == other.trigger
+  require one == one.without_fades(), other == other.without_fades()
+  claim one.doubles(other, strike) == (one.is_triggered(strike) and other.is_triggered(strike))
 }
