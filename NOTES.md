@@ -4,6 +4,8 @@
 - **Which formats?** SPEC.md names none. Maps are SFZ, the usual text format with inherited groups, and the inventory is CSV.
 - **Is a loop's end its last frame, or the one after?** Its last, as in SFZ. So a recording of 1,000 frames allows `loop_end=999`, and not 1000.
 - **How far is overstretched?** More than 3 semitones, unless the map or the command line says otherwise.
+- **Must each layer be complete?** Only between its own lowest and highest key, velocity and pedal position, and there on every take. So a layer that stops short isn't a fault while another still sounds. Give the parts of a deliberately sparse layer different names.
+- **May a map be refused for its takes?** It is if the rotations on one note need over a million strikes to repeat together, as lengths of 97, 98, 99 and 100 do. SPEC.md gives no such limit.
 
 ## Rules that must always hold
 1. Every silent note in the declared range is reported, at any strength, pedal position and take, and a note that sounds is never called a hole.
@@ -13,3 +15,19 @@
 5. Every missing recording and every overstretched key is reported.
 6. Merging faults into ranges never hides a fault, and never blames a healthy note.
 7. A map that the checker can't understand is never called clean.
+
+## Other rules
+- All 128 pedal positions are checked. The report calls 0 to 63 "up" and 64 to 127 "down".
+- All rotations on a note start together and advance on every strike, so rotations of 2 and 3 make 6 takes.
+- A fade is silent at its outer end, so two fades that only touch there leave a hole.
+- A crossfade needs one region fading out and another fading in on the same axis, and excuses just the strikes inside either fade.
+- A release sample fills no hole, and can only double another release sample.
+- Holes, overlaps and stretch are checked inside the declared range. Missing recordings, loops and wrong pitches are checked in every region.
+- A recording of 0 frames counts as missing. A missing recording isn't also reported as a hole.
+- File names match in their own case only. A backslash counts as a slash, and `./` and doubled slashes are ignored, but `..` isn't resolved.
+- Stretch includes `transpose` and `tune`, and is rounded to the nearest semitone.
+- A pitch is wrong if the region's key center, which is C4 by default, isn't the inventory's pitch, unless `transpose` and `tune` make up the difference or `pitch_keytrack` is 0.
+- A loop with no start begins at frame 0, and one with no end runs to the last frame. Loop points aren't checked under `no_loop` or `one_shot`.
+- A region with no sample, a backward range, `hivel=0` or a take beyond its rotation gets the map refused, with its line. So does `end=-1`, which mutes a region.
+- An inventory that lists a file twice is refused.
+- If a map declares its range twice, the later setting holds for the whole map.

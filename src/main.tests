@@ -78,3 +78,16 @@ test "--max-stretch sets the limit where the map doesn't" with scenarios {
     expect run_command("-i studio.csv --max-stretch 4 strict.sfz").exit_code == 1
   })
 }
+
+const example_map: [u8] = embed "../example/piano.sfz"
+const example_inventory: [u8] = embed "../example/recordings.csv"
+const example_report: [u8] = embed "../example/report.txt"
+
+test "the README's example" with scenarios {
+  with_studio(() => {
+    write_file("example/piano.sfz", example_map)
+    write_file("example/recordings.csv", example_inventory)
+    expect run_command("-i example/recordings.csv example/piano.sfz")
+      == CommandResult { exit_code: 1, stdout: example_report.utf8_lossy() }
+  })
+}
