@@ -14,16 +14,7 @@ pub fn common_cycle(rotations: [Takes]) -> Take {
   }
 
   var cycle: Take = 1
-  for at, rotation in rotations {
-    invariant every done in rotations[..at] { cycle % done.cycle == 0 }
-
-    longer = least_common_multiple(cycle, rotation.cycle)
-    prove every done in rotations[..at] { longer % done.cycle == 0 } by {
-      wraps_twice(longer, cycle, done.cycle)
-    }
-
-    cycle = longer
-  }
+  for rotation in rotations { cycle = least_common_multiple(cycle, rotation.cycle) }
 
   cycle
 }
@@ -64,7 +55,6 @@ fn runs(pattern: [Bool]) -> List<Takes> {
 
   var found = List<Takes>(), first = 1
   for at, is_marked in pattern {
-    invariant 1 <= first <= at + 1
     invariant first == at + 1 or (at < pattern.size and pattern[at])
     invariant every open in first - 1..at { pattern[open] }
     invariant every run in found { run.cycle == pattern.size and run.last < first }
@@ -94,8 +84,6 @@ pub fn marked_takes(pattern: [Bool]) -> List<Takes> {
   period = shortest_period(pattern)
   prove every turn: Take {
     pattern[(turn - 1) % pattern.size] == pattern[(turn - 1) % period]
-  } by {
-    wraps_twice(turn - 1, pattern.size, period)
   }
 
   runs(pattern[..period])

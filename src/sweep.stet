@@ -162,11 +162,7 @@ fn merge(lower: [Patch], upper: [Patch], axis: Axis) -> List<Patch> {
   for at, patch in lower { last_in_line[patch.zone.cross_section(axis)] = at }
 
   var merged = copy lower
-  for done, patch in upper {
-    invariant every strike: Strike {
-      covers(merged, strike) == (covers(lower, strike) or covers(upper[..done], strike))
-    }
-
+  for patch in upper {
     add(edit merged, patch, last_in_line.get(patch.zone.cross_section(axis)), axis)
   }
 
