@@ -49,8 +49,8 @@ Proved, for any regions that were read from a map that isn't refused:
 - The ranges found as holes hold exactly the strikes in the declared range on which no note sounds, at every pedal position and however long the takes rotate.
 - Likewise, the ranges found for each other fault hold every strike that has it, and no other.
 - Two regions with the same layer and trigger and no fades always overlap where they share a strike. So do a region and its copy wherever they sound, whatever their fades.
-- Regions in different layers never overlap, and nor do two that crossfade over the same range.
+- Regions in different layers never overlap, and nor do two where one fades out across the same two or more values as the other fades in, with any second fade on its far side.
 - A loop in a listed recording passes exactly if its points are whole frames, it starts before it ends, and it lies within the recording.
 - On a region that's mapped at its recorded pitch, moves a semitone a key and is tuned by under 50 cents, a key is overstretched exactly if it plays further from that pitch than the limit.
 
-Only tested: reading the files and inheriting settings, matching file names, the rules for fades that don't line up, for other tunings and for wrong pitches, how far a layer extends, that ranges are fully merged, which lines are blamed, and printing the report.
+Only tested: reading the files and inheriting settings, looking recordings up in the inventory, that a region is audible inside its fade, the rules for fades that don't line up, for other tunings and for wrong pitches, how far a layer extends, that ranges are fully merged, which lines are blamed, and printing the report.
