@@ -3,6 +3,7 @@
 ## Open questions
 - **Which formats?** SPEC.md names none. Maps are SFZ, the usual text format with inherited groups, and the inventory is CSV.
 - **Is a loop's end its last frame, or the one after?** Its last, as in SFZ. So a recording of 1,000 frames allows `loop_end=999`, and not 1000.
+- **Must a loop also lie between `offset` and `end`?** No. It's judged against the whole recording, as SPEC.md says.
 - **How far is overstretched?** More than 3 semitones, unless the map or the command line says otherwise.
 - **Must each layer be complete?** Only between its own lowest and highest key, velocity and pedal position, and there on every take. So a layer that stops short isn't a fault while another still sounds. Give the parts of a deliberately sparse layer different names.
 - **May a map be refused for its takes?** It is if the rotations on one note need over a million strikes to repeat together, as lengths of 97, 98, 99 and 100 do. SPEC.md gives no such limit.
@@ -22,12 +23,12 @@
 - A fade is silent at its outer end, so two fades that only touch there leave a hole.
 - A crossfade needs one region fading out and another fading in on the same axis, and excuses just the strikes inside either fade.
 - A release sample fills no hole, and can only double another release sample.
-- Holes, overlaps and stretch are checked inside the declared range. Missing recordings, loops and wrong pitches are checked in every region.
-- A recording of 0 frames counts as missing. A missing recording isn't also reported as a hole.
+- Holes, overlaps and stretch are checked inside the declared range. Missing recordings, offsets, loops and wrong pitches are checked in every region.
+- A recording of 0 frames counts as missing. Neither a missing recording nor a region with nothing to play is also reported as a hole.
 - File names match in their own case only. A backslash counts as a slash, and `./` and doubled slashes are ignored, but `..` isn't resolved.
 - Stretch includes `transpose` and `tune`, and is rounded to the nearest semitone.
 - A pitch is wrong if the region's key center, which is C4 by default, isn't the inventory's pitch, unless `transpose` and `tune` make up the difference or `pitch_keytrack` is 0.
 - A loop with no start begins at frame 0, and one with no end runs to the last frame. Loop points aren't checked under `no_loop` or `one_shot`.
-- A region with no sample, a backward range, `hivel=0` or a take beyond its rotation gets the map refused, with its line. So does `end=-1`, which mutes a region.
+- A region with no sample, a backward range, `hivel=0` or a take beyond its rotation gets the map refused, with its line. So does an `end` that isn't after the `offset`, such as `end=-1`, which mutes a region.
 - An inventory that lists a file twice is refused.
 - If a map declares its range twice, the later setting holds for the whole map.

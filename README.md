@@ -33,6 +33,7 @@ Maps are SFZ. A `<region>` inherits from its `<group>`, `<master>` and `<global>
 |-|-|
 | The range that must sound, under `<control>` | `check_lokey` `check_hikey` `check_lovel` `check_hivel`. All of MIDI by default |
 | The recording | `sample`, and `default_path` under `<control>` |
+| The part that's played | `offset` `end`. A region whose `offset` is beyond its recording is reported as having nothing to play |
 | Keys, strength and pedal | `key` `lokey` `hikey` `lovel` `hivel` `locc64` `hicc64` |
 | Rotating takes | `seq_length` `seq_position` |
 | Layers | `check_layer=NAME`, which is `main` by default. Regions in different layers may sound together |

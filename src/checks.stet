@@ -11,6 +11,7 @@ pub type Fault =
   | hole_in_layer(Size)  // Without this, a layer of hammer noise would hide every missing string.
   | overlap
   | missing_recording
+  | nothing_to_play
   | bad_loop
   | overstretched
   | wrong_pitch
@@ -19,7 +20,14 @@ pub type Fault =
 pub fn faults(instrument: Instrument) -> List<Fault> {
   var kinds: List<Fault> = [:hole]
   for layer in 0..instrument.layers.size { kinds.push(:hole_in_layer(layer)) }
-  kinds.extend([:overlap, :missing_recording, :bad_loop, :overstretched, :wrong_pitch])
+  kinds.extend([
+    :overlap,
+    :missing_recording,
+    :nothing_to_play,
+    :bad_loop,
+    :overstretched,
+    :wrong_pitch,
+  ])
   kinds
 }
 
@@ -45,6 +53,11 @@ spec fn is_faulty(
     }
     :missing_recording => any region in regions {
       is_triggered(region, strike) and is_missing(region, inventory)
+    }
+    :nothing_to_play => any region in regions {
+      is_triggered(region, strike)
+        and inventory.get(region.sample) is some(recording)
+        and 0 < recording.frames <= region.offset
     }
     :bad_loop => any region in regions {
       is_triggered(region, strike) and has_bad_loop(region, inventory)
@@ -84,6 +97,7 @@ pub fn find(fault: Fault, instrument: Instrument, inventory: Inventory) -> List<
     }
     :overlap => sweep.find(:doubled, playing, instrument.range)
     :missing_recording => find_regions(instrument, region => is_missing(region, inventory))
+    :nothing_to_play => find_regions(instrument, region => starts_too_late(region, inventory))
     :bad_loop => find_regions(instrument, region => has_bad_loop(region, inventory))
     :overstretched => {
       stretched = instrument.regions.flat_map(region => overstretched_parts(region, inventory))
@@ -115,6 +129,11 @@ fn find_regions(instrument: Instrument, is_broken: fn(Region) -> Bool) -> List<P
 fn is_missing(region: Region, inventory: Inventory) -> Bool {
   recording = inventory.get(region.sample) else return true
   recording.frames == 0
+}
+
+fn starts_too_late(region: Region, inventory: Inventory) -> Bool {
+  recording = inventory.get(region.sample) else return false
+  not is_missing(region, inventory) and region.offset >= recording.frames
 }
 
 fn has_bad_loop(region: Region, inventory: Inventory) -> Bool {

@@ -4,11 +4,19 @@ import ./loops { Loop }
 import ./midi { Midi }
 import ./opcodes { Bounds, Control, Inherited }
 import ./pitches { Semitones, Tuning }
+import ./recordings { Frames }
 import ./sfz
 import ./voices { Response, Voice }
 import ./zones { Area, Span, Takes }
 
-pub data Region { line: Int, sample: Text, voice: Voice, tuning: Tuning, played_loop: Loop? }
+pub data Region {
+  line: Int,
+  sample: Text,
+  voice: Voice,
+  tuning: Tuning,
+  offset: Frames,  // The first frame that's played.
+  played_loop: Loop?,
+}
 
 pub data Instrument {
   range: Area,
@@ -78,6 +86,10 @@ fn Instrument.add_region(edit self, settings: Inherited, folder: Str, line: Int)
     fail Mistake { line, message: "seq_position={position} is above seq_length={cycle}" }
   }
 
+  if settings.end is some(end) and settings.offset >= end {
+    fail Mistake { line, message: "offset={settings.offset} isn't before end={end}" }
+  }
+
   layer = @layers.find(settings.layer) else @layers.size
   if layer == @layers.size { @layers.push(settings.layer) }
 
@@ -97,6 +109,7 @@ fn Instrument.add_region(edit self, settings: Inherited, folder: Str, line: Int)
     sample,
     voice,
     tuning: settings.tuning,
+    offset: settings.offset,
     played_loop: settings.played_loop(),
   })
 }

@@ -46,8 +46,8 @@ test "the range is all of MIDI unless the map declares one" {
 }
 
 test "settings that don't choose regions are listed as unchecked" {
-  expect parse("<group> volume=-3 hikye=60 volume=1 end=900 <curve> v000=0").unchecked.keys()
-    == ["volume", "hikye", "end", "<curve>"]
+  expect parse("<group> volume=-3 hikye=60 volume=1 <curve> v000=0").unchecked.keys()
+    == ["volume", "hikye", "<curve>"]
 }
 
 test "a setting that could change the verdict is refused" {
@@ -57,11 +57,22 @@ test "a setting that could change the verdict is refused" {
     "sw_last=24",
     "on_locc64=1",
     "xfin_locc1=0",
-    "end=-1",
     "check_layre=a",
     "check_lokey=21",
   )
   expect refusal("<group>\n{setting}") == "2: {setting} isn't supported under <group>"
+}
+
+test "an end that mutes a region is refused, however it's written" {
+  end = each("-1", "0", "-1.0", "0.0", "-1e0", "0.5", "")
+  expect refusal("<group>\nend={end}") == "2: end={end} must be a whole frame number from 1 up"
+}
+
+test "a region has to start before it ends" {
+  expect refusal("<group> end=900.0\n<region> sample=a offset=899") == "accepted"
+  expect refusal("<group> end=900\n<region> sample=a offset=900")
+    == "2: offset=900 isn't before end=900"
+  expect refusal("<group> offset=-1") == "1: offset=-1 must be a whole frame number from 0 up"
 }
 
 test "a region that makes no sense is refused" {

@@ -3,6 +3,7 @@ import ./input { Mistake }
 import ./loops { Loop }
 import ./midi { Midi }
 import ./pitches { Tuning }
+import ./recordings { Frames }
 import ./sfz { Setting }
 import ./voices { Trigger }
 import ./zones { Take }
@@ -80,6 +81,8 @@ pub data Inherited {
   seq_length: Take = 1,
   seq_position: Take = 1,
   tuning: Tuning,
+  offset: Frames = 0,
+  end: Frames? = none,
   loop_mode: LoopMode? = none,
   loop_start: loops.Point? = none,
   loop_end: loops.Point? = none,
@@ -99,6 +102,8 @@ pub fn Inherited.apply(edit self, setting: Setting) -> Bool {
     "trigger" => @trigger = trigger(setting)
     "seq_length" => @seq_length = number(setting, 1, max_seq_length)
     "seq_position" => @seq_position = number(setting, 1, max_seq_length)
+    "offset" => @offset = frame(setting, 0)
+    "end" => @end = frame(setting, 1)  // An end of 0 or -1 is how SFZ mutes a region.
     "loop_mode" | "loopmode" => @loop_mode = loop_mode(setting)
     "loop_start" | "loopstart" => @loop_start = loops.parse_point(setting.value)
     "loop_end" | "loopend" => @loop_end = loops.parse_point(setting.value)
@@ -131,9 +136,6 @@ const deciding_prefixes: List<Text> = ["sw_", "on_", "start_", "xfin_", "xfout_"
 // ignored it couldn't be trusted.
 pub fn is_unsafe_to_ignore(setting: Setting) -> Bool {
   if setting.name is "note_offset" | "octave_offset" | "default_path" { return true }
-
-  // This is how SFZ mutes a region.
-  if setting.name == "end" { return setting.value.to_int() is some(frame) and frame <= 0 }
   if deciding_prefixes.any(prefix => setting.name.starts_with(prefix)) { return true }
   bounded = setting.name.strip_prefix("lo") else setting.name.strip_prefix("hi") else return false
   other_conditions.any(condition => bounded.starts_with(condition))
@@ -148,6 +150,11 @@ fn number(setting: Setting, low: Int, high: Int) -> Int {
 
   if setting.value.to_int() is some(value) and low <= value <= high { return value }
   fail must_be(setting, "a whole number from {low} to {high}")
+}
+
+fn frame(setting: Setting, low: Frames) -> Frames {
+  if loops.parse_point(setting.value) is :frame(value) and value >= low { return value }
+  fail must_be(setting, "a whole frame number from {low} up")
 }
 
 // Some editors write fractions of a cent, which are too small to matter here.

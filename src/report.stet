@@ -51,6 +51,7 @@ fn title(fault: Fault, instrument: Instrument) -> Text {
     :hole_in_layer(layer) => "hole in layer {instrument.layers[layer]}"
     :overlap => "overlap"
     :missing_recording => "missing recording"
+    :nothing_to_play => "nothing to play"
     :bad_loop => "bad loop"
     :overstretched => "overstretched"
     :wrong_pitch => "wrong pitch"
@@ -63,6 +64,10 @@ fn explain(fault: Fault, zone: Zone, region: Region, recording: Recording?) -> T
     :hole | :hole_in_layer(_) | :overlap => sample
     :missing_recording if recording is none => "{sample} isn't in the inventory"
     :missing_recording => "{sample} has no frames"
+    :nothing_to_play => {
+      frames = recording?.frames else panic("only a listed recording can end too soon")
+      "{sample} starts at frame {region.offset}, but its last frame is {frames - 1}"
+    }
     :bad_loop => {
       played = region.played_loop else panic("a region with a bad loop has a loop")
       defect = played.defect(recording?.frames) else panic("a bad loop has a defect")

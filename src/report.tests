@@ -90,6 +90,22 @@ test "a recording is missed even outside the declared range, and faded to nothin
     """
 }
 
+test "a region that starts beyond its recording has nothing to play" {
+  expect faults_in("""
+    <region> sample=a.wav key=60 offset=999
+    <region> sample=a.wav key=61 offset=1000
+    <region> sample=a.wav key=62 offset=5000 end=6000
+    <region> sample=empty.wav key=63 offset=1
+    """)
+    == """
+      missing recording: key D#4 (63), velocity 1-127
+        line 4: empty.wav has no frames
+      nothing to play: keys C#4 to D4 (61-62), velocity 1-127
+        line 2: a.wav starts at frame 1000, but its last frame is 999
+        line 3: a.wav starts at frame 5000, but its last frame is 999
+      """
+}
+
 test "an inherited loop is judged against each region's own recording" {
   expect faults_in("""
     <group> loop_start=10 loop_end=500
