@@ -5,6 +5,8 @@
 - **Is a loop's end its last frame, or the one after?** Its last, as in SFZ. So a recording of 1,000 frames allows `loop_end=999`, and not 1000.
 - **Must a loop also lie between `offset` and `end`?** No. It's judged against the whole recording, as SPEC.md says.
 - **How far is overstretched?** More than 3 semitones, unless the map or the command line says otherwise.
+- **How quiet is silent?** A map is refused if one setting, such as `volume` or `amplitude`, turns a region down by more than about 80 dB. Settings are judged one at a time, even where a later one overrides them, and their losses aren't added up. So `ampeg_sustain=0` is refused even after a long decay.
+- **Can `off_by` silence a note?** It's taken to cut off only what earlier strikes started, so it's ignored.
 - **Must each layer be complete?** Only between its own lowest and highest key, velocity and pedal position, and there on every take. So a layer that stops short isn't a fault while another still sounds. Give the parts of a deliberately sparse layer different names.
 - **May a map be refused for its takes?** It is if the rotations on one note need over a million strikes to repeat together, as lengths of 97, 98, 99 and 100 do. SPEC.md gives no such limit.
 

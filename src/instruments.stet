@@ -52,7 +52,8 @@ pub fn parse(text: Str, max_stretch: Semitones = pitches.default_max_stretch) ->
         settings = instrument.inherit(group, section)
         instrument.add_region(settings, control.default_path, section.line)
       }
-      "curve" | "effect" => _ = instrument.unchecked.add("<{section.header}>")
+      // The settings that would use a curve are all refused.
+      "curve" => _ = instrument.unchecked.add("<curve>")
       else => fail Mistake { line: section.line, message: "<{section.header}> isn't supported" }
     }
   }
@@ -70,11 +71,7 @@ fn Instrument.inherit(edit self, take parent: Inherited, section: sfz.Section) -
 }
 
 fn Instrument.ignore(edit self, setting: sfz.Setting, section: sfz.Section) {
-  if opcodes.is_unsafe_to_ignore(setting) {
-    message = "{setting.name}={setting.value} isn't supported under <{section.header}>"
-    fail Mistake { line: setting.line, message }
-  }
-
+  opcodes.check_harmless(setting, section.header)
   @unchecked.add(setting.name)
 }
 

@@ -46,8 +46,8 @@ test "the range is all of MIDI unless the map declares one" {
 }
 
 test "settings that don't choose regions are listed as unchecked" {
-  expect parse("<group> volume=-3 hikye=60 volume=1 <curve> v000=0").unchecked.keys()
-    == ["volume", "hikye", "<curve>"]
+  expect parse("<group> volume=-3 pan=60 volume=1 <curve> v000=0").unchecked.keys()
+    == ["volume", "pan", "<curve>"]
 }
 
 test "a setting that could change the verdict is refused" {
@@ -59,8 +59,63 @@ test "a setting that could change the verdict is refused" {
     "xfin_locc1=0",
     "check_layre=a",
     "check_lokey=21",
+    "default_path=a/",
+    "note_offset=12",
+    "hikye=60",
+    "amplitude_oncc1=100",
+    "amp_keytrack=-96",
+    "offset_random=5000",
+    "delay=100",
+    "count=0",
+    "polyphony=0",
+    "set_cc07=0",
   )
   expect refusal("<group>\n{setting}") == "2: {setting} isn't supported under <group>"
+}
+
+type Header = control | global | master | group | region
+
+test "a setting that nobody has heard of is refused under any header" (header: Header, n: u32) {
+  name = each("x{n}", "volume{n}", "set_cc{n}x", "label_cc")
+  expect refusal("<{header.name}>\n{name}=1") == "2: {name}=1 isn't supported under <{header.name}>"
+}
+
+test "a setting that's otherwise harmless is refused where it could silence a note" {
+  setting = each(
+    "amplitude=0",
+    "amplitude=-0.0",
+    "amplitude=1e-9",
+    "amplitude=",
+    "amplitude=100 percent",
+    "group_amplitude=0",
+    "volume=-144",
+    "master_volume=-80.5",
+    "volume=nan",
+    "ampeg_sustain=0",
+    "amp_veltrack=-100",
+    "amp_velcurve_64=0",
+    "cutoff=0",
+    "fil_type=hpf_6p",
+    "fil_veltrack=-9600",
+    "set_cc7=0",
+    "set_cc11=0",
+  )
+  expect refusal("<{each(Header.all).name}>\n{setting}").starts_with("2: {setting} must be ")
+}
+
+expect refusal("<group> amplitude=0") == "1: amplitude=0 must be a number from 0.01 up"
+expect refusal("<group> pan=101") == "1: pan=101 must be a number from -100 to 100"
+expect refusal("<group> xf_velcurve=x") == "1: xf_velcurve=x must be gain or power"
+expect refusal("<effect> directtomain=0") == "1: <effect> isn't supported"
+
+test "the usual settings of a piano are accepted" {
+  expect refusal("""
+    <control> set_cc7=100 set_cc64=0 label_cc64=Sustain pedal
+    <global> amp_veltrack=73 ampeg_release=0.8 volume=-80 amplitude=0.01 xf_velcurve=power
+    <group> group_label=Soft group=1 off_by=2 amp_velcurve_0=0 amp_velcurve_127=1 rt_decay=6
+    <region> sample=a pan=-100 fil_type=lpf_2p cutoff=500 fil_veltrack=9600 trigger=attack
+    """)
+    == "accepted"
 }
 
 test "an end that mutes a region is refused, however it's written" {
@@ -82,6 +137,9 @@ test "a region that makes no sense is refused" {
   expect refusal("<region> sample= key=60") == "1: sample= must be given a name"
   expect refusal("<group> hivel=128") == "1: hivel=128 must be a whole number from 0 to 127"
   expect refusal("<group> key=h4") == "1: key=h4 must be a key from 0 to 127, or C-1 to G9"
+  expect refusal("<group> tune=flat") == "1: tune=flat must be a number from -9600 to 9600"
+  expect refusal("<group> loop_mode=on")
+    == "1: loop_mode=on must be no_loop, one_shot, loop_continuous or loop_sustain"
   expect refusal("<group> trigger=legato")
     == "1: trigger=legato must be attack, release or release_key"
   expect refusal("<group> lokey=61\n<region> sample=a hikey=60") == "2: lokey=61 is above hikey=60"

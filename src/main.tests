@@ -53,6 +53,18 @@ test "a map that can't be checked exits with 2, and the rest are still checked" 
   })
 }
 
+test "a map with nothing to play is never called clean" with scenarios {
+  with_studio(() => {
+    (setting, exit_code) = each(("offset=5000", u8(1)), ("amplitude=0", u8(2)), ("end=-1.0", u8(2)))
+    write_file(
+      "mute.sfz",
+      "<control> check_lokey=60 check_hikey=60 <region> sample=a.wav {setting}",
+    )
+    run = run_command("-i studio.csv mute.sfz")
+    expect run.exit_code == exit_code and not run.stdout.contains("no faults")
+  })
+}
+
 test "a map and an inventory have to be named" with scenarios {
   with_studio(() => {
     expect run_command(each("good.sfz", "-i studio.csv")).exit_code == 2

@@ -1,4 +1,5 @@
 // What SFZ's settings, which it calls opcodes, mean to the checker.
+import ./harmless
 import ./input { Mistake }
 import ./loops { Loop }
 import ./midi { Midi }
@@ -125,20 +126,14 @@ pub fn Inherited.apply(edit self, setting: Setting) -> Bool {
   true
 }
 
-// Each of these follows lo or hi in the name of a condition, as in lorand or hicc1.
-const other_conditions: List<Text> = [
-  "cc", "hdcc", "realcc", "rand", "chan", "polyaft", "bend", "bpm", "prog", "timer",
-]
+// Refuses a setting that nothing has applied, unless it's known to leave the verdict as it is.
+pub fn check_harmless(setting: Setting, header: Str) {
+  values = harmless.values(setting.name) else {
+    message = "{setting.name}={setting.value} isn't supported under <{header}>"
+    fail Mistake { line: setting.line, message }
+  }
 
-const deciding_prefixes: List<Text> = ["sw_", "on_", "start_", "xfin_", "xfout_", "check_"]
-
-// Whether a setting that nothing has applied could change what sounds, so that a verdict that
-// ignored it couldn't be trusted.
-pub fn is_unsafe_to_ignore(setting: Setting) -> Bool {
-  if setting.name is "note_offset" | "octave_offset" | "default_path" { return true }
-  if deciding_prefixes.any(prefix => setting.name.starts_with(prefix)) { return true }
-  bounded = setting.name.strip_prefix("lo") else setting.name.strip_prefix("hi") else return false
-  other_conditions.any(condition => bounded.starts_with(condition))
+  if not values.has(setting.value) { fail must_be(setting, values.describe()) }
 }
 
 fn must_be(setting: Setting, expected: Str) -> Mistake {
