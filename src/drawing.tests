@@ -1,0 +1,99 @@
+// Draws small maps at random, for comparing the checker with the model.
+import random { Rng }
+
+// From the widest to the narrowest.
+pub type Header = global | master | group | region
+
+pub type Settings = List<(Text, Text)>
+
+pub data Section { header: Header, settings: Settings }
+
+// The map's first line is its <control>, and each section has a line after that.
+pub data DrawnMap {
+  // On each axis, settings use four values from this one on, so that regions often meet.
+  lowest: List<Int>,
+  control: Settings,
+  sections: List<Section>,
+}
+
+pub const axis_names: List<Text> = ["key", "vel", "cc64"]
+
+pub fn draw(seed: u32) -> DrawnMap {
+  var rng = random.new(seed)
+  lowest = [[0, 59, 124], [1, 62, 124], [0, 62, 124]].map(choices => choices[rng.below(3)])
+  keys = if rng.chance(0.7) { (lowest[0], lowest[0] + 3) } else { draw_pair(edit rng, lowest[0]) }
+  var control = pair("check_", "key", keys)
+  if rng.chance(0.5) {
+    control.append(pair("check_", "vel", draw_pair(edit rng, lowest[1])))
+  }
+
+  var sections: List<Section> = [draw_section(edit rng, :global, lowest)]
+  for _ in 0..rng.below(14) {
+    header = Header.all[rng.weighted([1.0, 2.0, 3.0, 12.0]) else panic("the weights are positive")]
+    sections.push(draw_section(edit rng, header, lowest))
+  }
+
+  DrawnMap { lowest, control, sections }
+}
+
+pub fn DrawnMap.text(self) -> Text {
+  var text = "<control>{written(@control)}\n"
+  for section in @sections {
+    text.add("<{section.header.name}>{written(section.settings)}\n")
+  }
+
+  text
+}
+
+pub fn DrawnMap.inventory(self) -> Text { "file,frames,pitch\na.wav,10,{@lowest[0] + 1}\n" }
+
+fn written(settings: Settings) -> Text {
+  settings.map(((name, value)) => " {name}={value}").join("")
+}
+
+fn draw_section(edit rng: Rng, header: Header, lowest: [Int]) -> Section {
+  var settings = Settings()
+  if header == :global {
+    settings = [("sample", "a.wav"), ("pitch_keycenter", "{lowest[0] + 1}"), ("check_stretch", "0")]
+  }
+
+  for _ in 0..rng.below(if header == :region { 6 } else { 3 }) {
+    settings.append(draw_timing(edit rng, lowest))
+  }
+
+  if rng.chance(0.2) {
+    settings.append(one(edit rng, "sample", ["a.wav", "lost.wav"]))
+  }
+
+  Section { header, settings }
+}
+
+// Settings that depend on each other are drawn together, so that no map is refused.
+fn draw_timing(edit rng: Rng, lowest: [Int]) -> Settings {
+  axis = rng.below(3)
+  (name, (low, high)) = (axis_names[axis], draw_pair(edit rng, lowest[axis]))
+  length = rng.between(1, 3)
+  match rng.below(10) {
+    0 => pair("", name, (low, high))
+    1 => pair("", name, if rng.chance(0.5) { (0, high) } else { (low, 127) })
+    2 => pair("xfin_", name, (low, high))
+    3 => pair("xfout_", name, (low, high))
+    4 => pair("xfin_", name, (lowest[axis], low)) + pair("xfout_", name, (high, lowest[axis] + 3))
+    5 | 6 => [("seq_length", "{length}"), ("seq_position", "{rng.between(1, length)}")]
+    7 | 8 => one(edit rng, "check_layer", ["main", "room", "room"])
+    else => one(edit rng, "trigger", ["attack", "release", "release_key"])
+  }
+}
+
+fn draw_pair(edit rng: Rng, lowest: Int) -> (Int, Int) {
+  (a, b) = (lowest + rng.below(4), lowest + rng.below(4))
+  (min(a, b), max(a, b))
+}
+
+fn pair(prefix: Str, axis: Str, ends: (Int, Int)) -> Settings {
+  [("{prefix}lo{axis}", "{ends.0}"), ("{prefix}hi{axis}", "{ends.1}")]
+}
+
+fn one(edit rng: Rng, name: Str, values: [Str]) -> Settings {
+  [(name, values[rng.below(values.size)])]
+}
