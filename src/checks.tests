@@ -8,18 +8,33 @@ fn strike_of(blow: Blow) -> Strike {
   Strike { key: blow.values[0], velocity: blow.values[1], pedal: blow.values[2], turn: blow.turn }
 }
 
+fn title_of(fault: Fault, instrument: Instrument) -> Text {
+  if fault is :hole_in_layer(layer) { return "hole in layer {instrument.layers[layer]}" }
+  "{fault}".replace("_", " ").trim_prefix(":")
+}
+
+test "the drawn maps have every kind of fault, and some have none" {
+  var counts = Map<Text, Int>()
+  for seed in u32(0)..200 {
+    titles = Set.of(model.check(drawing.draw(seed)).flat_map(((_, found)) => found.keys()))
+    for title in titles { counts.increment(title) }
+    if titles.is_empty() { counts.increment("none") }
+  }
+
+  expect counts.keys().sorted() == [
+    "bad loop", "hole", "hole in layer main", "hole in layer room", "missing recording",
+    "none", "nothing to play", "overlap", "overstretched", "wrong pitch",
+  ]
+}
+
 test "each faulty strike is in one range, which is fully merged and blames the right regions" (
   seed: u32,
 ) {
   map = drawing.draw(seed)
   (instrument, inventory) = (instruments.parse(map.text()), recordings.parse(map.inventory()))
   checked = model.check(map)
-  for (fault, title) in [
-    (Fault.hole, "hole"),
-    (:overlap, "overlap"),
-    (:missing_recording, "missing recording"),
-    (:overstretched, "overstretched"),
-  ] {
+  for fault in faults(instrument) {
+    title = title_of(fault, instrument)
     patches = find(fault, instrument, inventory)
     var blamed = List.filled(patches.size, Set<Int>())
     for (blow, found) in checked {

@@ -16,19 +16,22 @@ pub data DrawnMap {
   sections: List<Section>,
 }
 
+pub data Recording { file: Text, frames: Int, pitch: Int? }
+
 pub const axis_names: List<Text> = ["key", "vel", "cc64"]
 
 pub fn draw(seed: u32) -> DrawnMap {
   var rng = random.new(seed)
   lowest = [[0, 59, 124], [1, 62, 124], [0, 62, 124]].map(choices => choices[rng.below(3)])
   keys = if rng.chance(0.7) { (lowest[0], lowest[0] + 3) } else { draw_pair(edit rng, lowest[0]) }
-  var control = pair("check_", "key", keys)
+  var control = pair("check_", "key", keys) + one(edit rng, "default_path", ["kit/", `kit\`])
   if rng.chance(0.5) {
     control.append(pair("check_", "vel", draw_pair(edit rng, lowest[1])))
   }
 
   var sections: List<Section> = [draw_section(edit rng, :global, lowest)]
-  for _ in 0..rng.below(14) {
+  is_tiny = rng.chance(0.3)  // Few larger maps are clean, or have only one fault.
+  for _ in 0..if is_tiny { rng.between(1, 2) } else { rng.below(16) } {
     header = Header.all[rng.weighted([1.0, 2.0, 3.0, 12.0]) else panic("the weights are positive")]
     sections.push(draw_section(edit rng, header, lowest))
   }
@@ -45,7 +48,25 @@ pub fn DrawnMap.text(self) -> Text {
   text
 }
 
-pub fn DrawnMap.inventory(self) -> Text { "file,frames,pitch\na.wav,10,{@lowest[0] + 1}\n" }
+// lost.wav is never listed.
+pub fn DrawnMap.recordings(self) -> List<Recording> {
+  [
+    Recording { file: "a.wav", frames: 10, pitch: @lowest[0] + 1 },
+    Recording { file: "b.wav", frames: 5, pitch: @lowest[0] + 3 },
+    Recording { file: "noise.wav", frames: 10, pitch: none },
+    Recording { file: "empty.wav", frames: 0, pitch: @lowest[0] },
+  ]
+}
+
+pub fn DrawnMap.inventory(self) -> Text {
+  var text = "file,frames,pitch\n"
+  for recording in @recordings() {
+    pitch = recording.pitch.map(key => "{key}") else ""
+    text.add("kit/{recording.file},{recording.frames},{pitch}\n")
+  }
+
+  text
+}
 
 fn written(settings: Settings) -> Text {
   settings.map(((name, value)) => " {name}={value}").join("")
@@ -54,18 +75,42 @@ fn written(settings: Settings) -> Text {
 fn draw_section(edit rng: Rng, header: Header, lowest: [Int]) -> Section {
   var settings = Settings()
   if header == :global {
-    settings = [("sample", "a.wav"), ("pitch_keycenter", "{lowest[0] + 1}"), ("check_stretch", "0")]
+    settings = one(edit rng, "sample", ["a.wav", "noise.wav"])
+    if rng.chance(0.8) { settings.push(("pitch_keycenter", "{lowest[0] + 1}")) }
   }
 
-  for _ in 0..rng.below(if header == :region { 6 } else { 3 }) {
-    settings.append(draw_timing(edit rng, lowest))
-  }
-
-  if rng.chance(0.2) {
-    settings.append(one(edit rng, "sample", ["a.wav", "lost.wav"]))
+  for _ in 0..rng.below(if header == :region { 8 } else { 4 }) {
+    settings.append(match rng.below(10) {
+      0 | 1 => draw_pitch(edit rng, lowest[0] + rng.below(4))
+      2 | 3 => draw_playback(edit rng)
+      else => draw_timing(edit rng, lowest)
+    })
   }
 
   Section { header, settings }
+}
+
+fn draw_pitch(edit rng: Rng, key: Int) -> Settings {
+  match rng.below(7) {
+    0 => [("key", "{key}")]
+    1 => one(edit rng, "pitch_keycenter", ["{key}", "sample"])
+    2 => [("transpose", "{rng.between(-2, 2)}")]
+    3 => one(edit rng, "tune", ["-151", "-150", "-51", "-50", "0", "49", "50", "51", "100"])
+    4 => one(edit rng, "pitch_keytrack", ["-100", "0", "50", "100", "200"])
+    else => [("check_stretch", "{rng.below(3)}")]
+  }
+}
+
+fn draw_playback(edit rng: Rng) -> Settings {
+  points = ["-1", "0", "3", "4", "4.0", "4.5", "5", "9", "10"]
+  match rng.below(8) {
+    0 => one(edit rng, "loop_start", points)
+    1 | 2 => one(edit rng, "loop_end", points)
+    3 => one(edit rng, "loop_mode", ["no_loop", "one_shot", "loop_continuous", "loop_sustain"])
+    4 => one(edit rng, "offset", ["0", "4", "5", "9", "10"])
+    5 => one(edit rng, "sample", ["empty.wav", "lost.wav", "A.wav"])
+    else => one(edit rng, "sample", ["a.wav", "b.wav", "./b.wav", "noise.wav"])
+  }
 }
 
 // Settings that depend on each other are drawn together, so that no map is refused.

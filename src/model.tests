@@ -1,6 +1,6 @@
 // A slow checker that tries every strike in turn. It's written from SPEC.md and NOTES.md, and has
 // to share no code with the real one.
-import ./drawing { DrawnMap, Header, axis_names }
+import ./drawing { DrawnMap, Header, Recording, axis_names }
 
 // `values` has the key, the velocity and the pedal's position.
 pub data Blow { values: [Int; 3], turn: Int }
@@ -9,6 +9,7 @@ pub data Blow { values: [Int; 3], turn: Int }
 pub type Faults = Map<Text, List<Int>>
 
 type Settings = Map<Text, Text>
+type Extent = List<(Int, Int)>
 
 const no_rise = (0, 0)
 const no_fall = (127, 127)
@@ -22,6 +23,7 @@ data Region {
   length: Int,
   layer: Text,
   is_release: Bool,
+  recording: Recording?,
   settings: Settings,
 }
 
@@ -32,7 +34,10 @@ fn inherited(map: DrawnMap, at: Size) -> Settings {
     if Int(section.header) >= widest { continue }
     widest = Int(section.header)
     for (name, value) in reverse section.settings {
-      if not settings.has(name) { settings[name] = value }
+      meant: List<Text> = if name == "key" { ["lokey", "hikey", "pitch_keycenter"] } else { [name] }
+      for each_name in meant {
+        if not settings.has(each_name) { settings[each_name] = value }
+      }
     }
   }
 
@@ -53,6 +58,7 @@ fn regions_of(map: DrawnMap) -> List<Region> {
   for at, section in map.sections {
     if section.header != :region { continue }
     settings = inherited(map, at)
+    file = settings["sample"].trim_prefix("./")
     regions.push(Region {
       line: at + 2,
       axes: axis_names.map(name => Axis {
@@ -64,6 +70,7 @@ fn regions_of(map: DrawnMap) -> List<Region> {
       length: number(settings, "seq_length", 1),
       layer: settings.get("check_layer") else "main",
       is_release: settings.get("trigger") is some(trigger) and trigger != "attack",
+      recording: map.recordings().first_where(recording => recording.file == file),
       settings,
     })
   }
@@ -133,32 +140,118 @@ pub fn check(map: DrawnMap) -> List<(Blow, Faults)> {
   regions = regions_of(map)
   control = Map.of_pairs(map.control)
   range = axis_names.map(name => ends(control, "check_", name, 0, 127))
-  every_blow(map).map(blow => {
+  blows = every_blow(map)
+  extents = layer_extents(regions, blows.filter(blow => is_inside(blow, range)))
+  blows.map(blow => {
     var faults = Faults()
     for region in regions {
-      if region.is_started(blow) and region.settings["sample"] == "lost.wav" {
-        faults.get_or_insert("missing recording", []).push(region.line)
-      }
+      if not region.is_started(blow) { continue }
+      for title in region.defects() { faults.get_or_insert(title, []).push(region.line) }
     }
 
-    if every at, span in range { is_between(blow.values[at], span) } {
-      add_heard_faults(edit faults, map, regions, blow)
-    }
-
+    if is_inside(blow, range) { add_heard_faults(edit faults, regions, extents, blow) }
     (blow, faults)
   })
 }
 
-fn add_heard_faults(edit faults: Faults, map: DrawnMap, regions: [Region], blow: Blow) {
+fn is_inside(blow: Blow, extent: Extent) -> Bool {
+  every at, span in extent { is_between(blow.values[at], span) }
+}
+
+// The lowest and highest value on each axis at which each layer starts a note.
+fn layer_extents(regions: [Region], blows: [Blow]) -> Map<Text, Extent> {
+  var extents = Map<Text, Extent>()
+  for blow in blows {
+    for region in regions {
+      if region.is_release or not region.is_heard(blow) { continue }
+      edit extent = extents.get_or_insert(region.layer, List.filled(3, (127, 0)))
+      for at, value in blow.values {
+        extent[at] = (min(extent[at].0, value), max(extent[at].1, value))
+      }
+    }
+  }
+
+  extents
+}
+
+fn add_heard_faults(
+  edit faults: Faults,
+  regions: [Region],
+  extents: Map<Text, Extent>,
+  blow: Blow,
+) {
   heard = regions.filter(region => region.is_heard(blow))
-  if heard.all(region => region.is_release) { faults["hole"] = [] }
+  notes = heard.filter(region => not region.is_release)
+  if notes.is_empty() { faults["hole"] = [] }
+  for layer, extent in extents {
+    if is_inside(blow, extent) and notes.size > 0 and notes.all(note => note.layer != layer) {
+      faults["hole in layer {layer}"] = []
+    }
+  }
+
   for region in heard {
     if heard.any(other => region.clashes(other, blow)) {
       faults.get_or_insert("overlap", []).push(region.line)
     }
 
-    if region.settings["sample"] == "a.wav" and blow.values[0] != map.lowest[0] + 1 {
+    if region.stretch(blow.values[0]).abs() > number(region.settings, "check_stretch", 3) {
       faults.get_or_insert("overstretched", []).push(region.line)
     }
   }
+}
+
+// The faults that a region has wherever it's started.
+fn Region.defects(self) -> List<Text> {
+  var titles = List<Text>()
+  frames = @recording?.frames else 0
+  if frames == 0 { titles.push("missing recording") }
+  if 0 < frames <= number(@settings, "offset", 0) { titles.push("nothing to play") }
+  if @has_bad_loop() { titles.push("bad loop") }
+  if @has_wrong_pitch() { titles.push("wrong pitch") }
+  titles
+}
+
+fn Region.has_bad_loop(self) -> Bool {
+  is_looped = match @settings.get("loop_mode") {
+    some(mode) => mode.starts_with("loop_")
+    none => @settings.has("loop_start") or @settings.has("loop_end")
+  }
+
+  // A recording that isn't listed could be longer than any loop.
+  last_frame = F64(@recording?.frames else 1000) - 1.0
+  start = @settings.get("loop_start")?.to_float() else 0.0
+  end = @settings.get("loop_end")?.to_float() else last_frame
+  is_whole = start == start.floor() and end == end.floor()
+  is_looped and not (is_whole and 0.0 <= start < end <= last_frame)
+}
+
+fn Region.root(self, recorded: Int) -> Int {
+  if @settings.get("pitch_keycenter") == "sample" { return recorded }
+  number(@settings, "pitch_keycenter", 60)
+}
+
+// How many semitones the recording is raised. A noise isn't said to be raised at all.
+fn Region.stretch(self, key: Int) -> Int {
+  recording = @recording else return 0
+  recorded = recording.pitch else return 0
+  var cents = (key - @root(recorded)) * number(@settings, "pitch_keytrack", 100)
+    + 100 * number(@settings, "transpose", 0)
+    + number(@settings, "tune", 0)
+
+  var semitones = 0
+  while cents.abs() > 50 {
+    semitones += cents.sign()
+    cents -= 100 * cents.sign()
+  }
+
+  semitones
+}
+
+fn Region.has_wrong_pitch(self) -> Bool {
+  recording = @recording else return false
+  recorded = recording.pitch else return false
+  root = @root(recorded)
+  root != recorded
+    and number(@settings, "pitch_keytrack", 100) != 0
+    and recorded + @stretch(root) != root
 }
