@@ -1,5 +1,8 @@
 // These tests run the real main on a simulated machine.
 import server/scenarios { CommandResult, run_command, write_file }
+import ./drawing { DrawnMap }
+import ./model { Blame }
+import ./reading { Range }
 
 fn with_studio(scene: fn()) {
   scenarios.run(main, autostart: false, () => {
@@ -102,4 +105,53 @@ test "the README's example" with scenarios {
     expect run_command("-i example/recordings.csv example/piano.sfz")
       == CommandResult { exit_code: 1, stdout: example_report.utf8_lossy() }
   })
+}
+
+// This covers what the claims leave out: reading, inheriting, which regions are blamed, how far
+// ranges merge, and the words that they're printed in.
+test "the printed report agrees with a model that tries every strike" (seed: u32) with scenarios {
+  map = drawing.draw(seed)
+  with_studio(() => {
+    write_file("drawn.sfz", map.text())
+    write_file("drawn.csv", map.inventory())
+    run = run_command("-i drawn.csv drawn.sfz")
+    expect run.stderr == ""
+
+    lines = run.stdout.lines()
+    ranges = reading.ranges(lines[1..lines.size - 1])
+    verdict = if ranges.is_empty() { "no faults" } else { ranges.size.with_noun("fault", "faults") }
+    expect lines.last() == "drawn.sfz: {verdict}"
+    expect run.exit_code == if ranges.is_empty() { 0 } else { 1 }
+    expect ranges.all(range => ranges.all(next => not range.could_join(next)))
+    expect_modeled(ranges, map)
+  })
+}
+
+fn expect_modeled(ranges: [Range], map: DrawnMap) {
+  checked = model.check(map)
+  for (blow, faults) in checked {
+    titles = ranges.filter(range => range.has(blow)).map(range => range.title)
+    expect (blow, titles.sorted()) == (blow, faults.keys().sorted())
+  }
+
+  for range in ranges {
+    // Otherwise a range could be wrong between two of the values that the model tries.
+    for axis, (low, high) in range.spans {
+      steps = model.steps(map, axis)
+      expect low <= high and steps.has(low) and (high == 127 or steps.has(high + 1))
+    }
+
+    inside = checked.filter(((blow, _)) => range.has(blow))
+    expect_blamed(range.blames, inside.flat_map(((_, faults)) => faults[range.title]))
+  }
+}
+
+fn expect_blamed(printed: [Text], blames: [Blame]) {
+  lines = Set.of(blames.map(blame => blame.line)).keys().sorted()
+  expect printed.size == lines.size
+  for at, line in lines {
+    own = blames.filter(blame => blame.line == line)
+    worst = own.map(blame => blame.severity).max()
+    expect own.any(blame => blame.severity == worst and printed[at].starts_with(blame.start))
+  }
 }

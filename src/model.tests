@@ -5,8 +5,12 @@ import ./drawing { DrawnMap, Header, Recording, axis_names }
 // `values` has the key, the velocity and the pedal's position.
 pub data Blow { values: [Int; 3], turn: Int }
 
-// A fault's title, and the lines of the regions that cause it.
-pub type Faults = Map<Text, List<Int>>
+// How the report's line about a region starts. Where that differs between the strikes of one range,
+// the most severe is printed.
+pub data Blame { line: Int, start: Text, severity: Int }
+
+// Each fault's title, and the regions that cause it.
+pub type Faults = Map<Text, List<Blame>>
 
 type Settings = Map<Text, Text>
 type Extent = List<(Int, Int)>
@@ -22,6 +26,7 @@ data Region {
   position: Int,
   length: Int,
   layer: Text,
+  sample: Text,
   is_release: Bool,
   recording: Recording?,
   settings: Settings,
@@ -69,6 +74,7 @@ fn regions_of(map: DrawnMap) -> List<Region> {
       position: number(settings, "seq_position", 1),
       length: number(settings, "seq_length", 1),
       layer: settings.get("check_layer") else "main",
+      sample: Map.of_pairs(map.control)["default_path"] + settings["sample"],
       is_release: settings.get("trigger") is some(trigger) and trigger != "attack",
       recording: map.recordings().first_where(recording => recording.file == file),
       settings,
@@ -146,7 +152,7 @@ pub fn check(map: DrawnMap) -> List<(Blow, Faults)> {
     var faults = Faults()
     for region in regions {
       if not region.is_started(blow) { continue }
-      for title in region.defects() { faults.get_or_insert(title, []).push(region.line) }
+      for (title, why) in region.defects() { region.blame(edit faults, title, why) }
     }
 
     if is_inside(blow, range) { add_heard_faults(edit faults, regions, extents, blow) }
@@ -190,25 +196,39 @@ fn add_heard_faults(
   }
 
   for region in heard {
-    if heard.any(other => region.clashes(other, blow)) {
-      faults.get_or_insert("overlap", []).push(region.line)
-    }
+    if heard.any(other => region.clashes(other, blow)) { region.blame(edit faults, "overlap", "") }
 
-    if region.stretch(blow.values[0]).abs() > number(region.settings, "check_stretch", 3) {
-      faults.get_or_insert("overstretched", []).push(region.line)
+    stretch = region.stretch(blow.values[0])
+    if stretch.abs() > number(region.settings, "check_stretch", 3) {
+      distance = stretch.abs().with_noun("semitone", "semitones")
+      why = " reaches {distance} {if stretch < 0 { "below" } else { "above" }}"
+      region.blame(edit faults, "overstretched", why, severity: stretch.abs())
     }
   }
 }
 
-// The faults that a region has wherever it's started.
-fn Region.defects(self) -> List<Text> {
-  var titles = List<Text>()
-  frames = @recording?.frames else 0
-  if frames == 0 { titles.push("missing recording") }
-  if 0 < frames <= number(@settings, "offset", 0) { titles.push("nothing to play") }
-  if @has_bad_loop() { titles.push("bad loop") }
-  if @has_wrong_pitch() { titles.push("wrong pitch") }
-  titles
+fn Region.blame(self, edit faults: Faults, title: Str, why: Str, severity: Int = 0) {
+  blame = Blame { line: @line, start: "line {@line}: {@sample}{why}", severity }
+  faults.get_or_insert(title, []).push(blame)
+}
+
+// The faults that a region has wherever it's started, and why.
+fn Region.defects(self) -> List<(Text, Text)> {
+  var found = List<(Text, Text)>()
+  offset = number(@settings, "offset", 0)
+  match @recording?.frames {
+    none => found.push(("missing recording", " isn't in the inventory"))
+    some(0) => found.push(("missing recording", " has no frames"))
+    some(frames) => if frames <= offset {
+      found.push(
+        ("nothing to play", " starts at frame {offset}, but its last frame is {frames - 1}")
+      )
+    }
+  }
+
+  if @has_bad_loop() { found.push(("bad loop", " loops ")) }
+  if @has_wrong_pitch() { found.push(("wrong pitch", " is recorded at ")) }
+  found
 }
 
 fn Region.has_bad_loop(self) -> Bool {
@@ -254,4 +274,17 @@ fn Region.has_wrong_pitch(self) -> Bool {
   root != recorded
     and number(@settings, "pitch_keytrack", 100) != 0
     and recorded + @stretch(root) != root
+}
+
+test "the drawn maps have every kind of fault, and some have none" {
+  var seen = Set<Text>()
+  for seed in u32(0)..200 {
+    titles = check(drawing.draw(seed)).flat_map(((_, faults)) => faults.keys())
+    if titles.is_empty() { seen.add("none") } else { seen.extend(titles) }
+  }
+
+  expect seen.keys().sorted() == [
+    "bad loop", "hole", "hole in layer main", "hole in layer room", "missing recording", "none",
+    "nothing to play", "overlap", "overstretched", "wrong pitch",
+  ]
 }

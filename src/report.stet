@@ -73,7 +73,7 @@ fn explain(fault: Fault, zone: Zone, region: Region, recording: Recording?) -> T
       defect = played.defect(recording?.frames) else panic("a bad loop has a defect")
       "{sample} {describe_defect(defect)}"
     }
-    :overstretched => "{sample} {describe_stretch(region, zone.area.keys, pitch_of(recording))}"
+    :overstretched => "{sample} {describe_stretch(region, zone.area, pitch_of(recording))}"
     :wrong_pitch => {
       root = region.tuning.root else panic("a mistaken root is one that the map chose")
       "{sample} is recorded at {describe_key(pitch_of(recording))}, but mapped as {describe_key(root)}"
@@ -86,11 +86,11 @@ fn pitch_of(recording: Recording?) -> Midi {
   panic("only a recording with a pitch has faults of pitch")
 }
 
-// The worst stretch is at one end of the keys that the region shares with the fault.
-fn describe_stretch(region: Region, keys: Span, recorded: Midi) -> Text {
-  own = region.voice.keys.span
-  lowest = region.tuning.stretch(max(keys.low, own.low), recorded)
-  highest = region.tuning.stretch(min(keys.high, own.high), recorded)
+// The worst stretch is at one end of the fault's keys on which the region is heard.
+fn describe_stretch(region: Region, area: Area, recorded: Midi) -> Text {
+  heard = region.voice.audible_part(area) else panic("an overstretched region is heard")
+  lowest = region.tuning.stretch(heard.keys.low, recorded)
+  highest = region.tuning.stretch(heard.keys.high, recorded)
   worst = if lowest.abs() > highest.abs() { lowest } else { highest }
   distance =
     "{worst.abs().with_noun("semitone", "semitones")} {if worst < 0 { "below" } else { "above" }}"

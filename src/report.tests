@@ -137,6 +137,19 @@ test "overstretched keys merge across regions, within the declared range" {
       """
 }
 
+test "a stretch isn't measured on a key where the region has faded out" {
+  expect faults_in("""
+    <group> sample=c4.wav check_stretch=0
+    <region> xfout_lokey=60 xfout_hikey=62
+    <region> lokey=62
+    """)
+    == """
+      overstretched: keys C#4 to D4 (61-62), velocity 1-127
+        line 2: c4.wav reaches 1 semitone above its C4, and the limit is 0
+        line 3: c4.wav reaches 2 semitones above its C4, and the limit is 0
+      """
+}
+
 test "noises and fixed pitches aren't overstretched" {
   expect faults_in("<region> sample=a.wav pitch_keycenter=0") == ""
   expect faults_in("<region> sample=f4.wav pitch_keycenter=f4 pitch_keytrack=0") == ""
