@@ -17,7 +17,19 @@ fn Response.highest_audible(self) -> Int {
   min(@span.high, max(fade.high - 1, fade.low))
 }
 
+// A fade leaves nothing of the sound from its quiet end outward, but all of it at its loud end.
+spec fn Response.is_faded_out(self, value: Midi) -> Bool {
+  (@fade_in is some(rise) and value <= rise.low and value < rise.high)
+    or (@fade_out is some(fall) and value >= fall.high and value > fall.low)
+}
+
+spec fn Response.is_fading(self, value: Midi) -> Bool {
+  (@fade_in is some(rise) and rise.low <= value <= rise.high)
+    or (@fade_out is some(fall) and fall.low <= value <= fall.high)
+}
+
 fn Response.is_audible(self, value: Midi) -> Bool {
+  claim result == (@span.low <= value <= @span.high and not @is_faded_out(value))
   claim if result { @span.has(value) }
   claim if @fade_in is none and @fade_out is none { result == @span.has(value) }
   claim if @fade_in is some(fade) and value <= fade.low < fade.high { not result }
@@ -87,6 +99,13 @@ pub spec fn Voice.is_triggered(self, strike: Strike) -> Bool {
 }
 
 pub fn Voice.sounds(self, strike: Strike) -> Bool {
+  // Only the quiet end of a fade silences a region that has been started.
+  claim result
+    == (@is_triggered(strike)
+      and not @keys.is_faded_out(strike.key)
+      and not @velocities.is_faded_out(strike.velocity)
+      and not @pedal.is_faded_out(strike.pedal))
+
   @keys.is_audible(strike.key)
     and @velocities.is_audible(strike.velocity)
     and @pedal.is_audible(strike.pedal)
@@ -132,6 +151,13 @@ pub fn Voice.doubles(self, other: Voice, strike: Strike) -> Bool {
     result == @sounds(strike)
   }
 
+  // Only two regions that are both heard can double, and a release can't double a note.
+  claim if result {
+    @region != other.region and @sounds(strike) and other.sounds(strike)
+  }
+
+  claim if @trigger != other.trigger { not result }
+
   @region != other.region
     and @layer == other.layer
     and @trigger == other.trigger
@@ -157,4 +183,31 @@ pub proof fn undeclared_overlaps_always_double(one: Voice, other: Voice, strike:
   require one.region != other.region, one.layer == other.layer, one.trigger == other.trigger
   require one == one.without_fades(), other == other.without_fades()
   claim one.doubles(other, strike) == (one.is_triggered(strike) and other.is_triggered(strike))
+}
+
+// Whether a crossfade is even possible here: one fades out and the other in, and one of them is in
+// a fade now.
+spec fn could_crossfade(one: Response, other: Response, value: Midi) -> Bool {
+  (one.is_fading(value) or other.is_fading(value))
+    and ((one.fade_out is not none and other.fade_in is not none)
+      or (one.fade_in is not none and other.fade_out is not none))
+}
+
+// A fade on one side only excuses nothing, and nor does a crossfade away from its fades.
+pub proof fn only_a_crossfade_excuses(one: Voice, other: Voice, strike: Strike) {
+  require one.region != other.region, one.layer == other.layer, one.trigger == other.trigger
+  require not could_crossfade(one.keys, other.keys, strike.key)
+  require not could_crossfade(one.velocities, other.velocities, strike.velocity)
+  require not could_crossfade(one.pedal, other.pedal, strike.pedal)
+  claim one.doubles(other, strike) == (one.sounds(strike) and other.sounds(strike))
+}
+
+// Fades needn't line up. Inside either, a region that only fades out never doubles one that only
+// fades in.
+pub proof fn any_crossfade_excuses(lower: Voice, upper: Voice, axis: Axis, strike: Strike) {
+  require lower.response(axis).fade_in is none, lower.response(axis).fade_out is not none
+  require upper.response(axis).fade_in is not none, upper.response(axis).fade_out is none
+  require lower.response(axis).is_fading(strike.value(axis))
+    or upper.response(axis).is_fading(strike.value(axis))
+  claim not lower.doubles(upper, strike) and not upper.doubles(lower, strike)
 }

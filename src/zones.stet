@@ -25,8 +25,25 @@ pub const every_take = Takes { first: 1, last: 1, cycle: 1 }
 
 pub fn Takes.has(self, turn: Take) -> Bool { @first <= (turn - 1) % @cycle + 1 <= @last }
 
+// The first strikes play the takes in order, and then they start again.
+pub proof fn takes_rotate(takes: Takes, turn: Take) {
+  claim if turn <= takes.cycle {
+    takes.has(turn) == (takes.first <= turn <= takes.last)
+  } else {
+    takes.has(turn) == takes.has(turn - takes.cycle)
+  }
+}
+
 // What the player controls.
 pub type Axis = key | pedal | velocity
+
+pub spec fn Strike.value(self, axis: Axis) -> Midi {
+  match axis {
+    :key => @key
+    :pedal => @pedal
+    :velocity => @velocity
+  }
+}
 
 pub data Area { keys: Span, velocities: Span, pedal: Span }
 
@@ -38,6 +55,11 @@ pub const playable = Area {
 }
 
 pub fn Area.has(self, strike: Strike) -> Bool {
+  claim result
+    == (@keys.low <= strike.key <= @keys.high
+      and @velocities.low <= strike.velocity <= @velocities.high
+      and @pedal.low <= strike.pedal <= @pedal.high)
+
   @keys.has(strike.key) and @velocities.has(strike.velocity) and @pedal.has(strike.pedal)
 }
 
