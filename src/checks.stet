@@ -31,7 +31,8 @@ pub fn faults(instrument: Instrument) -> List<Fault> {
   kinds
 }
 
-// What each fault means, for one strike.
+// What each fault means, for one strike. This mustn't call the functions that `find` judges regions
+// by, or a slip in one of those would change both.
 spec fn is_faulty(
   fault: Fault,
   instrument: Instrument,
@@ -52,21 +53,19 @@ spec fn is_faulty(
       any other in regions { region.voice.doubles(other.voice, strike) }
     }
     :missing_recording => any region in regions {
-      is_triggered(region, strike) and is_missing(region, inventory)
+      is_triggered(region, strike) and frames_of(region, inventory) == 0
     }
     :nothing_to_play => any region in regions {
-      is_triggered(region, strike)
-        and inventory.get(region.sample) is some(recording)
-        and 0 < recording.frames <= region.offset
+      is_triggered(region, strike) and 0 < frames_of(region, inventory) <= region.offset
     }
     :bad_loop => any region in regions {
-      is_triggered(region, strike) and has_bad_loop(region, inventory)
+      is_triggered(region, strike) and not loops_well(region, inventory)
     }
     :overstretched => instrument.range.has(strike) and any region in regions {
       region.voice.sounds(strike) and is_overstretched(region, inventory, strike.key)
     }
     :wrong_pitch => any region in regions {
-      is_triggered(region, strike) and has_wrong_pitch(region, inventory)
+      is_triggered(region, strike) and is_misrooted(region, inventory)
     }
   }
 }
@@ -77,6 +76,28 @@ spec fn starts_note(region: Region, strike: Strike) -> Bool {
 
 spec fn is_triggered(region: Region, strike: Strike) -> Bool {
   zones.playable.has(strike) and region.voice.is_triggered(strike)
+}
+
+spec fn frames_of(region: Region, inventory: Inventory) -> Int {
+  if inventory.get(region.sample) is some(recording) { recording.frames } else { 0 }
+}
+
+spec fn loops_well(region: Region, inventory: Inventory) -> Bool {
+  played = region.played_loop else return true
+  recording = inventory.get(region.sample) else return played.could_fit()
+  played.fits(recording.frames)
+}
+
+spec fn is_overstretched(region: Region, inventory: Inventory, key: Midi) -> Bool {
+  inventory.get(region.sample) is some(recording)
+    and recording.pitch is some(recorded)
+    and region.tuning.is_too_far(key, recorded)
+}
+
+spec fn is_misrooted(region: Region, inventory: Inventory) -> Bool {
+  inventory.get(region.sample) is some(recording)
+    and recording.pitch is some(recorded)
+    and region.tuning.is_misrooted(recorded)
 }
 
 pub fn find(fault: Fault, instrument: Instrument, inventory: Inventory) -> List<Patch> {
@@ -143,10 +164,6 @@ fn has_bad_loop(region: Region, inventory: Inventory) -> Bool {
 
   played = region.played_loop else return false
   played.defect(inventory.get(region.sample)?.frames) is not none
-}
-
-spec fn is_overstretched(region: Region, inventory: Inventory, key: Midi) -> Bool {
-  inventory.pitch(region.sample) is some(recorded) and region.tuning.overstretches(key, recorded)
 }
 
 // Returns the region's voice, narrowed to each run of overstretched keys.

@@ -23,6 +23,8 @@ pub type Defect =
 pub fn Loop.defect(self, frames: Int?) -> Defect? {
   claim if frames is some(length) { (result is none) == @fits(length) }
 
+  claim if frames is none { (result is none) == @could_fit() }
+
   // A player that follows a loop that passed never reads outside the recording.
   claim if result is none
       and frames is some(length)
@@ -53,6 +55,15 @@ pub spec fn Loop.fits(self, frames: Int) -> Bool {
   match (@start, @end) {
     (:frame(start), some(:frame(end))) => 0 <= start < end < frames
     (:frame(start), none) => 0 <= start < frames - 1
+    else => false
+  }
+}
+
+// Whether the loop would fit a recording that was long enough.
+pub spec fn Loop.could_fit(self) -> Bool {
+  match (@start, @end) {
+    (:frame(start), some(:frame(end))) => 0 <= start < end
+    (:frame(start), none) => 0 <= start
     else => false
   }
 }

@@ -28,7 +28,20 @@ pub fn Tuning.stretch(self, key: Midi, recorded: Midi) -> Int {
   nearest_semitone((key - (@root else recorded)) * @cents_per_key + @transpose * 100 + @tune)
 }
 
+// How many cents a player raises the recording on this key.
+spec fn Tuning.shift(self, key: Int, recorded: Int) -> Int {
+  100 * @transpose + @tune + @cents_per_key * (key - (@root else recorded))
+}
+
+// The recording is moved by more than half a semitone beyond the limit, up or down.
+pub spec fn Tuning.is_too_far(self, key: Int, recorded: Int) -> Bool {
+  limit = 100 * @max_stretch + 50
+  not (-limit <= @shift(key, recorded) <= limit)
+}
+
 pub fn Tuning.overstretches(self, key: Midi, recorded: Midi) -> Bool {
+  claim result == @is_too_far(key, recorded)
+
   // On an ordinary region, these are exactly the keys that are too far from the recorded pitch.
   claim if (@root else recorded) == recorded and @cents_per_key == 100 and -50 < @tune < 50 {
     result == not (recorded - @max_stretch <= key + @transpose <= recorded + @max_stretch)
@@ -67,9 +80,25 @@ pub fn Tuning.overstretched_runs(self, keys: Span, recorded: Midi) -> List<Span>
   runs
 }
 
+// The map takes the recording for another pitch, and its root key plays over half a semitone out of
+// tune. At exactly half, it's in tune only if the tuning overshoots.
+pub spec fn Tuning.is_misrooted(self, recorded: Int) -> Bool {
+  root = @root else return false
+  sharp = 100 * (recorded - root) + 100 * @transpose + @tune
+  is_in_tune = if root > recorded { -50 < sharp <= 50 } else { -50 <= sharp < 50 }
+  root != recorded and @cents_per_key != 0 and not is_in_tune
+}
+
 // Returns the root if the map takes the recording for another pitch than it has, so that it plays
 // out of tune. Transposing may make up the difference, and a fixed pitch makes no use of its root.
 pub fn Tuning.mistaken_root(self, recorded: Midi) -> Midi? {
+  claim result == if @is_misrooted(recorded) { @root } else { none }
+
+  // Unless it's tuned on purpose, a region that passes plays each key at that key's own pitch.
+  claim if result is none and @cents_per_key == 100 and @transpose == 0 and -50 <= @tune <= 50 {
+    every key: Midi { 100 * recorded + @shift(key, recorded) == 100 * key + @tune }
+  }
+
   root = try @root
   is_in_tune = root == recorded or root == recorded + @stretch(root, recorded)
   if is_in_tune or @cents_per_key == 0 { none } else { root }
