@@ -4,7 +4,7 @@ import ./midi { Midi }
 import ./recordings { Inventory }
 import ./sweep { Patch }
 import ./voices { Response, Voice }
-import ./zones { Area, Span, Strike }
+import ./zones { Area, Axis, Span, Strike }
 
 pub type Fault =
   | hole
@@ -43,8 +43,7 @@ spec fn is_faulty(
   match fault {
     :hole => instrument.range.has(strike)
       and every region in regions { not starts_note(region, strike) }
-    :hole_in_layer(layer) => layer_extent(instrument, layer) is some(extent)
-      and extent.has(strike)
+    :hole_in_layer(layer) => is_within_layer(instrument, layer, strike)
       and (any region in regions { starts_note(region, strike) })
       and every region in regions {
         region.voice.layer != layer or not starts_note(region, strike)
@@ -76,6 +75,24 @@ spec fn starts_note(region: Region, strike: Strike) -> Bool {
 
 spec fn is_triggered(region: Region, strike: Strike) -> Bool {
   zones.playable.has(strike) and region.voice.is_triggered(strike)
+}
+
+spec fn plays_layer(regions: [Region], range: Area, layer: Size, strike: Strike) -> Bool {
+  range.has(strike)
+    and any region in regions { region.voice.layer == layer and starts_note(region, strike) }
+}
+
+// On every axis, the layer plays somewhere at or below the strike, and somewhere at or above it.
+spec fn is_within_layer(instrument: Instrument, layer: Size, strike: Strike) -> Bool {
+  (regions, range) = (instrument.regions, instrument.range)
+  every axis: Axis {
+    (any below: Strike {
+      plays_layer(regions, range, layer, below) and below.value(axis) <= strike.value(axis)
+    })
+      and any above: Strike {
+        plays_layer(regions, range, layer, above) and above.value(axis) >= strike.value(axis)
+      }
+  }
 }
 
 spec fn frames_of(region: Region, inventory: Inventory) -> Int {
@@ -130,10 +147,39 @@ pub fn find(fault: Fault, instrument: Instrument, inventory: Inventory) -> List<
 
 // A layer may cover just part of the declared range, as resonance does with the pedal down.
 fn layer_extent(instrument: Instrument, layer: Size) -> Area? {
+  claim every strike: Strike {
+    (result is some(area) and area.has(strike)) == is_within_layer(instrument, layer, strike)
+  } by {
+    prove strike.value(:key) == strike.key
+    prove strike.value(:velocity) == strike.velocity
+    prove strike.value(:pedal) == strike.pedal
+  }
+
+  spec (regions, range) = (instrument.regions, instrument.range)
   var extent: Area? = none
-  for region in instrument.regions {
+  for at, region in instrument.regions {
+    invariant every strike: Strike {
+      if plays_layer(regions[..at], range, layer, strike) {
+        extent is some(area) and area.has(strike)
+      }
+    }
+
+    invariant every axis: Axis {
+      if extent is some(area) {
+        (any strike: Strike {
+          plays_layer(regions, range, layer, strike) and strike.value(axis) == area.span(axis).low
+        })
+          and any strike: Strike {
+            plays_layer(regions, range, layer, strike)
+              and strike.value(axis) == area.span(axis).high
+          }
+      }
+    }
+
     if region.voice.layer != layer or region.voice.trigger != :attack { continue }
     part = region.voice.audible_part(instrument.range) else continue
+    prove plays_layer(regions, range, layer, part.lowest_strike(region.voice.takes.first))
+    prove plays_layer(regions, range, layer, part.highest_strike(region.voice.takes.first))
     extent = part.hull(extent else part)
   }
 

@@ -128,6 +128,12 @@ pub fn Voice.audible_part(self, area: Area) -> Area? {
     if area.has(strike) and @sounds(strike) { result is some(part) and part.has(strike) }
   }
 
+  claim every strike: Strike {
+    if result is some(part) and part.has(strike) and @takes.has(strike.turn) {
+      area.has(strike) and @sounds(strike)
+    }
+  }
+
   Area {
     keys: try @keys.audible_part(area.keys),
     velocities: try @velocities.audible_part(area.velocities),

@@ -63,6 +63,14 @@ pub fn Area.has(self, strike: Strike) -> Bool {
   @keys.has(strike.key) and @velocities.has(strike.velocity) and @pedal.has(strike.pedal)
 }
 
+pub spec fn Area.lowest_strike(self, turn: Take) -> Strike {
+  Strike { key: @keys.low, velocity: @velocities.low, pedal: @pedal.low, turn }
+}
+
+pub spec fn Area.highest_strike(self, turn: Take) -> Strike {
+  Strike { key: @keys.high, velocity: @velocities.high, pedal: @pedal.high, turn }
+}
+
 pub fn Area.span(self, axis: Axis) -> Span {
   match axis {
     :key => @keys
