@@ -4,7 +4,7 @@ import ./midi { Midi }
 import ./recordings { Inventory }
 import ./sweep { Patch }
 import ./voices { Response, Voice }
-import ./zones { Area, Axis, Span, Strike }
+import ./zones { Area, Axis, Span, Strike, Zone }
 
 pub type Fault =
   | hole
@@ -16,8 +16,14 @@ pub type Fault =
   | overstretched
   | wrong_pitch
 
+pub data Finding { fault: Fault, patch: Patch }
+
 // Every kind of fault to look for, in the order that they're reported.
-pub fn faults(instrument: Instrument) -> List<Fault> {
+fn faults(instrument: Instrument) -> List<Fault> {
+  claim every fault: Fault {
+    result.has(fault) == not (fault is :hole_in_layer(layer) and layer >= instrument.layers.size)
+  }
+
   var kinds: List<Fault> = [:hole]
   for layer in 0..instrument.layers.size { kinds.push(:hole_in_layer(layer)) }
   kinds.extend([
@@ -117,7 +123,60 @@ spec fn is_misrooted(region: Region, inventory: Inventory) -> Bool {
     and region.tuning.is_misrooted(recorded)
 }
 
-pub fn find(fault: Fault, instrument: Instrument, inventory: Inventory) -> List<Patch> {
+pub spec fn is_clean(instrument: Instrument, inventory: Inventory) -> Bool {
+  every fault: Fault {
+    every strike: Strike { not is_faulty(fault, instrument, inventory, strike) }
+  }
+}
+
+spec fn is_found(findings: [Finding], fault: Fault, strike: Strike) -> Bool {
+  any finding in findings { finding.fault == fault and finding.patch.zone.has(strike) }
+}
+
+// Returns the faults in the order that they're reported.
+pub fn find_all(instrument: Instrument, inventory: Inventory) -> List<Finding> {
+  // Every kind of fault is searched for, in every layer.
+  claim if succeeds {
+    every fault: Fault {
+      every strike: Strike {
+        is_found(result, fault, strike) == is_faulty(fault, instrument, inventory, strike)
+      }
+    }
+  }
+
+  claim if succeeds { result.is_empty() == is_clean(instrument, inventory) }
+
+  var findings = List<Finding>()
+  kinds = faults(instrument)
+  for at, fault in kinds {
+    invariant every kind: Fault {
+      every strike: Strike {
+        is_found(findings, kind, strike)
+          == (kinds[..at].has(kind) and is_faulty(kind, instrument, inventory, strike))
+      }
+    }
+
+    patches = find(fault, instrument, inventory).sorted_by(patch => position(patch.zone))
+    findings.append(patches.map(patch => Finding { fault, patch }))
+  }
+
+  // No range is empty.
+  prove if findings.first() is some(first) {
+    is_found(
+      findings,
+      first.fault,
+      first.patch.zone.area.lowest_strike(first.patch.zone.takes.first),
+    )
+  }
+
+  findings
+}
+
+fn position(zone: Zone) -> (Int, Int, Int, Int) {
+  (zone.area.keys.low, zone.area.velocities.low, zone.area.pedal.low, zone.takes.first)
+}
+
+fn find(fault: Fault, instrument: Instrument, inventory: Inventory) -> List<Patch> {
   // The ranges hold every faulty strike, and no other.
   claim if succeeds {
     every strike: Strike {
@@ -228,4 +287,55 @@ fn overstretched_parts(region: Region, inventory: Inventory) -> List<Voice> {
 fn has_wrong_pitch(region: Region, inventory: Inventory) -> Bool {
   inventory.pitch(region.sample) is some(recorded)
     and region.tuning.mistaken_root(recorded) is not none
+}
+
+// What an engineer relies on when a map is called clean, said without the kinds of fault.
+pub proof fn a_clean_map_plays_well(instrument: Instrument, inventory: Inventory) {
+  require is_clean(instrument, inventory)
+
+  // Every strike in the declared range is heard.
+  claim every strike: Strike {
+    if instrument.range.has(strike) {
+      any region in instrument.regions {
+        region.voice.trigger == :attack and region.voice.sounds(strike)
+      }
+    }
+  } by {
+    prove not is_faulty(:hole, instrument, inventory, strike)
+  }
+
+  // Every region has frames to play and a loop that stays inside them, wherever it's mapped.
+  claim every region in instrument.regions {
+    inventory.get(region.sample) is some(recording)
+      and region.offset < recording.frames
+      and if region.played_loop is some(played) { played.fits(recording.frames) }
+  } by {
+    spec voice = region.voice
+    spec strike = Strike {
+      key: voice.keys.span.high,
+      velocity: voice.velocities.span.high,
+      pedal: voice.pedal.span.high,
+      turn: voice.takes.first,
+    }
+
+    prove not is_faulty(:missing_recording, instrument, inventory, strike)
+    prove not is_faulty(:nothing_to_play, instrument, inventory, strike)
+    prove not is_faulty(:bad_loop, instrument, inventory, strike)
+  }
+
+  // Of the regions in one layer that have no fades, a strike never starts two.
+  claim every strike: Strike {
+    every at, one in instrument.regions {
+      every other in instrument.regions[..at] {
+        if instrument.range.has(strike)
+            and (one.voice.layer, one.voice.trigger) == (other.voice.layer, other.voice.trigger)
+            and one.voice == one.voice.without_fades()
+            and other.voice == other.voice.without_fades() {
+          not (one.voice.is_triggered(strike) and other.voice.is_triggered(strike))
+        }
+      }
+    }
+  } by {
+    prove not is_faulty(:overlap, instrument, inventory, strike)
+  }
 }

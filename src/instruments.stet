@@ -18,12 +18,19 @@ pub data Region {
   played_loop: Loop?,
 }
 
-pub data Instrument {
-  range: Area,
-  regions: List<Region> = [],
-  layers: List<Text> = [],
-  unchecked: Set<Text> = Set(),  // The settings that the checker has no use for, such as volume.
+pub type Instrument {
+  pub readonly range: Area,
+  pub readonly regions: List<Region> = [],
+  pub readonly layers: List<Text> = [],
+  pub readonly unchecked: Set<Text> = Set(),  // The harmless settings that it has, such as pan.
 }
+  // No two regions can be taken for one, and no layer goes unlisted.
+  claim every at, region in @regions {
+    region.voice.region == at and region.voice.layer < @layers.size
+  }
+
+  // Every region can be struck, so a fault in it has a range to be reported on.
+  claim every region in @regions { region.voice.velocities.span.high >= 1 }
 
 pub fn parse(text: Str, max_stretch: Semitones = pitches.default_max_stretch) -> Instrument {
   defaults = Inherited { tuning: Tuning { max_stretch } }

@@ -1,6 +1,6 @@
 // Words an instrument's faults for the engineer.
 import printf
-import ./checks { Fault }
+import ./checks { Fault, Finding }
 import ./instruments { Instrument, Region }
 import ./loops
 import ./midi { Midi }
@@ -13,7 +13,10 @@ pub fn of(name: Str, instrument: Instrument, inventory: Inventory) -> Report {
   var report = Report {}
   regions = instrument.regions.size.with_noun("region", "regions")
   report.add_line("{name}: {regions}, checked on {describe_area(instrument.range)}")
-  for fault in checks.faults(instrument) { report.add_faults(fault, instrument, inventory) }
+  for finding in checks.find_all(instrument, inventory) {
+    report.add_finding(finding, instrument, inventory)
+  }
+
   if not instrument.unchecked.is_empty() {
     report.add_line("  not checked: {instrument.unchecked.keys().sorted().join(", ")}")
   }
@@ -25,25 +28,20 @@ pub fn of(name: Str, instrument: Instrument, inventory: Inventory) -> Report {
   report
 }
 
-fn Report.add_faults(edit self, fault: Fault, instrument: Instrument, inventory: Inventory) {
-  for patch in checks.find(fault, instrument, inventory).sorted_by(patch => position(patch.zone)) {
-    @fault_count += 1
-    @add_line("  {title(fault, instrument)}: {describe_zone(patch.zone)}")
-    for index in patch.regions.keys().sorted() {
-      region = instrument.regions[index]
-      @add_line(
-        "    line {region.line}: {explain(fault, patch.zone, region, inventory.get(region.sample))}"
-      )
-    }
+fn Report.add_finding(edit self, finding: Finding, instrument: Instrument, inventory: Inventory) {
+  Finding { fault, patch } = finding
+  @fault_count += 1
+  @add_line("  {title(fault, instrument)}: {describe_zone(patch.zone)}")
+  for index in patch.regions.keys().sorted() {
+    region = instrument.regions[index]
+    @add_line(
+      "    line {region.line}: {explain(fault, patch.zone, region, inventory.get(region.sample))}"
+    )
   }
 }
 
 // Maps come from other people, and mustn't be able to send escapes to the terminal.
 fn Report.add_line(edit self, line: Str) { @lines.push(printf.replace_control_chars(line)) }
-
-fn position(zone: Zone) -> (Int, Int, Int, Int) {
-  (zone.area.keys.low, zone.area.velocities.low, zone.area.pedal.low, zone.takes.first)
-}
 
 fn title(fault: Fault, instrument: Instrument) -> Text {
   match fault {
