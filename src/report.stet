@@ -10,10 +10,27 @@ import ./zones { Area, Span, Takes, Zone }
 pub data Report { lines: List<Text> = [], fault_count: Int = 0 }
 
 pub fn of(name: Str, instrument: Instrument, inventory: Inventory) -> Report {
+  // The count is 0, and the last line says "no faults", exactly if no strike has a fault.
+  claim if succeeds {
+    (result.fault_count == 0) == checks.is_clean(instrument, inventory)
+      and result.lines.last() is some(last)
+      and last.ends_with(": no faults") == checks.is_clean(instrument, inventory)
+  }
+
+  // Each range that's found is counted, and has its line.
+  claim if succeeds and checks.find_all(instrument, inventory) returns findings {
+    result.fault_count == findings.size
+      and every finding in findings { result.lines.has(heading(finding, instrument)) }
+  }
+
   var report = Report {}
   regions = instrument.regions.size.with_noun("region", "regions")
   report.add_line("{name}: {regions}, checked on {describe_area(instrument.range)}")
-  for finding in checks.find_all(instrument, inventory) {
+  findings = checks.find_all(instrument, inventory)
+  for at, finding in findings {
+    invariant report.fault_count == at
+    invariant every done in findings[..at] { report.lines.has(heading(done, instrument)) }
+
     report.add_finding(finding, instrument, inventory)
   }
 
@@ -21,17 +38,28 @@ pub fn of(name: Str, instrument: Instrument, inventory: Inventory) -> Report {
     report.add_line("  not checked: {instrument.unchecked.keys().sorted().join(", ")}")
   }
 
-  count = report.fault_count
-  report.add_line(
-    "{name}: {if count == 0 { "no faults" } else { count.with_noun("fault", "faults") }}"
-  )
+  report.lines.push(verdict(printf.replace_control_chars(name), report.fault_count))
   report
 }
 
+fn verdict(name: Str, count: Int) -> Text {
+  claim result.ends_with(": no faults") == (count == 0)
+
+  if count == 0 { "{name}: no faults" } else { "{name}: {count.with_noun("fault", "faults")}" }
+}
+
+fn heading(finding: Finding, instrument: Instrument) -> Text {
+  Finding { fault, patch } = finding
+  printf.replace_control_chars("  {title(fault, instrument)}: {describe_zone(patch.zone)}")
+}
+
 fn Report.add_finding(edit self, finding: Finding, instrument: Instrument, inventory: Inventory) {
+  claim @fault_count == old @fault_count + 1
+  claim (old @lines + [heading(finding, instrument)]).is_prefix_of(@lines)
+
   Finding { fault, patch } = finding
   @fault_count += 1
-  @add_line("  {title(fault, instrument)}: {describe_zone(patch.zone)}")
+  @lines.push(heading(finding, instrument))
   for index in patch.regions.keys().sorted() {
     region = instrument.regions[index]
     @add_line(
