@@ -2,6 +2,7 @@
 import cli
 import io
 import system
+import ./checks
 import ./input { Mistake }
 import ./instruments
 import ./pitches { Semitones }
@@ -27,6 +28,27 @@ const exit_faulty: u8 = 1
 const exit_unchecked: u8 = 2
 
 fn main() -> u8 {
+  // Once the inventory is read, each map that's named is checked, and the highest code wins.
+  claim recordings.parse returned _ or result == 2 or cli.report called
+  claim not recordings.parse returned _ or any cli.read<Options>(_, _, _, _, _) returned options {
+    (every map in options.maps {
+      any check_map(file, _, _) returned _ { file == map }
+    })
+      and (every check_map(_, _, _) returned code { code <= result })
+      and any check_map(_, _, _) returned code { code == result }
+  }
+
+  // They're checked against the inventory and the limit that were asked for.
+  claim before check_map(_, inventory, max_stretch) {
+    any cli.read<Options>(_, _, _, _, _) returned options {
+      max_stretch == options.max_stretch and any io.read_text(path, _) returned text {
+        path == options.inventory.path() and any recordings.parse(read) returned parsed {
+          read == text and identical(parsed, inventory)
+        }
+      }
+    }
+  }
+
   options = cli.read<Options>("mapcheck") catch e { return cli.report(e) }
   inventory = recordings.parse(io.read_text(options.inventory.path())) catch e {
     return match e {
@@ -36,7 +58,18 @@ fn main() -> u8 {
   }
 
   var exit_code = exit_clean
-  for map in options.maps {
+  for at, map in options.maps {
+    invariant every done in options.maps[..at] {
+      any check_map(file, _, _) returned _ { file == done }
+    }
+
+    invariant every check_map(_, _, _) returned code { code <= exit_code }
+    invariant if at == 0 {
+      exit_code == 0
+    } else {
+      any check_map(_, _, _) returned code { code == exit_code }
+    }
+
     exit_code = max(exit_code, check_map(map, inventory, options.max_stretch))
   }
 
@@ -44,6 +77,25 @@ fn main() -> u8 {
 }
 
 fn check_map(file: cli.File, inventory: Inventory, max_stretch: Semitones) -> u8 {
+  // The code is 0 if no strike of the file's instrument has a fault, and 1 if one has.
+  claim report.of returned _ or (result == 2 and Console.print never called)
+  claim not report.of returned _
+    or (any io.read_text(path, _) returned text {
+      path == file.path() and any instruments.parse(read, limit) returned instrument {
+        read == text
+          and limit == max_stretch
+          and result == if checks.is_clean(instrument, inventory) { 0 } else { 1 }
+      }
+    })
+
+  // The whole report is printed, and nothing else.
+  claim not report.of returned _ or any report.of(_, _, _) returned checked {
+    any print_lines(lines) returned _ { lines == checked.lines }
+  }
+
+  claim print_lines.calls.size <= 1
+  claim never uses Console except [print_lines]
+
   checked = {
     instrument = instruments.parse(io.read_text(file.path()), max_stretch)
     report.of(file.text(), instrument, inventory)
@@ -60,8 +112,14 @@ fn check_map(file: cli.File, inventory: Inventory, max_stretch: Semitones) -> u8
     }
   }
 
-  for line in checked.lines { Console.print(line) }
+  print_lines(checked.lines)
   if checked.fault_count == 0 { exit_clean } else { exit_faulty }
+}
+
+fn print_lines(lines: [Text]) {
+  claim io.printed() == lines.flat_map(line => "{line}\n".bytes)
+
+  for line in lines { Console.print(line) }
 }
 
 fn refuse(file: cli.File, mistake: Mistake) -> u8 {
