@@ -38,6 +38,16 @@ test "every setting reaches the region's voice" {
   }
 }
 
+test "a setting's other spelling means the same" {
+  (usual, other) = each(
+    ("loop_mode=loop_sustain", "loopmode=loop_sustain"),
+    ("loop_start=5", "loopstart=5"),
+    ("loop_end=5", "loopend=5"),
+    ("tune=5", "pitch=5"),
+  )
+  expect parse("<region> sample=a {usual}").regions == parse("<region> sample=a {other}").regions
+}
+
 test "the range is all of MIDI unless the map declares one" {
   expect parse("").range
     == Area { keys: between(0, 127), velocities: between(1, 127), pedal: between(0, 127) }

@@ -21,6 +21,8 @@ test "a damaged inventory is refused" {
   expect refusal("") == "1: no column is named file"
   expect refusal("file,frames") == "1: no column is named pitch"
   expect refusal(head + "./a,2,60") == "3: a is listed twice"
+  expect refusal(head + "b,2") == "3: a row has a different number of cells than the header"
+  expect refusal("file,frames,pitch,Frames\na,10,60,0") == "1: two columns have the same name"
   expect refusal(head + ",2,60") == "3: the file has no name"
   expect refusal(head + "b,{each("1.5", "-1", "")},60").starts_with("3: frames must be")
   expect refusal(head + "b,1,440").starts_with("3: pitch must be")

@@ -34,3 +34,35 @@ test "what isn't SFZ is refused, with its line" {
 }
 
 expect outline("key=60") fails Mistake { line: 1, message: "key comes before any header" }
+
+type Piece = header | number | file_name
+
+table Gap       | text: Str                | line_breaks: Int {
+  space         | " "                      | 0
+  tabs          | "\t\t"                   | 0
+  unix          | "\n"                     | 1
+  windows       | " \r\n"                  | 1
+  old_mac       | "\r "                    | 1
+  line_comment  | "// <group> key=1 /*\n"  | 1
+  short_comment | "/* key=1 // */"         | 0
+  long_comment  | "/* <group>\n\nkey=1 */" | 2
+}
+
+test "no layout loses a setting, adds one or moves it to another line" (
+  pieces: List<(Gap, Piece)>,
+) {
+  var text = "<global>", expected = "1:<global>", line = 1
+  for (gap, piece) in pieces {
+    (written, shown) = match piece {
+      :header => ("<region>", "<region>")
+      :number => ("hikey=60", "hikey=[60]")
+      :file_name => ("sample=soft hits/F#4 2.wav", "sample=[soft hits/F#4 2.wav]")
+    }
+
+    line += gap.line_breaks
+    text.add("{gap.text}{written}")
+    expected.add(" {line}:{shown}")
+  }
+
+  expect outline(text) == expected
+}
