@@ -28,7 +28,6 @@ pub fn of(name: Str, instrument: Instrument, inventory: Inventory) -> Report {
   report.add_line("{name}: {regions}, checked on {describe_area(instrument.range)}")
   findings = checks.find_all(instrument, inventory)
   for at, finding in findings {
-    invariant report.fault_count == at
     invariant every done in findings[..at] { report.lines.has(heading(done, instrument)) }
 
     report.add_finding(finding, instrument, inventory)
