@@ -102,7 +102,7 @@ fn draw_pitch(edit rng: Rng, key: Int) -> Settings {
 }
 
 fn draw_playback(edit rng: Rng) -> Settings {
-  points = ["-1", "0", "3", "4", "4.0", "4.5", "5", "9", "10"]
+  points = ["-1", "0", "1", "3", "4", "4.0", "4.5", "5", "9", "10"]
   match rng.below(8) {
     0 => one(edit rng, "loop_start", points)
     1 | 2 => one(edit rng, "loop_end", points)

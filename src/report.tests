@@ -125,6 +125,12 @@ test "an inherited loop is judged against each region's own recording" {
       """
 }
 
+test "a loop with no start begins at frame 0" {
+  expect faults_in("<region> sample=a.wav loop_end=1") == ""
+  expect faults_in("<region> sample=a.wav loop_end=0")
+    .ends_with("from frame 0, which isn't before the end at 0")
+}
+
 test "overstretched keys merge across regions, within the declared range" {
   expect faults_in("""
     <region> sample=c4.wav hikey=61 check_stretch=0 tune=-2.5
