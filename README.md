@@ -46,12 +46,30 @@ Maps are SFZ. A `<region>` inherits from its `<group>`, `<master>` and `<global>
 Settings that can't silence a note or choose a region, such as `pan`, are listed in the report as not checked. src/harmless.stet has them all, with the values that each may have, so `amplitude=50` passes and `amplitude=0` doesn't. Any other setting gets the map refused, with its line. That includes a misspelled one, and those that choose regions by key switch, at random, by legato or by another controller. So do `#include`, `#define` and `<effect>`.
 
 ## What's proved, and what's tested
-Proved, for any regions that were read from a map that isn't refused:
-- The ranges found as holes hold exactly the strikes in the declared range on which no note sounds, at every pedal position and however long the takes rotate.
-- Likewise, the ranges found for each other fault hold every strike that has it, and no other.
-- Two regions with the same layer and trigger and no fades always overlap where they share a strike. So do a region and its copy wherever they sound, whatever their fades.
-- Regions in different layers never overlap, and nor do two where one fades out across the same two or more values as the other fades in, with any second fade on its far side.
-- A loop in a listed recording passes exactly if its points are whole frames, it starts before it ends, and it lies within the recording.
-- On a region that's mapped at its recorded pitch, moves a semitone a key and is tuned by under 50 cents, a key is overstretched exactly if it plays further from that pitch than the limit.
+The proofs start from the regions and recordings that were read, and hold for any map that isn't refused.
 
-Only tested: reading the files and inheriting settings, looking recordings up in the inventory, that a region is audible inside its fade, the rules for fades that don't line up, for other tunings and for wrong pitches, how far a layer extends, that ranges are fully merged, which lines are blamed, and printing the report.
+**The verdict**
+- A map ends in "no faults", with code 0, exactly if no strike has a fault of any kind, in any layer. Otherwise its code is 1. Every map that's named is checked, one that can't be gets 2, and the highest code is the command's.
+- In a map with no faults, every strike in the declared range is heard, every region's recording is listed and has frames to play, and every loop lies within its recording.
+- For each kind of fault, the ranges that are found hold every strike that has it, and no other, at every pedal position and however long the takes rotate. Each range is counted, and its line is printed.
+
+**What counts as a fault**
+- A hole is a strike in the declared range on which no note is heard. A region is heard wherever it's started, even inside a fade, except from a fade's quiet end outward.
+- A layer has a hole where only other layers' notes are heard, between the lowest and highest key, velocity and pedal position at which its own are.
+- Two regions with the same layer and trigger overlap wherever both are heard, unless one fades out and the other in on the same axis, and the strike is inside one of their fades. A region and its copy always do.
+- Regions in different layers never overlap. Nor do two inside a fade, where one only fades out and the other only fades in on that axis. Nor do two anywhere, if one fades out across the same two or more values as the other fades in, with any second fade on its far side.
+- A recording is missing exactly if looking it up finds no frames. Otherwise a region has nothing to play exactly if its `offset` is beyond the last of them.
+- A loop passes exactly if its points are whole frames, it starts before it ends, and it lies within the recording. If the recording isn't listed, it passes if a long enough one would hold it.
+- With any tuning, a key is overstretched exactly if it moves the recording more than half a semitone beyond the limit. A pitch is wrong exactly if the key center isn't the recorded pitch and plays out of tune, unless `pitch_keytrack` is 0.
+
+**Only tested,** by running the command on drawn maps and comparing what it prints with a model that tries every strike:
+- reading the files, inheriting settings, and looking recordings up in the inventory
+- that a sound map isn't refused
+- crossfades that don't line up, where a region has both fades on that axis
+- that ranges are fully merged and name no strike twice, which lines are blamed, and the words that a range is printed in
+
+**Only tested by examples:** that a map or an inventory that can't be understood is refused, and the command line.
+
+**Neither:** that the settings in src/harmless.stet are harmless, and that a player treats a map as the checker does. Both rest on our reading of SFZ.
+
+A few facts that the report needs, such as that a region which is blamed for a loop has one, are checked as it runs. If one failed, the command would stop with code 101.
