@@ -49,7 +49,7 @@ Settings that can't silence a note or choose a region, such as `pan`, are listed
 The proofs start from the regions and recordings that were read, and hold for any map that isn't refused.
 
 **The verdict**
-- A map ends in "no faults", with code 0, exactly if no strike has a fault of any kind, in any layer. Otherwise its code is 1. Every map that's named is checked, one that can't be gets 2, and the highest code is the command's.
+- A map ends in "no faults", with code 0, exactly if no strike has a fault of any kind, in any layer. Otherwise its code is 1. Once the inventory is read, every map that's named is checked, one that can't be gets 2, and the highest code is the command's.
 - In a map with no faults, every strike in the declared range is heard, every region's recording is listed and has frames to play, and every loop lies within its recording.
 - For each kind of fault, the ranges that are found hold every strike that has it, and no other, at every pedal position and however long the takes rotate. Each range is counted, and its line is printed.
 
@@ -64,7 +64,7 @@ The proofs start from the regions and recordings that were read, and hold for an
 
 **Only tested,** by running the command on drawn maps and comparing what it prints with a model that tries every strike:
 - reading the files, inheriting settings, and looking recordings up in the inventory
-- that a sound map isn't refused
+- that a valid map isn't refused
 - crossfades that don't line up, where a region has both fades on that axis
 - that ranges are fully merged and name no strike twice, which lines are blamed, and the words that a range is printed in
 
