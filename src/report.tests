@@ -49,6 +49,26 @@ test "a crossfade on any axis isn't an overlap" {
     == ""
 }
 
+test "a crossfade isn't an overlap when both regions end up fading out together" {
+  expect faults_in("""
+    <group> sample=a.wav
+    <region> xfout_lovel=1 xfout_hivel=127
+    <region> xfin_lovel=1 xfin_hivel=64 xfout_lovel=64 xfout_hivel=127
+    <region> xfin_lovel=64 xfin_hivel=127
+    """)
+    == ""
+}
+
+test "a crossfade isn't an overlap when both regions begin fading in together" {
+  expect faults_in("""
+    <group> sample=a.wav
+    <region> xfout_lovel=20 xfout_hivel=60
+    <region> xfin_lovel=20 xfin_hivel=60 xfout_lovel=60 xfout_hivel=100
+    <region> xfin_lovel=20 xfin_hivel=100
+    """)
+    == ""
+}
+
 test "fades that both reach nothing leave a hole" {
   expect faults_in("""
     <region> sample=a.wav xfout_lovel=50 xfout_hivel=60
