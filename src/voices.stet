@@ -28,6 +28,16 @@ spec fn Response.is_fading(self, value: Midi) -> Bool {
     or (@fade_out is some(fall) and fall.low <= value <= fall.high)
 }
 
+spec fn Response.is_getting_louder(self, value: Midi) -> Bool {
+  (@fade_in is some(rise) and rise.low < value < rise.high)
+    and not (@fade_out is some(fall) and fall.low < value)
+}
+
+spec fn Response.is_getting_quieter(self, value: Midi) -> Bool {
+  (@fade_out is some(fall) and fall.low < value < fall.high)
+    and not (@fade_in is some(rise) and value < rise.high)
+}
+
 fn Response.is_audible(self, value: Midi) -> Bool {
   claim result == (@span.low <= value <= @span.high and not @is_faded_out(value))
   claim if result { @span.has(value) }
@@ -215,5 +225,13 @@ pub proof fn any_crossfade_excuses(lower: Voice, upper: Voice, axis: Axis, strik
   require upper.response(axis).fade_in is not none, upper.response(axis).fade_out is none
   require lower.response(axis).is_fading(strike.value(axis))
     or upper.response(axis).is_fading(strike.value(axis))
+  claim not lower.doubles(upper, strike) and not upper.doubles(lower, strike)
+}
+
+// Wherever one region is getting quieter and the other louder, they're crossfading, whatever else
+// they do further along the axis.
+pub proof fn trading_places_never_doubles(lower: Voice, upper: Voice, axis: Axis, strike: Strike) {
+  require lower.response(axis).is_getting_quieter(strike.value(axis))
+  require upper.response(axis).is_getting_louder(strike.value(axis))
   claim not lower.doubles(upper, strike) and not upper.doubles(lower, strike)
 }
