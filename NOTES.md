@@ -23,7 +23,7 @@
 - All 128 pedal positions are checked. The report calls 0 to 63 "up" and 64 to 127 "down".
 - All rotations on a note start together and advance on every strike, so rotations of 2 and 3 make 6 takes.
 - A fade is silent at its outer end, so two fades that only touch there leave a hole.
-- A crossfade needs one region fading out and another fading in on the same axis, and excuses just the strikes inside either fade. If the first also fades in, it has to begin that before the second does, and if the second also fades out, it has to finish that after the first does.
+- A crossfade needs one region fading out and another fading in on the same axis, and excuses just the strikes inside either fade. Where either has both fades, the first has to begin fading in before the second and finish fading out before it, or else there has to be a stretch over which the first only falls and the second only rises.
 - A release sample fills no hole, and can only double another release sample.
 - Holes, overlaps and stretch are checked inside the declared range. Missing recordings, offsets, loops and wrong pitches are checked in every region.
 - A recording of 0 frames counts as missing. Neither a missing recording nor a region with nothing to play is also reported as a hole.

@@ -56,8 +56,8 @@ The proofs start from the regions and recordings that were read, and hold for an
 **What counts as a fault**
 - A hole is a strike in the declared range on which no note is heard. A region is heard wherever it's started, even inside a fade, except from a fade's quiet end outward.
 - A layer has a hole where only other layers' notes are heard, between the lowest and highest key, velocity and pedal position at which its own are.
-- Two regions with the same layer and trigger overlap wherever both are heard, unless one fades out and the other in on the same axis, and the strike is inside one of their fades. A region and its copy always do.
-- Regions in different layers never overlap. Nor do two inside a fade, where one only fades out and the other only fades in on that axis. Nor do two anywhere, if one fades out across the same two or more values as the other fades in, with any second fade on its far side.
+- Two regions with the same layer and trigger overlap wherever both are heard, unless one fades out and the other in on the same axis, and the strike is inside one of their fades. Two with the same fades always do.
+- Regions in different layers never overlap. Nor do two on a strike where one is getting quieter along an axis and the other louder. Nor do two inside a fade, where one only fades out and the other only fades in on that axis. Nor do two anywhere, if one fades out across the same two or more values as the other fades in, with any second fade on its far side.
 - A recording is missing exactly if looking it up finds no frames. Otherwise a region has nothing to play exactly if its `offset` is beyond the last of them.
 - A loop passes exactly if its points are whole frames, it starts before it ends, and it lies within the recording. If the recording isn't listed, it passes if a long enough one would hold it.
 - With any tuning, a key is overstretched exactly if it moves the recording more than half a semitone beyond the limit. A pitch is wrong exactly if the key center isn't the recorded pitch and plays out of tune, unless `pitch_keytrack` is 0.
@@ -65,7 +65,7 @@ The proofs start from the regions and recordings that were read, and hold for an
 **Only tested,** by running the command on drawn maps and comparing what it prints with a model that tries every strike:
 - reading the files, inheriting settings, and looking recordings up in the inventory
 - that a valid map isn't refused
-- crossfades that don't line up, where a region has both fades on that axis
+- the rest of a crossfade that doesn't line up, where a region has both fades on that axis
 - that ranges are fully merged and name no strike twice, which lines are blamed, and the words that a range is printed in
 
 **Only tested by examples:** that a map or an inventory that can't be understood is refused, and the command line.

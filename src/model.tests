@@ -105,11 +105,17 @@ fn Region.is_heard(self, blow: Blow) -> Bool {
 }
 
 fn Axis.hands_over(self, next: Axis, value: Int) -> Bool {
+  leads =
+    (@rise == no_rise or @rise.0 < next.rise.0) and (next.fall == no_fall or @fall.1 < next.fall.1)
   @fall != no_fall
     and next.rise != no_rise
-    and (@rise == no_rise or @rise.0 < next.rise.0)
-    and (next.fall == no_fall or @fall.1 < next.fall.1)
     and (is_between(value, @fall) or is_between(value, next.rise))
+    and (leads or any step in @fall.0..@fall.1 { @trades_with(next, step) })
+}
+
+// From this value to the one above, this region only falls and the next only rises.
+fn Axis.trades_with(self, next: Axis, step: Int) -> Bool {
+  @rise.1 <= step and next.rise.0 <= step < next.rise.1 and step < next.fall.0
 }
 
 fn Region.clashes(self, other: Region, blow: Blow) -> Bool {

@@ -30,12 +30,16 @@ spec fn Response.is_fading(self, value: Midi) -> Bool {
 
 spec fn Response.is_getting_louder(self, value: Midi) -> Bool {
   (@fade_in is some(rise) and rise.low < value < rise.high)
-    and not (@fade_out is some(fall) and fall.low < value)
+    and not (@fade_out is some(fall) and fall.low <= value)
 }
 
 spec fn Response.is_getting_quieter(self, value: Midi) -> Bool {
   (@fade_out is some(fall) and fall.low < value < fall.high)
-    and not (@fade_in is some(rise) and value < rise.high)
+    and not (@fade_in is some(rise) and value <= rise.high)
+}
+
+spec fn Response.has_fades_of(self, other: Response) -> Bool {
+  @fade_in == other.fade_in and @fade_out == other.fade_out
 }
 
 fn Response.is_audible(self, value: Midi) -> Bool {
@@ -65,13 +69,17 @@ pub fn Response.is_steady(self, span: Span) -> Bool {
     and not (@fade_out is some(fall) and splits(span, fall.low, fall.high))
 }
 
-// Whether `value` is in a crossfade from this response to `next`. This one has to both come and go
-// first, or a middle layer that was pasted twice would pass as a crossfade with its copy.
+// Whether `value` is in a crossfade from this response to `next`. Having the two fades isn't
+// enough, or a middle layer that was pasted twice would pass as a crossfade with its copy.
 fn Response.fades_into(self, next: Response, value: Midi) -> Bool {
   (some(fall), some(rise)) = (@fade_out, next.fade_in) else return false
-  if @fade_in is some(own_rise) and own_rise.low >= rise.low { return false }
-  if next.fade_out is some(next_fall) and next_fall.high <= fall.high { return false }
-  fall.has(value) or rise.has(value)
+  comes_first = not (@fade_in is some(own_rise) and own_rise.low >= rise.low)
+  goes_first = not (next.fade_out is some(next_fall) and next_fall.high <= fall.high)
+
+  // Between these, this one only falls and the next only rises.
+  low = max(max(fall.low, rise.low), @fade_in?.high else 0)
+  high = min(min(fall.high, rise.high), next.fade_out?.low else 127)
+  ((comes_first and goes_first) or low < high) and (fall.has(value) or rise.has(value))
 }
 
 fn Response.crossfades(self, other: Response, value: Midi) -> Bool {
@@ -234,4 +242,13 @@ pub proof fn trading_places_never_doubles(lower: Voice, upper: Voice, axis: Axis
   require lower.response(axis).is_getting_quieter(strike.value(axis))
   require upper.response(axis).is_getting_louder(strike.value(axis))
   claim not lower.doubles(upper, strike) and not upper.doubles(lower, strike)
+}
+
+// Regions with the same fades rise and fall together, so a copy whose keys or takes were then
+// edited still doubles its original wherever both are heard.
+pub proof fn the_same_fades_excuse_nothing(one: Voice, other: Voice, strike: Strike) {
+  require one.region != other.region, one.layer == other.layer, one.trigger == other.trigger
+  require one.keys.has_fades_of(other.keys), one.velocities.has_fades_of(other.velocities)
+  require one.pedal.has_fades_of(other.pedal)
+  claim one.doubles(other, strike) == (one.sounds(strike) and other.sounds(strike))
 }

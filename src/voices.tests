@@ -50,3 +50,9 @@ test "three regions may crossfade at once" {
   loud = voice(2, fade_in: span(60, 110))
   expect not each(soft, medium).doubles(each(medium, loud), at(80))
 }
+
+test "a copy with one end of a fade moved still doubles its original" {
+  original = voice(0, span(20, 60), span(60, 100))
+  edited = each(voice(1, span(20, 61), span(60, 100)), voice(1, span(20, 60), span(59, 100)))
+  for velocity in 21..=99 { expect original.doubles(edited, at(velocity)) }
+}
