@@ -68,6 +68,23 @@ test "a map with nothing to play is never called clean" with scenarios {
   })
 }
 
+test "a region whose header was lost after a curve is never called clean" with scenarios {
+  with_studio(() => {
+    write_file(
+      "lost.sfz",
+      """
+        <control> check_lokey=60 check_hikey=60 <region> sample=a.wav
+        <curve> curve_index=7 v000=0 v127=1
+        sample=lost.wav key=61
+        """,
+    )
+    expect run_command("-i studio.csv lost.sfz") == CommandResult {
+      exit_code: 2,
+      stderr: "mapcheck: lost.sfz:3: sample=lost.wav isn't supported under <curve>\n",
+    }
+  })
+}
+
 test "a map and an inventory have to be named" with scenarios {
   with_studio(() => {
     expect run_command(each("good.sfz", "-i studio.csv")).exit_code == 2
