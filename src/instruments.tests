@@ -83,11 +83,38 @@ test "a setting that could change the verdict is refused" {
   expect refusal("<group>\n{setting}") == "2: {setting} isn't supported under <group>"
 }
 
-type Header = control | global | master | group | region
+type Header = control | global | master | group | region | curve
 
 test "a setting that nobody has heard of is refused under any header" (header: Header, n: u32) {
-  name = each("x{n}", "volume{n}", "set_cc{n}x", "label_cc")
+  name = each("x{n}", "volume{n}", "set_cc{n}x", "label_cc", "v{n}x", "v")
   expect refusal("<{header.name}>\n{name}=1") == "2: {name}=1 isn't supported under <{header.name}>"
+}
+
+test "under any header, a setting that matters either takes effect or is refused" {
+  header = each(Header.all).name
+  setting = each(
+    "sample=b",
+    "default_path=b/",
+    "check_lokey=21",
+    "check_layer=room",
+    "key=60",
+    "hivel=64",
+    "xfin_hicc64=64",
+    "seq_length=2",
+    "trigger=release",
+    "transpose=1",
+    "offset=1",
+    "loop_end=9",
+  )
+  start = if header == "global" { "<global> sample=a" } else { "<global> sample=a <{header}>" }
+  plain = parse("{start} <region>")
+  changed = parse("{start} {setting} <region>") catch mistake {
+    expect mistake.message == "{setting} isn't supported under <{header}>"
+    return
+  }
+
+  expect (changed.range, changed.regions, changed.layers)
+    != (plain.range, plain.regions, plain.layers)
 }
 
 test "a setting that's otherwise harmless is refused where it could silence a note" {
