@@ -43,7 +43,7 @@ Maps are SFZ. A `<region>` inherits from its `<group>`, `<master>` and `<global>
 | The stretch allowed | `check_stretch`, in semitones. Otherwise the option `--max-stretch`, or 3 |
 | Loops | `loop_mode` `loop_start` `loop_end`. Frames count from 0, and the end is the last one played |
 
-Settings that can't silence a note or choose a region, such as `pan`, are listed in the report as not checked. src/harmless.stet has them all, with the values that each may have, so `amplitude=50` passes and `amplitude=0` doesn't. Any other setting gets the map refused, with its line. That includes a misspelled one, and those that choose regions by key switch, at random, by legato or by another controller. So do `#include`, `#define` and `<effect>`.
+Settings that can't silence a note or choose a region, such as `pan`, are listed in the report as not checked. src/harmless.stet has them all, with the values that each may have, so `amplitude=50` passes and `amplitude=0` doesn't. A `<curve>`'s number and points aren't checked either. Any other setting gets the map refused, with its line. That includes a misspelled one, and those that choose regions by key switch, at random, by legato or by another controller. So do `#include`, `#define` and `<effect>`.
 
 ## What's proved, and what's tested
 The proofs start from the regions and recordings that were read, and hold for any map that isn't refused.

@@ -59,8 +59,13 @@ pub fn parse(text: Str, max_stretch: Semitones = pitches.default_max_stretch) ->
         settings = instrument.inherit(group, section)
         instrument.add_region(settings, control.default_path, section.line)
       }
-      // The settings that would use a curve are all refused.
-      "curve" => _ = instrument.unchecked.add("<curve>")
+      "curve" => {
+        // The settings that would use a curve are all refused, so its shape doesn't matter.
+        instrument.unchecked.add("<curve>")
+        for setting in section.settings {
+          if not opcodes.defines_curve(setting) { instrument.ignore(setting, section) }
+        }
+      }
       else => fail Mistake { line: section.line, message: "<{section.header}> isn't supported" }
     }
   }

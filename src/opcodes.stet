@@ -126,6 +126,11 @@ pub fn Inherited.apply(edit self, setting: Setting) -> Bool {
   true
 }
 
+// Whether the setting is a curve's number, or one of its points, such as v000.
+pub fn defines_curve(setting: Setting) -> Bool {
+  setting.name == "curve_index" or setting.name.strip_prefix("v")?.to_u64() is not none
+}
+
 // Refuses a setting that nothing has applied, unless it's known to leave the verdict as it is.
 pub fn check_harmless(setting: Setting, header: Str) {
   values = harmless.values(setting.name) else {
