@@ -129,6 +129,7 @@ test "a setting that's otherwise harmless is refused where it could silence a no
     "master_volume=-80.5",
     "volume=nan",
     "ampeg_sustain=0",
+    "ampeg_attack=50000",
     "amp_veltrack=-100",
     "amp_velcurve_64=0",
     "cutoff=0",
