@@ -13,12 +13,16 @@ pub fn values(name: Str) -> Values? {
     "ampeg_sustain" => :at_least(0.01)
     "set_cc7" | "set_cc11" => :between(2.0, 127.0)  // MIDI's volume and expression.
 
+    // More of these is quieter. The limits are SFZ's.
+    "ampeg_attack" => :between(0.0, 100.0)
+    "rt_decay" => :between(0.0, 200.0)
+
     // Below 0, this turns the hardest strikes down, as far as silence.
     "amp_veltrack" => :between(0.0, 100.0)
     "amp_random" => :between(0.0, 24.0)
     "amp_velcurve_0" => :between(0.0, 1.0)  // Velocity 0 is never struck.
-    "ampeg_attack" | "ampeg_hold" | "ampeg_decay" | "ampeg_release" => :at_least(0.0)
-    "ampeg_start" | "rt_decay" | "loop_crossfade" => :at_least(0.0)
+    "ampeg_hold" | "ampeg_decay" | "ampeg_release" => :at_least(0.0)
+    "ampeg_start" | "loop_crossfade" => :at_least(0.0)
     "pan" | "width" | "position" => :between(-100.0, 100.0)
     "bend_up" | "bend_down" => :between(-9600.0, 9600.0)
     "xf_keycurve" | "xf_velcurve" | "xf_cccurve" => :one_of(["gain", "power"])

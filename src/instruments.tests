@@ -149,6 +149,7 @@ expect refusal("<effect> directtomain=0") == "1: <effect> isn't supported"
 test "the usual settings of a piano are accepted" {
   expect refusal("""
     <control> set_cc7=100 set_cc64=0 label_cc64=Sustain pedal
+    <master> ampeg_attack=100 rt_decay=200
     <global> amp_veltrack=73 ampeg_release=0.8 volume=-80 amplitude=0.01 xf_velcurve=power
     <group> group_label=Soft group=1 off_by=2 amp_velcurve_0=0 amp_velcurve_127=1 rt_decay=6
     <region> sample=a pan=-100 fil_type=lpf_2p cutoff=500 fil_veltrack=9600 trigger=attack
