@@ -209,3 +209,43 @@ test "a hole in every layer is reported once" {
     """)
     == "hole: key C#4 (61), velocity 1-127"
 }
+
+type Length = Int where 2 <= it <= 100
+type Mishap = nothing | take_left_out | take_pasted_twice | take_lost | every_take_lost
+
+// Five layers may need billions of strikes to repeat together, so this can't pass by trying each.
+test "a layer's takes are checked whatever the other layers' rotations" (
+  lengths: [Length; 5],
+  seed: u8,
+) {
+  mishap = each(Mishap.all)
+  unlucky = Int(seed) % lengths[0] + 1
+  var map = ""
+  for layer, length in lengths {
+    sample = if mishap == :every_take_lost { "lost.wav" } else { "a.wav" }
+    map.add("<group> sample={sample} lokey=60 hikey=62 check_layer=l{layer} seq_length={length}\n")
+    for position in 1..=length {
+      region = "<region> seq_position={position}\n"
+      map.add(match if layer == 0 and position == unlucky { mishap } else { Mishap.nothing } {
+        :take_left_out => ""
+        :take_pasted_twice => region + region
+        :take_lost => region + "sample=lost.wav\n"
+        :nothing | :every_take_lost => region
+      })
+    }
+  }
+
+  notes = "keys C4 to D4 (60-62), velocity 1-127"
+  that_take = "{notes}, take {unlucky} of {lengths[0]}"
+  (heading, blamed) = match mishap {
+    :nothing => ("", 0)
+    :take_left_out => ("hole in layer l0: {that_take}", 0)
+    :take_pasted_twice => ("overlap: {that_take}", 2)
+    :take_lost => ("missing recording: {that_take}", 1)
+    :every_take_lost => ("missing recording: {notes}", lengths.sum())
+  }
+
+  faults = faults_in(map)
+  expect faults.cut('\n').0 == heading
+  expect faults.count("\n") == blamed and faults.count("\n  line ") == blamed
+}
