@@ -8,7 +8,7 @@
 - **How quiet is silent?** A map is refused if one setting, such as `volume` or `amplitude`, turns a region down by more than about 80 dB. Settings are judged one at a time, even where a later one overrides them, and their losses aren't added up. So `ampeg_sustain=0` is refused even after a long decay.
 - **Can `off_by` silence a note?** It's taken to cut off only what earlier strikes started, so it's ignored.
 - **Must each layer be complete?** Only between its own lowest and highest key, velocity and pedal position, and there on every take. So a layer that stops short isn't a fault while another still sounds. Give the parts of a deliberately sparse layer different names.
-- **May a map be refused for its takes?** It is if the rotations on one note need over a million strikes to repeat together, as lengths of 97, 98, 99 and 100 do. SPEC.md gives no such limit.
+- **May a map be refused for its takes?** It is if one kind of fault on one note depends on rotations that need over a million strikes to repeat together, as when lengths of 97, 98, 99 and 100 each lack a take. SPEC.md gives no such limit.
 
 ## Rules that must always hold
 1. Every silent note in the declared range is reported, at any strength, pedal position and take, and a note that sounds is never called a hole.

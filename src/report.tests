@@ -211,7 +211,14 @@ test "a hole in every layer is reported once" {
 }
 
 type Length = Int where 2 <= it <= 100
-type Mishap = nothing | take_left_out | take_pasted_twice | take_lost | every_take_lost
+
+type Mishap =
+  | nothing
+  | take_left_out
+  | take_pasted_twice
+  | take_lost
+  | every_take_lost
+  | layers_not_declared
 
 // Five layers may need billions of strikes to repeat together, so this can't pass by trying each.
 test "a layer's takes are checked whatever the other layers' rotations" (
@@ -223,14 +230,15 @@ test "a layer's takes are checked whatever the other layers' rotations" (
   var map = ""
   for layer, length in lengths {
     sample = if mishap == :every_take_lost { "lost.wav" } else { "a.wav" }
-    map.add("<group> sample={sample} lokey=60 hikey=62 check_layer=l{layer} seq_length={length}\n")
+    name = if mishap == :layers_not_declared { "main" } else { "l{layer}" }
+    map.add("<group> sample={sample} lokey=60 hikey=62 check_layer={name} seq_length={length}\n")
     for position in 1..=length {
       region = "<region> seq_position={position}\n"
       map.add(match if layer == 0 and position == unlucky { mishap } else { Mishap.nothing } {
         :take_left_out => ""
         :take_pasted_twice => region + region
         :take_lost => region + "sample=lost.wav\n"
-        :nothing | :every_take_lost => region
+        :nothing | :every_take_lost | :layers_not_declared => region
       })
     }
   }
@@ -243,6 +251,7 @@ test "a layer's takes are checked whatever the other layers' rotations" (
     :take_pasted_twice => ("overlap: {that_take}", 2)
     :take_lost => ("missing recording: {that_take}", 1)
     :every_take_lost => ("missing recording: {notes}", lengths.sum())
+    :layers_not_declared => ("overlap: {notes}", lengths.sum())
   }
 
   faults = faults_in(map)

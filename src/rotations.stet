@@ -1,8 +1,8 @@
 // Rotations of different lengths, heard together.
 import ./zones { Take, Takes }
 
-// Rotations of 97, 98, 99 and 100 takes only repeat together after 47 million strikes. A map like
-// that is refused, where checking it would use up the machine's memory.
+// Rotations of 97, 98, 99 and 100 takes only repeat together after 47 million strikes. A map whose
+// faults depend on all four is refused, where listing them would use up the machine's memory.
 pub const max_cycle = 1_000_000
 
 pub data CycleTooLong {}

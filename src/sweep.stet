@@ -1,7 +1,8 @@
 // Finds every strike at which a condition holds, as merged ranges.
 //
 // An area is halved until nothing changes inside it. One corner then stands for all of it, and is
-// tried on each take. On the way back up, what was found in neighboring halves is merged.
+// tried on each take of the rotations that matter there. On the way back up, what was found in
+// neighboring halves is merged.
 import ./rotations
 import ./voices { Voice }
 import ./zones { Area, Axis, Strike, Take, Zone }
@@ -102,20 +103,117 @@ fn find_in_steady_area(condition: Condition, playing: [Voice], area: Area) -> Li
     }
   }
 
-  cycle = rotations.common_cycle(playing.map(voice => voice.takes))
-  pattern = List.filled_by(cycle, at => condition.is_met(playing, corner(area, at + 1)))
+  deciding = deciding_voices(condition, playing, area)
+  cycle = rotations.common_cycle(deciding.map(voice => voice.takes))
+  pattern = List.filled_by(cycle, at => condition.is_met(deciding, corner(area, at + 1)))
   prove every strike: Strike {
     if area.has(strike) {
       holds(condition, playing, strike) == pattern[(strike.turn - 1) % cycle]
     }
   } by {
-    corner_stands_for(strike, condition, playing, area, cycle)
+    corner_stands_for(strike, condition, deciding, area, cycle)
   }
 
   rotations.marked_takes(pattern).map(takes => {
     zone = Zone { area, takes }
-    Patch { zone, regions: regions_in(zone, condition, playing, cycle) }
+    regions = if takes == zones.every_take {
+      regions_on_any_take(condition, playing, area)
+    } else {
+      regions_in(zone, condition, deciding, cycle)
+    }
+
+    Patch { zone, regions }
   })
+}
+
+// Leaves out voices that make no difference to the condition, since each length of rotation that's
+// left multiplies the takes to try.
+fn deciding_voices(condition: Condition, playing: [Voice], area: Area) -> List<Voice> {
+  proved require is_steady(playing, area)
+  claim if succeeds {
+    is_steady(result, area) and every strike: Strike {
+      if area.has(strike) {
+        holds(condition, result, strike) == holds(condition, playing, strike)
+      }
+    }
+  }
+
+  match condition {
+    :silent | :sounding => enough_for(:sounding, playing, area) else copy playing
+    :doubled => {
+      suspects = playing.filter(voice => {
+        playing.any(other => voice.may_double(other, corner(area, 1)))
+      })
+
+      enough_for(:doubled, suspects, area) else suspects
+    }
+    :lacks_layer(layer) => {
+      own = playing.filter(voice => voice.layer == layer)
+      enough_for(:sounding, own, area)
+        else (own + (enough_for(:sounding, playing, area) else copy playing))
+    }
+  }
+}
+
+// Returns the voices with one length of rotation, or else with two, if those alone meet the
+// condition on every take.
+fn enough_for(condition: Condition, playing: [Voice], area: Area) -> List<Voice>? {
+  proved require is_steady(playing, area)
+  claim if succeeds and result is some(few) {
+    (every voice in few { playing.has(voice) }) and every strike: Strike {
+      if area.has(strike) { holds(condition, few, strike) }
+    }
+  }
+
+  lengths = Set.of(playing.map(voice => voice.takes.cycle)).keys()
+  for gap in 0..lengths.size {
+    for at in gap..lengths.size {
+      few = playing.filter(voice => [lengths[at - gap], lengths[at]].has(voice.takes.cycle))
+      if is_met_on_every_take(condition, few, area) { return few }
+    }
+  }
+
+  none
+}
+
+fn is_met_on_every_take(condition: Condition, playing: [Voice], area: Area) -> Bool {
+  proved require is_steady(playing, area)
+  claim if succeeds and result {
+    every strike: Strike {
+      if area.has(strike) { holds(condition, playing, strike) }
+    }
+  }
+
+  cycle = rotations.common_cycle(playing.map(voice => voice.takes))
+  for turn in 1..cycle + 1 {
+    invariant every done in 1..turn { holds(condition, playing, corner(area, done)) }
+
+    if not condition.is_met(playing, corner(area, turn)) { return false }
+  }
+
+  prove every strike: Strike {
+    if area.has(strike) { holds(condition, playing, strike) }
+  } by {
+    corner_stands_for(strike, condition, playing, area, cycle)
+  }
+
+  true
+}
+
+// These include the voices that weren't needed to decide. Each of `playing` is heard on some take.
+fn regions_on_any_take(condition: Condition, playing: [Voice], area: Area) -> Set<Size> {
+  involved = playing.filter(voice => match condition {
+    :silent | :lacks_layer(_) => false
+    :sounding => true
+    :doubled => playing.any(other => {
+      voice.may_double(other, corner(area, 1))
+        and any turn in 1..=voice.takes.cycle * other.takes.cycle {
+          voice.doubles(other, corner(area, turn))
+        }
+    })
+  })
+
+  Set.of(involved.map(voice => voice.region))
 }
 
 fn regions_in(zone: Zone, condition: Condition, playing: [Voice], cycle: Take) -> Set<Size> {

@@ -13,9 +13,8 @@ fn zone(keys: zones.Span, velocities: zones.Span, takes: zones.Takes = zones.eve
 const octave = span(60, 71)
 const any_strength = span(1, 127)
 
-// Searches one octave, with a region for each zone.
-fn search(condition: Condition, mapped: [Zone]) -> List<(Zone, List<Size>)> {
-  playing = List.filled_by(mapped.size, region => Voice {
+fn voices_of(mapped: [Zone]) -> List<Voice> {
+  List.filled_by(mapped.size, region => Voice {
     region,
     layer: 0,
     trigger: :attack,
@@ -24,8 +23,11 @@ fn search(condition: Condition, mapped: [Zone]) -> List<(Zone, List<Size>)> {
     pedal: voices.Response { span: mapped[region].area.pedal },
     takes: mapped[region].takes,
   })
+}
 
-  find(condition, playing, zone(octave, any_strength).area)
+// Searches one octave, with a region for each zone.
+fn search(condition: Condition, mapped: [Zone]) -> List<(Zone, List<Size>)> {
+  find(condition, voices_of(mapped), zone(octave, any_strength).area)
     .map(patch => (patch.zone, patch.regions.keys().sorted()))
 }
 
@@ -64,4 +66,14 @@ test "a layer is lacking only where something else sounds" {
   mapped = [zone(span(60, 63), any_strength)]
   expect search(:lacks_layer(0), mapped).is_empty()
   expect search(:lacks_layer(1), mapped) == [(mapped[0], [])]
+}
+
+test "an overlap on every take doesn't name a take that never meets another" {
+  in_one_layer = [take_of(1, 2), take_of(1, 4), take_of(2, 4), take_of(3, 4)]
+  mapped = in_one_layer.map(takes => zone(octave, any_strength, takes))
+  var playing = voices_of(mapped + [zone(octave, any_strength), zone(octave, any_strength)])
+  for edit voice in playing[4..] { voice.layer = 1 }
+  [patch] = find(:doubled, playing, zone(octave, any_strength).area) else panic("it's one range")
+  expect patch.zone == zone(octave, any_strength)
+  expect patch.regions.keys().sorted() == [0, 1, 3, 4, 5]
 }

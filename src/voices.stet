@@ -190,6 +190,15 @@ pub fn Voice.doubles(self, other: Voice, strike: Strike) -> Bool {
     and not @crossfades(other, strike)
 }
 
+// Returns false only if the two don't double at this key, strength and pedal position on any take.
+pub fn Voice.may_double(self, other: Voice, strike: Strike) -> Bool {
+  @region != other.region
+    and @layer == other.layer
+    and @trigger == other.trigger
+    and @takes.may_meet(other.takes)
+    and not @crossfades(other, strike)
+}
+
 // The usual crossfade, in which one region fades out just where the next fades in, is never an
 // overlap on any strike. Each may have a second fade, on its far side.
 pub proof fn matching_fades_never_double(lower: Voice, upper: Voice, axis: Axis, fade: Span) {

@@ -25,6 +25,15 @@ pub const every_take = Takes { first: 1, last: 1, cycle: 1 }
 
 pub fn Takes.has(self, turn: Take) -> Bool { @first <= (turn - 1) % @cycle + 1 <= @last }
 
+// Rotations of different lengths drift past each other, so they're taken to meet.
+pub fn Takes.may_meet(self, other: Takes) -> Bool {
+  claim every turn: Take {
+    if @has(turn) and other.has(turn) { result }
+  }
+
+  @cycle != other.cycle or (@first <= other.last and other.first <= @last)
+}
+
 // The first strikes play the takes in order, and then they start again.
 pub proof fn takes_rotate(takes: Takes, turn: Take) {
   claim if turn <= takes.cycle {
