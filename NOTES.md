@@ -3,11 +3,16 @@
 ## Open questions
 - **Which formats?** SPEC.md names none. Maps are SFZ, the usual text format with inherited groups, and the inventory is CSV.
 - **Is a loop's end its last frame, or the one after?** Its last, as in SFZ. So a recording of 1,000 frames allows `loop_end=999`, and not 1000.
-- **Must a loop also lie between `offset` and `end`?** No. It's judged against the whole recording, as SPEC.md says.
+- **Must a loop also lie between `offset` and `end`?** No. It's judged against the whole recording, as SPEC.md says. So `end=100 loop_start=500 loop_end=900` passes, though the loop is never reached.
 - **How far is overstretched?** More than 3 semitones, unless the map or the command line says otherwise.
-- **How quiet is silent?** A map is refused if one setting, such as `volume` or `amplitude`, turns a region down by more than about 80 dB. Settings are judged one at a time, even where a later one overrides them, and their losses aren't added up. So `ampeg_sustain=0` is refused even after a long decay.
-- **Can `off_by` silence a note?** It's taken to cut off only what earlier strikes started, so it's ignored.
-- **Must each layer be complete?** Only between its own lowest and highest key, velocity and pedal position, and there on every take. So a layer that stops short isn't a fault while another still sounds. Give the parts of a deliberately sparse layer different names.
+- **How quiet is silent?** A map is refused if one setting, such as `volume` or `amplitude`, turns a region down by more than about 80 dB. Settings are judged one at a time, even where a later one overrides them, and their losses aren't added up. So `ampeg_sustain=0` is refused even after a long decay, while `volume=-80 group_volume=-80` passes, and so does `fil_type=lpf_6p cutoff=100` on the top keys.
+- **Can `off_by` silence a note?** It's taken to cut off only what earlier strikes started, so it's ignored. A player that lets two layers of one strike cut each other off would lose one of them.
+- **Must each layer be complete?** Only between its own lowest and highest key, velocity and pedal position, and there on every take. So a piano whose strings stop short of the top key has no faults if its hammer noise goes on. The alternative is a declared range for each layer. Give the parts of a deliberately sparse layer different names.
+- **Must release samples be complete?** No. A key with no release sample isn't reported, even between two that have one.
+- **How well must a crossfade line up?** Hardly at all. A fade-out over 64-127 and a fade-in over 1-64 excuse every strike, though one region is always at full strength. So do fades of no width, and one that lies outside its region's range. The alternative is to excuse only regions that trade places.
+- **Is `file` relative to each map's folder?** No. So `sample=C4.wav` in piano/ and in harp/ is one recording, and the piano's hides that the harp's is missing. Give such maps an inventory each.
+- **Does a second `<control>` forget `default_path`?** No, though players may differ.
+- **Should a fault in several rotations be reported once for each?** It's reported by their combined takes. So losing take 3 of five layers with 5, 7, 11, 13 and 16 takes gives 22,410 ranges, and takes over a minute on a whole piano.
 - **May a map be refused for its takes?** It is if one kind of fault on one note depends on rotations that need over a million strikes to repeat together, as when lengths of 97, 98, 99 and 100 each lack a take. SPEC.md gives no such limit.
 
 ## Rules that must always hold
@@ -27,10 +32,12 @@
 - A release sample fills no hole, and can only double another release sample.
 - Holes, overlaps and stretch are checked inside the declared range. Missing recordings, offsets, loops and wrong pitches are checked in every region.
 - A recording of 0 frames counts as missing. Neither a missing recording nor a region with nothing to play is also reported as a hole.
-- File names match in their own case only. A backslash counts as a slash, and `./` and doubled slashes are ignored, but `..` isn't resolved.
+- File names match in their own case only. A backslash counts as a slash, and `./` and doubled slashes are ignored, but `..` isn't resolved. In a map, `//` starts a comment even inside a name.
+- A built-in sound, such as `sample=*silence`, is a missing recording unless the inventory lists it.
 - Stretch includes `transpose` and `tune`, and is rounded to the nearest semitone.
 - A pitch is wrong if the region's key center, which is C4 by default, isn't the inventory's pitch, unless `transpose` and `tune` make up the difference or `pitch_keytrack` is 0.
 - A loop with no start begins at frame 0, and one with no end runs to the last frame. Loop points aren't checked under `no_loop` or `one_shot`.
 - A region with no sample, a backward range, `hivel=0` or a take beyond its rotation gets the map refused, with its line. So does an `end` that isn't after the `offset`, such as `end=-1`, which mutes a region.
-- An inventory that lists a file twice is refused.
+- An inventory that lists a file twice, or has a row of empty cells, is refused. If `-i` is given twice, only the last is read.
+- A map or an inventory that isn't UTF-8 is refused, even if only a comment is at fault.
 - If a map declares its range twice, the later setting holds for the whole map.

@@ -21,7 +21,7 @@ prints
         line 6: piano/A4 soft.wav reaches 4 semitones below its A4, and the limit is 3
     example/piano.sfz: 6 faults
 
-Name as many maps as you like. The exit code is 0 if there are no faults, 1 if there are, and 2 if something couldn't be checked. It reads only the files that you name, and never the audio.
+Name as many maps as you like. The exit code is 0 if there are no faults, 1 if there are, 2 if something couldn't be checked, and 101 if the report couldn't be written. It reads only the files that you name, and never the audio.
 
 ## The inventory
 A CSV file with the columns `file`, `frames` and `pitch`. `file` is the map's `default_path` plus its `sample`. `pitch` is a key, such as 60 or C4, or blank for a noise.
@@ -55,7 +55,7 @@ The proofs start from the regions and recordings that were read, and hold for an
 
 **What counts as a fault**
 - A hole is a strike in the declared range on which no note is heard. A region is heard wherever it's started, even inside a fade, except from a fade's quiet end outward.
-- A layer has a hole where only other layers' notes are heard, between the lowest and highest key, velocity and pedal position at which its own are.
+- A layer has a hole where only other layers' notes are heard, between the lowest and highest key, velocity and pedal position at which its own are. A release sample isn't a note, so a gap among those is never a hole.
 - Two regions with the same layer and trigger overlap wherever both are heard, unless one fades out and the other in on the same axis, and the strike is inside one of their fades. Two with the same fades always do.
 - Regions in different layers never overlap. Nor do two on a strike where one is getting quieter along an axis and the other louder. Nor do two inside a fade, where one only fades out and the other only fades in on that axis. Nor do two anywhere, if one fades out across the same two or more values as the other fades in, with any second fade on its far side.
 - A recording is missing exactly if looking it up finds no frames. Otherwise a region has nothing to play exactly if its `offset` is beyond the last of them.
