@@ -18,10 +18,24 @@ pub data Region {
   played_loop: Loop?,
 }
 
+// `check_whole` is none if none of the layer's regions has that setting.
+pub data Layer { name: Text, check_whole: Bool? = none }
+
+// Whether the layer's notes have to cover all of the declared range.
+pub fn Layer.is_whole(self) -> Bool { @check_whole else (@name == opcodes.main_layer) }
+
+fn Layer.declare(edit self, is_whole: Bool, line: Int) {
+  if @check_whole is some(earlier) and earlier != is_whole {
+    fail Mistake { line, message: "layer {@name} has both check_whole=yes and check_whole=no" }
+  }
+
+  @check_whole = is_whole
+}
+
 pub type Instrument {
   pub readonly range: Area,
   pub readonly regions: List<Region> = [],
-  pub readonly layers: List<Text> = [],
+  pub readonly layers: List<Layer> = [],
   pub readonly unchecked: Set<Text> = Set(),  // The harmless settings that it has, such as pan.
 }
   // No two regions can be taken for one, and no layer goes unlisted.
@@ -99,8 +113,9 @@ fn Instrument.add_region(edit self, settings: Inherited, folder: Str, line: Int)
     fail Mistake { line, message: "offset={settings.offset} isn't before end={end}" }
   }
 
-  layer = @layers.find(settings.layer) else @layers.size
-  if layer == @layers.size { @layers.push(settings.layer) }
+  layer = @layers.find_where(known => known.name == settings.layer) else @layers.size
+  if layer == @layers.size { @layers.push(Layer { name: settings.layer }) }
+  if settings.check_whole is some(is_whole) { @layers[layer].declare(is_whole, line) }
 
   voice = Voice {
     region: @regions.size,

@@ -24,7 +24,7 @@ test "every setting reaches the region's voice" {
     <group> check_layer=room trigger=release seq_length=3 locc64=64 xfout_locc64=100
     <region> sample=b.wav key=c4 hikey=62 hivel=90 xfin_lovel=10 xfin_hivel=20 seq_position=2
     """)
-  expect instrument.layers == ["main", "room"]
+  expect instrument.layers.map(layer => layer.name) == ["main", "room"]
   expect instrument.regions.map(region => "{region.line} {region.sample}")
     == ["2 piano/a.wav", "4 piano/b.wav"]
   expect instrument.regions[1].voice == Voice {
@@ -36,6 +36,39 @@ test "every setting reaches the region's voice" {
     pedal: Response { span: between(64, 127), fade_out: between(100, 127) },
     takes: Takes { first: 2, last: 2, cycle: 3 },
   }
+}
+
+fn whole_layers(map: Str) -> List<Text> {
+  parse("<global> sample=a {map}").layers.filter(layer => layer.is_whole()).map(layer => layer.name)
+}
+
+test "only main is whole, unless a region says otherwise" {
+  expect whole_layers("<region> check_layer=room <region>") == ["main"]
+  expect whole_layers("<region> <region> check_whole=no <region>").is_empty()
+  expect whole_layers("check_layer=room <region> <region> trigger=release check_whole=yes")
+    == ["room"]
+}
+
+test "check_whole counts only where a region inherits it" {
+  expect whole_layers("check_whole=yes <region> check_layer=room <region> check_whole=no")
+    == ["room"]
+  expect whole_layers("<group> check_whole=no <group> <region>") == ["main"]
+}
+
+test "check_whole is yes or no" {
+  value = each("", "Yes", "1", "true")
+  expect refusal("<group>\ncheck_whole={value}") == "2: check_whole={value} must be yes or no"
+}
+
+test "a layer that's both whole and not is refused at the first region that disagrees" {
+  (first, second) = each(("yes", "no"), ("no", "yes"))
+  expect refusal("""
+    <global> sample=a <region> <region> check_whole={first}
+    <group> check_whole={second} <region> check_layer=room
+    <region>
+    <region>
+    """)
+    == "3: layer main has both check_whole=yes and check_whole=no"
 }
 
 test "a setting's other spelling means the same" {
@@ -97,6 +130,7 @@ test "under any header, a setting that matters either takes effect or is refused
     "default_path=b/",
     "check_lokey=21",
     "check_layer=room",
+    "check_whole=no",
     "key=60",
     "hivel=64",
     "xfin_hicc64=64",

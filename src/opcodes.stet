@@ -11,6 +11,8 @@ import ./zones { Take }
 
 const max_seq_length = 100  // This limit is SFZ's.
 
+pub const main_layer = "main"
+
 // The settings under <control>.
 pub data Control {
   default_path: Text = "",
@@ -74,7 +76,8 @@ pub table LoopMode | is_looped: Bool {
 // The settings that pass from <global> through <master> and <group> to <region>.
 pub data Inherited {
   sample: Text = "",
-  layer: Text = "main",
+  layer: Text = main_layer,
+  check_whole: Bool? = none,
   trigger: Trigger = :attack,
   keys: Bounds = Bounds {},
   velocities: Bounds = Bounds {},
@@ -100,6 +103,7 @@ pub fn Inherited.apply(edit self, setting: Setting) -> Bool {
   match setting.name {
     "sample" => @sample = name(setting)
     "check_layer" => @layer = name(setting)
+    "check_whole" => @check_whole = yes_or_no(setting)
     "trigger" => @trigger = trigger(setting)
     "seq_length" => @seq_length = number(setting, 1, max_seq_length)
     "seq_position" => @seq_position = number(setting, 1, max_seq_length)
@@ -172,6 +176,14 @@ fn key(setting: Setting) -> Midi {
 fn name(setting: Setting) -> Text {
   if setting.value.is_empty() { fail must_be(setting, "given a name") }
   setting.value
+}
+
+fn yes_or_no(setting: Setting) -> Bool {
+  match setting.value {
+    "yes" => true
+    "no" => false
+    else => fail must_be(setting, "yes or no")
+  }
 }
 
 fn trigger(setting: Setting) -> Trigger {

@@ -73,7 +73,7 @@ fn Report.add_line(edit self, line: Str) { @lines.push(printf.replace_control_ch
 fn title(fault: Fault, instrument: Instrument) -> Text {
   match fault {
     :hole => "hole"
-    :hole_in_layer(layer) => "hole in layer {instrument.layers[layer]}"
+    :hole_in_layer(layer) => "hole in layer {instrument.layers[layer].name}"
     :overlap => "overlap"
     :missing_recording => "missing recording"
     :nothing_to_play => "nothing to play"
