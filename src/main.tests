@@ -7,7 +7,7 @@ import ./reading { Range }
 fn with_studio(scene: fn()) {
   scenarios.run(main, autostart: false, () => {
     write_file("good.sfz", "<control> check_lokey=60 check_hikey=60 <region> sample=a.wav")
-    write_file("studio.csv", "file,frames,pitch\na.wav,1000,C4\n")
+    write_file("studio.csv", "file,frames,pitch\na.wav,1000,C4\nnoise.wav,1000,\n")
     write_file("empty.sfz", "")
     scene()
   })
@@ -108,6 +108,84 @@ test "--max-stretch sets the limit where the map doesn't" with scenarios {
     expect run_command("-i studio.csv wide.sfz").exit_code == 1
     expect run_command("-i studio.csv --max-stretch 4 wide.sfz").exit_code == 0
     expect run_command("-i studio.csv --max-stretch 4 strict.sfz").exit_code == 1
+  })
+}
+
+test "hammer noise doesn't hide that the strings stop short" with scenarios {
+  with_studio(() => {
+    write_file(
+      "piano.sfz",
+      """
+        <control> check_lokey=60 check_hikey=63
+        <region> sample=a.wav lokey=60 hikey=61 hivel=120
+        <region> sample=noise.wav check_layer=hammer lokey=60 hikey=62
+        """,
+    )
+    expect run_command("-i studio.csv piano.sfz") == CommandResult {
+      exit_code: 1,
+      stdout: """
+        piano.sfz: 2 regions, checked on keys C4 to D#4 (60-63), velocity 1-127
+          hole: key D#4 (63), velocity 1-127
+          hole in layer main: keys C4 to C#4 (60-61), velocity 121-127
+          hole in layer main: key D4 (62), velocity 1-127
+        piano.sfz: 3 faults
+
+        """,
+    }
+  })
+}
+
+test "check_whole chooses the layers that must cover the range" with scenarios {
+  with_studio(() => {
+    write_file(
+      "piano.sfz",
+      """
+        <control> check_lokey=60 check_hikey=62
+        <region> sample=noise.wav trigger=release
+        <group> check_layer=strings check_whole=yes
+        <region> sample=a.wav hicc64=63
+        <group> check_layer=resonance
+        <region> sample=noise.wav locc64=64
+        """,
+    )
+    write_file(
+      "split.sfz",
+      """
+        <control> check_lokey=60 check_hikey=62
+        <region> sample=a.wav lokey=60 hikey=60
+        <region> sample=a.wav lokey=61 hikey=61 check_whole=no
+        <region> sample=a.wav lokey=62 hikey=62 check_layer=lead
+        """,
+    )
+    expect run_command("-i studio.csv piano.sfz split.sfz") == CommandResult {
+      exit_code: 1,
+      stdout: """
+        piano.sfz: 3 regions, checked on keys C4 to D4 (60-62), velocity 1-127
+          hole in layer strings: keys C4 to D4 (60-62), velocity 1-127, pedal down
+        piano.sfz: 1 fault
+        split.sfz: 3 regions, checked on keys C4 to D4 (60-62), velocity 1-127
+        split.sfz: no faults
+
+        """,
+    }
+  })
+}
+
+test "a layer that's both whole and not is refused" with scenarios {
+  with_studio(() => {
+    write_file(
+      "piano.sfz",
+      """
+        <control> check_lokey=60 check_hikey=61
+        <group> check_layer=strings check_whole=yes
+        <region> sample=a.wav lokey=60 hikey=60
+        <region> sample=a.wav lokey=61 hikey=61 check_whole=no
+        """,
+    )
+    expect run_command("-i studio.csv piano.sfz") == CommandResult {
+      exit_code: 2,
+      stderr: "mapcheck: piano.sfz:4: layer strings has both check_whole=yes and check_whole=no\n",
+    }
   })
 }
 

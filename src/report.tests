@@ -202,6 +202,12 @@ test "a layer may cover only part of the range" {
   expect faults_in("<region> sample=a.wav <region> sample=b.wav check_layer=extra {limit}") == ""
 }
 
+test "a whole layer is asked for its notes even if none is heard in the declared range" {
+  unheard = each("key=90", "xfin_lokey=70 xfin_hikey=80")
+  expect faults_in("<region> sample=a.wav {unheard} <region> sample=b.wav check_layer=hammers")
+    == "hole in layer main: keys C4 to D4 (60-62), velocity 1-127"
+}
+
 test "a hole in every layer is reported once" {
   expect faults_in("""
     <group> sample=a.wav <region> key=60 <region> key=62
