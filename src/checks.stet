@@ -83,6 +83,15 @@ spec fn is_triggered(region: Region, strike: Strike) -> Bool {
   zones.playable.has(strike) and region.voice.is_triggered(strike)
 }
 
+// The layer is whole, and has a region that isn't a release sample.
+spec fn must_cover_range(instrument: Instrument, layer: Size) -> Bool {
+  instrument.layers.get(layer) is some(declared)
+    and (declared.check_whole == true or (declared.check_whole is none and declared.name == "main"))
+    and any region in instrument.regions {
+      region.voice.layer == layer and region.voice.trigger == :attack
+    }
+}
+
 spec fn plays_layer(regions: [Region], range: Area, layer: Size, strike: Strike) -> Bool {
   range.has(strike)
     and any region in regions { region.voice.layer == layer and starts_note(region, strike) }
@@ -302,6 +311,20 @@ pub proof fn a_clean_map_plays_well(instrument: Instrument, inventory: Inventory
     }
   } by {
     prove not is_faulty(:hole, instrument, inventory, strike)
+  }
+
+  // So is every whole layer that has notes, on each of those strikes.
+  claim every layer: Size {
+    every strike: Strike {
+      if must_cover_range(instrument, layer) and instrument.range.has(strike) {
+        any region in instrument.regions {
+          region.voice.layer == layer and starts_note(region, strike)
+        }
+      }
+    }
+  } by {
+    prove not is_faulty(:hole, instrument, inventory, strike)
+    prove not is_faulty(:hole_in_layer(layer), instrument, inventory, strike)
   }
 
   // Every region has frames to play and a loop that stays inside them, wherever it's mapped.

@@ -29,11 +29,12 @@ pub fn draw(seed: u32) -> DrawnMap {
     control.append(pair("check_", "vel", draw_pair(edit rng, lowest[1])))
   }
 
-  var sections: List<Section> = [draw_section(edit rng, :global, lowest)]
+  layers = draw_layers(edit rng)
+  var sections: List<Section> = [draw_section(edit rng, :global, lowest, layers)]
   is_tiny = rng.chance(0.3)  // Few larger maps are clean, or have only one fault.
   for _ in 0..if is_tiny { rng.between(1, 2) } else { rng.below(16) } {
     header = Header.all[rng.weighted([1.0, 2.0, 3.0, 12.0]) else panic("the weights are positive")]
-    sections.push(draw_section(edit rng, header, lowest))
+    sections.push(draw_section(edit rng, header, lowest, layers))
   }
 
   DrawnMap { lowest, control, sections }
@@ -72,7 +73,18 @@ fn written(settings: Settings) -> Text {
   settings.map(((name, value)) => " {name}={value}").join("")
 }
 
-fn draw_section(edit rng: Rng, header: Header, lowest: [Int]) -> Section {
+// Returns the settings that choose main, and those that choose room. Both have check_whole or
+// neither does, so that no region inherits the other layer's and gets the map refused.
+fn draw_layers(edit rng: Rng) -> List<Settings> {
+  var layers: List<Settings> = [[("check_layer", "main")], [("check_layer", "room")]]
+  if rng.chance(0.5) {
+    for edit layer in layers { layer.append(one(edit rng, "check_whole", ["yes", "no"])) }
+  }
+
+  layers
+}
+
+fn draw_section(edit rng: Rng, header: Header, lowest: [Int], layers: [Settings]) -> Section {
   var settings = Settings()
   if header == :global {
     settings = one(edit rng, "sample", ["a.wav", "noise.wav"])
@@ -83,7 +95,7 @@ fn draw_section(edit rng: Rng, header: Header, lowest: [Int]) -> Section {
     settings.append(match rng.below(10) {
       0 | 1 => draw_pitch(edit rng, lowest[0] + rng.below(4))
       2 | 3 => draw_playback(edit rng)
-      else => draw_timing(edit rng, lowest)
+      else => draw_timing(edit rng, lowest, layers)
     })
   }
 
@@ -114,7 +126,7 @@ fn draw_playback(edit rng: Rng) -> Settings {
 }
 
 // Settings that depend on each other are drawn together, so that no map is refused.
-fn draw_timing(edit rng: Rng, lowest: [Int]) -> Settings {
+fn draw_timing(edit rng: Rng, lowest: [Int], layers: [Settings]) -> Settings {
   axis = rng.below(3)
   (name, (low, high)) = (axis_names[axis], draw_pair(edit rng, lowest[axis]))
   length = rng.between(1, 3)
@@ -125,7 +137,7 @@ fn draw_timing(edit rng: Rng, lowest: [Int]) -> Settings {
     3 => pair("xfout_", name, (low, high))
     4 => pair("xfin_", name, (lowest[axis], low)) + pair("xfout_", name, (high, lowest[axis] + 3))
     5 | 6 => [("seq_length", "{length}"), ("seq_position", "{rng.between(1, length)}")]
-    7 | 8 => one(edit rng, "check_layer", ["main", "room", "room"])
+    7 | 8 => layers[[0, 1, 1][rng.below(3)]]
     else => one(edit rng, "trigger", ["attack", "release", "release_key"])
   }
 }

@@ -153,7 +153,13 @@ pub fn check(map: DrawnMap) -> List<(Blow, Faults)> {
   control = Map.of_pairs(map.control)
   range = axis_names.map(name => ends(control, "check_", name, 0, 127))
   blows = every_blow(map)
-  extents = layer_extents(regions, blows.filter(blow => is_inside(blow, range)))
+  var extents = layer_extents(regions, blows.filter(blow => is_inside(blow, range)))
+  for region in regions {
+    if not region.is_release and is_whole_layer(region.layer, regions) {
+      extents[region.layer] = range
+    }
+  }
+
   blows.map(blow => {
     var faults = Faults()
     for region in regions {
@@ -164,6 +170,16 @@ pub fn check(map: DrawnMap) -> List<(Blow, Faults)> {
     if is_inside(blow, range) { add_heard_faults(edit faults, regions, extents, blow) }
     (blow, faults)
   })
+}
+
+fn is_whole_layer(layer: Str, regions: [Region]) -> Bool {
+  for region in regions {
+    if region.layer == layer and region.settings.get("check_whole") is some(answer) {
+      return answer == "yes"
+    }
+  }
+
+  layer == "main"
 }
 
 fn is_inside(blow: Blow, extent: Extent) -> Bool {
