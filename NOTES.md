@@ -7,7 +7,6 @@
 - **How far is overstretched?** More than 3 semitones, unless the map or the command line says otherwise.
 - **How quiet is silent?** A map is refused if one setting, such as `volume` or `amplitude`, turns a region down by more than about 80 dB. Settings are judged one at a time, even where a later one overrides them, and their losses aren't added up. So `ampeg_sustain=0` is refused even after a long decay, while `volume=-80 group_volume=-80` passes, and so does `fil_type=lpf_6p cutoff=100` on the top keys.
 - **Can `off_by` silence a note?** It's taken to cut off only what earlier strikes started, so it's ignored. A player that lets two layers of one strike cut each other off would lose one of them.
-- **Must each layer be complete?** Only between its own lowest and highest key, velocity and pedal position, and there on every take. So a piano whose strings stop short of the top key has no faults if its hammer noise goes on. The alternative is a declared range for each layer. Give the parts of a deliberately sparse layer different names.
 - **Must release samples be complete?** No. A key with no release sample isn't reported, even between two that have one.
 - **How well must a crossfade line up?** Hardly at all. A fade-out over 64-127 and a fade-in over 1-64 excuse every strike, though one region is always at full strength. So do fades of no width, and one that lies outside its region's range. The alternative is to excuse only regions that trade places.
 - **Is `file` relative to each map's folder?** No. So `sample=C4.wav` in piano/ and in harp/ is one recording, and the piano's hides that the harp's is missing. Give such maps an inventory each.
@@ -23,12 +22,15 @@
 5. Every missing recording and every overstretched key is reported.
 6. Merging faults into ranges never hides a fault, and never blames a healthy note.
 7. A map that the checker can't understand is never called clean.
+8. In a map with no faults, every whole layer that has notes is heard on every strike in the declared range.
 
 ## Other rules
 - All 128 pedal positions are checked. The report calls 0 to 63 "up" and 64 to 127 "down".
 - All rotations on a note start together and advance on every strike, so rotations of 2 and 3 make 6 takes.
 - A fade is silent at its outer end, so two fades that only touch there leave a hole.
 - A crossfade needs one region fading out and another fading in on the same axis, and excuses just the strikes inside either fade. Where either has both fades, the first has to begin fading in before the second and finish fading out before it, or else there has to be a stretch over which the first only falls and the second only rises.
+- A whole layer is asked for notes if it has any region that isn't a release sample, even one that's never heard in the declared range.
+- A layer that isn't whole has to be complete between its own lowest and highest key, velocity and pedal position, on every take. Give the parts of a deliberately sparse layer different names.
 - A release sample fills no hole, and can only double another release sample.
 - Holes, overlaps and stretch are checked inside the declared range. Missing recordings, offsets, loops and wrong pitches are checked in every region.
 - A recording of 0 frames counts as missing. Neither a missing recording nor a region with nothing to play is also reported as a hole.
@@ -38,6 +40,7 @@
 - A pitch is wrong if the region's key center, which is C4 by default, isn't the inventory's pitch, unless `transpose` and `tune` make up the difference or `pitch_keytrack` is 0.
 - A loop with no start begins at frame 0, and one with no end runs to the last frame. Loop points aren't checked under `no_loop` or `one_shot`.
 - A region with no sample, a backward range, `hivel=0` or a take beyond its rotation gets the map refused, with its line. So does an `end` that isn't after the `offset`, such as `end=-1`, which mutes a region.
+- A `check_whole` other than `yes` or `no` gets the map refused. So does a layer whose regions say both, with the line of the first region that disagrees.
 - An inventory that lists a file twice, or has a row of empty cells, is refused. If `-i` is given twice, only the last is read.
 - A map or an inventory that isn't UTF-8 is refused, even if only a comment is at fault.
 - If a map declares its range twice, the later setting holds for the whole map.

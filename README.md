@@ -37,6 +37,7 @@ Maps are SFZ. A `<region>` inherits from its `<group>`, `<master>` and `<global>
 | Keys, strength and pedal | `key` `lokey` `hikey` `lovel` `hivel` `locc64` `hicc64` |
 | Rotating takes | `seq_length` `seq_position` |
 | Layers | `check_layer=NAME`, which is `main` by default. Regions in different layers may sound together |
+| Whether a layer's notes must cover the declared range | `check_whole=yes` or `no`. One region that has it decides for its layer. Otherwise only `main` is whole |
 | Crossfades | `xfin_lovel` `xfin_hivel` `xfout_lovel` `xfout_hivel`, and the same for `key` and `cc64` |
 | Release samples | `trigger=release` |
 | Pitch | `pitch_keycenter` `pitch_keytrack` `transpose` `tune` |
@@ -50,12 +51,12 @@ The proofs start from the regions and recordings that were read, and hold for an
 
 **The verdict**
 - A map ends in "no faults", with code 0, exactly if no strike has a fault of any kind, in any layer. Otherwise its code is 1. Once the inventory is read, every map that's named is checked, one that can't be gets 2, and the highest code is the command's.
-- In a map with no faults, every strike in the declared range is heard, every region's recording is listed and has frames to play, and every loop lies within its recording.
+- In a map with no faults, a note is heard on every strike in the declared range, and so is every whole layer that has notes. Every region's recording is listed and has frames to play, and every loop lies within its recording.
 - For each kind of fault, the ranges that are found hold every strike that has it, and no other, at every pedal position and however long the takes rotate. Each range is counted, and its line is printed.
 
 **What counts as a fault**
 - A hole is a strike in the declared range on which no note is heard. A region is heard wherever it's started, even inside a fade, except from a fade's quiet end outward.
-- A layer has a hole where only other layers' notes are heard, between the lowest and highest key, velocity and pedal position at which its own are. A release sample isn't a note, so a gap among those is never a hole.
+- A layer has a hole where only other layers' notes are heard. For a whole layer that's anywhere in the declared range, and for any other it's between the lowest and highest key, velocity and pedal position at which its own are. A release sample isn't a note, and a layer that has only those is never asked for notes.
 - Two regions with the same layer and trigger overlap wherever both are heard, unless one fades out and the other in on the same axis, and the strike is inside one of their fades. Two with the same fades always do.
 - Regions in different layers never overlap. Nor do two on a strike where one is getting quieter along an axis and the other louder. Nor do two inside a fade, where one only fades out and the other only fades in on that axis. Nor do two anywhere, if one fades out across the same two or more values as the other fades in, with any second fade on its far side.
 - A recording is missing exactly if looking it up finds no frames. Otherwise a region has nothing to play exactly if its `offset` is beyond the last of them.

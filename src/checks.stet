@@ -49,7 +49,7 @@ spec fn is_faulty(
   match fault {
     :hole => instrument.range.has(strike)
       and every region in regions { not starts_note(region, strike) }
-    :hole_in_layer(layer) => is_within_layer(instrument, layer, strike)
+    :hole_in_layer(layer) => is_note_expected(instrument, layer, strike)
       and (any region in regions { starts_note(region, strike) })
       and every region in regions {
         region.voice.layer != layer or not starts_note(region, strike)
@@ -81,6 +81,11 @@ spec fn starts_note(region: Region, strike: Strike) -> Bool {
 
 spec fn is_triggered(region: Region, strike: Strike) -> Bool {
   zones.playable.has(strike) and region.voice.is_triggered(strike)
+}
+
+spec fn is_note_expected(instrument: Instrument, layer: Size, strike: Strike) -> Bool {
+  if must_cover_range(instrument, layer) { return instrument.range.has(strike) }
+  is_within_layer(instrument, layer, strike)
 }
 
 // The layer is whole, and has a region that isn't a release sample.
@@ -198,8 +203,8 @@ fn find(fault: Fault, instrument: Instrument, inventory: Inventory) -> List<Patc
   match fault {
     :hole => sweep.find(:silent, attacks, instrument.range)
     :hole_in_layer(layer) => {
-      extent = layer_extent(instrument, layer) else return []
-      sweep.find(:lacks_layer(layer), attacks, extent)
+      area = area_to_cover(instrument, layer) else return []
+      sweep.find(:lacks_layer(layer), attacks, area)
     }
     :overlap => sweep.find(:doubled, playing, instrument.range)
     :missing_recording => find_regions(instrument, region => is_missing(region, inventory))
@@ -213,7 +218,21 @@ fn find(fault: Fault, instrument: Instrument, inventory: Inventory) -> List<Patc
   }
 }
 
-// A layer may cover just part of the declared range, as resonance does with the pedal down.
+// A layer that isn't whole may cover just part of the declared range, as resonance does with the
+// pedal down.
+fn area_to_cover(instrument: Instrument, layer: Size) -> Area? {
+  claim every strike: Strike {
+    (result is some(area) and area.has(strike)) == is_note_expected(instrument, layer, strike)
+  }
+
+  has_notes = instrument.regions.any(
+    region => region.voice.layer == layer and region.voice.trigger == :attack
+  )
+  if has_notes and instrument.layers[layer].is_whole() { return instrument.range }
+  layer_extent(instrument, layer)
+}
+
+// The smallest area that holds all that's heard of the layer's notes in the declared range.
 fn layer_extent(instrument: Instrument, layer: Size) -> Area? {
   claim every strike: Strike {
     (result is some(area) and area.has(strike)) == is_within_layer(instrument, layer, strike)
