@@ -3,6 +3,7 @@ import server/scenarios { CommandResult, run_command, write_file }
 import ./drawing { DrawnMap }
 import ./model { Blame }
 import ./reading { Range }
+import ./studios
 
 fn with_studio(scene: fn()) {
   scenarios.run(main, autostart: false, () => {
@@ -265,6 +266,26 @@ test "two rows that lead to one place are refused" with scenarios {
       exit_code: 2,
       stderr: "mapcheck: studio.csv:3: old/../C4.wav is listed twice\n",
     }
+  })
+}
+
+test "a recording is found exactly if its own place is listed, however it's named" (seed: u32)
+    with scenarios {
+  studio = studios.draw(seed)
+  arguments = "-i {studio.path} {studio.maps.map(map => map.path).join(" ")}"
+  inventory = "file,frames,pitch\n{studio.rows.join("")}"
+  with_studio(() => {
+    for map in studio.maps { write_file(map.file, map.text) }
+    write_file(studio.file, inventory)
+    run = run_command(arguments)
+    expect run.stderr == ""
+    expect run.stdout.lines().filter_map(line => line.strip_prefix("    ")).join("\n")
+      == studio.maps.flat_map(map => map.missing).join("\n")
+
+    write_file(studio.file, inventory + studio.repeated_row)
+    refused = run_command(arguments)
+    expect refused.exit_code == 2 and refused.stderr.ends_with(" is listed twice\n")
+    expect refused.stderr.starts_with("mapcheck: {studio.path}:{studio.rows.size + 2}: ")
   })
 }
 
