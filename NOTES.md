@@ -9,7 +9,7 @@
 - **Can `off_by` silence a note?** It's taken to cut off only what earlier strikes started, so it's ignored. A player that lets two layers of one strike cut each other off would lose one of them.
 - **Must release samples be complete?** No. A key with no release sample isn't reported, even between two that have one.
 - **How well must a crossfade line up?** Hardly at all. A fade-out over 64-127 and a fade-in over 1-64 excuse every strike, though one region is always at full strength. So do fades of no width, and one that lies outside its region's range. The alternative is to excuse only regions that trade places.
-- **Is `file` relative to each map's folder?** No. So `sample=C4.wav` in piano/ and in harp/ is one recording, and the piano's hides that the harp's is missing. Give such maps an inventory each.
+- **Which folder is a linked file in?** The one that it really is in, so that every path to it gives the same faults. So if harp/map.sfz is a symbolic link to piano/map.sfz, it's checked against the piano's recordings, though a player might look in harp/. Copy such a map instead. The alternative needs leave to look at folders that the command line doesn't name.
 - **Does a second `<control>` forget `default_path`?** No, though players may differ.
 - **Should a fault in several rotations be reported once for each?** It's reported by their combined takes. So losing take 3 of five layers with 5, 7, 11, 13 and 16 takes gives 22,410 ranges, and takes over a minute on a whole piano.
 - **May a map be refused for its takes?** It is if one kind of fault on one note depends on rotations that need over a million strikes to repeat together, as when lengths of 97, 98, 99 and 100 each lack a take. SPEC.md gives no such limit.
@@ -23,6 +23,7 @@
 6. Merging faults into ranges never hides a fault, and never blames a healthy note.
 7. A map that the checker can't understand is never called clean.
 8. In a map with no faults, every whole layer that has notes is heard on every strike in the declared range.
+9. A recording in one folder never stands in for one in another.
 
 ## Other rules
 - All 128 pedal positions are checked. The report calls 0 to 63 "up" and 64 to 127 "down".
@@ -34,8 +35,11 @@
 - A release sample fills no hole, and can only double another release sample.
 - Holes, overlaps and stretch are checked inside the declared range. Missing recordings, offsets, loops and wrong pitches are checked in every region.
 - A recording of 0 frames counts as missing. Neither a missing recording nor a region with nothing to play is also reported as a hole.
-- File names match in their own case only. A backslash counts as a slash, and `./` and doubled slashes are ignored, but `..` isn't resolved. In a map, `//` starts a comment even inside a name.
-- A built-in sound, such as `sample=*silence`, is a missing recording unless the inventory lists it.
+- File names and drive letters match in their own case only. A backslash counts as a slash, `./` and doubled slashes are ignored, and `..` at the root or the top of a drive stays there. In a map, `//` starts a comment even inside a name.
+- A name is absolute if it starts with a slash, or with a letter, a colon and a slash. `default_path` is put before `sample` first, even before an absolute one.
+- Links aren't followed in the names of recordings. So an absolute name only matches a relative one if it gives the folder's real path.
+- A file that comes through a pipe counts from the folder in its name, such as /dev for /dev/stdin, so it needs absolute names.
+- A built-in sound, such as `sample=*silence`, is a missing recording unless the inventory lists it as it would a file of that map, as in `piano/*silence`.
 - Stretch includes `transpose` and `tune`, and is rounded to the nearest semitone.
 - A pitch is wrong if the region's key center, which is C4 by default, isn't the inventory's pitch, unless `transpose` and `tune` make up the difference or `pitch_keytrack` is 0.
 - A loop with no start begins at frame 0, and one with no end runs to the last frame. Loop points aren't checked under `no_loop` or `one_shot`.

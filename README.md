@@ -24,7 +24,9 @@ prints
 Name as many maps as you like. The exit code is 0 if there are no faults, 1 if there are, 2 if something couldn't be checked, and 101 if the report couldn't be written. It reads only the files that you name, and never the audio.
 
 ## The inventory
-A CSV file with the columns `file`, `frames` and `pitch`. `file` is the map's `default_path` plus its `sample`. `pitch` is a key, such as 60 or C4, or blank for a noise.
+A CSV file with the columns `file`, `frames` and `pitch`. `pitch` is a key, such as 60 or C4, or blank for a noise.
+
+`file` counts from the inventory's folder, and a map's `default_path` plus `sample` from the map's. Absolute names, such as `/library/C4.wav` or `D:\Library\C4.wav`, count from no folder, and `..` steps up one. Names match when they lead to the same place, and two rows that do are refused. The working folder makes no difference, and the recordings' folders needn't exist.
 
 ## The maps
 Maps are SFZ. A `<region>` inherits from its `<group>`, `<master>` and `<global>`. The `check_` settings are mapcheck's own.
@@ -60,16 +62,19 @@ The proofs start from the regions and recordings that were read, and hold for an
 - Two regions with the same layer and trigger overlap wherever both are heard, unless one fades out and the other in on the same axis, and the strike is inside one of their fades. Two with the same fades always do.
 - Regions in different layers never overlap. Nor do two on a strike where one is getting quieter along an axis and the other louder. Nor do two inside a fade, where one only fades out and the other only fades in on that axis. Nor do two anywhere, if one fades out across the same two or more values as the other fades in, with any second fade on its far side.
 - A recording is missing exactly if looking it up finds no frames. Otherwise a region has nothing to play exactly if its `offset` is beyond the last of them.
+- Once its backslashes are read as slashes, a name never leads to the same recording from two different folders, unless it starts with a slash, or has a colon or `..` in it.
 - A loop passes exactly if its points are whole frames, it starts before it ends, and it lies within the recording. If the recording isn't listed, it passes if a long enough one would hold it.
 - With any tuning, a key is overstretched exactly if it moves the recording more than half a semitone beyond the limit. A pitch is wrong exactly if the key center isn't the recorded pitch and plays out of tune, unless `pitch_keytrack` is 0.
 
 **Only tested,** by running the command on drawn maps and comparing what it prints with a model that tries every strike:
-- reading the files, inheriting settings, and looking recordings up in the inventory
+- reading the files and inheriting settings
 - that a valid map isn't refused
 - the rest of a crossfade that doesn't line up, where a region has both fades on that axis
 - that ranges are fully merged and name no strike twice, which lines are blamed, and the words that a range is printed in
 
-**Only tested by examples:** that a map or an inventory that can't be understood is refused, and the command line.
+**Only tested on drawn studios** of several folders: finding a file's folder, where a name leads, and looking it up in the inventory.
+
+**Only tested by examples:** that a map or an inventory that can't be understood is refused, that the working folder makes no difference, and the command line.
 
 **Neither:** that the settings in src/harmless.stet are harmless, and that a player treats a map as the checker does. Both rest on our reading of SFZ.
 

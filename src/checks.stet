@@ -116,23 +116,23 @@ spec fn is_within_layer(instrument: Instrument, layer: Size, strike: Strike) -> 
 }
 
 spec fn frames_of(region: Region, inventory: Inventory) -> Int {
-  if inventory.get(region.sample) is some(recording) { recording.frames } else { 0 }
+  if inventory.get(region.place) is some(recording) { recording.frames } else { 0 }
 }
 
 spec fn loops_well(region: Region, inventory: Inventory) -> Bool {
   played = region.played_loop else return true
-  recording = inventory.get(region.sample) else return played.could_fit()
+  recording = inventory.get(region.place) else return played.could_fit()
   played.fits(recording.frames)
 }
 
 spec fn is_overstretched(region: Region, inventory: Inventory, key: Midi) -> Bool {
-  inventory.get(region.sample) is some(recording)
+  inventory.get(region.place) is some(recording)
     and recording.pitch is some(recorded)
     and region.tuning.is_too_far(key, recorded)
 }
 
 spec fn is_misrooted(region: Region, inventory: Inventory) -> Bool {
-  inventory.get(region.sample) is some(recording)
+  inventory.get(region.place) is some(recording)
     and recording.pitch is some(recorded)
     and region.tuning.is_misrooted(recorded)
 }
@@ -281,22 +281,22 @@ fn find_regions(instrument: Instrument, is_broken: fn(Region) -> Bool) -> List<P
 
 // A recording with no frames is as silent as one that isn't there.
 fn is_missing(region: Region, inventory: Inventory) -> Bool {
-  recording = inventory.get(region.sample) else return true
+  recording = inventory.get(region.place) else return true
   recording.frames == 0
 }
 
 fn starts_too_late(region: Region, inventory: Inventory) -> Bool {
-  recording = inventory.get(region.sample) else return false
+  recording = inventory.get(region.place) else return false
   not is_missing(region, inventory) and region.offset >= recording.frames
 }
 
 fn has_bad_loop(region: Region, inventory: Inventory) -> Bool {
-  claim if region.played_loop is some(played) and inventory.get(region.sample) is some(recording) {
+  claim if region.played_loop is some(played) and inventory.get(region.place) is some(recording) {
     result == not played.fits(recording.frames)
   }
 
   played = region.played_loop else return false
-  played.defect(inventory.get(region.sample)?.frames) is not none
+  played.defect(inventory.get(region.place)?.frames) is not none
 }
 
 // Returns the region's voice, narrowed to each run of overstretched keys.
@@ -306,14 +306,14 @@ fn overstretched_parts(region: Region, inventory: Inventory) -> List<Voice> {
       == (region.voice.sounds(strike) and is_overstretched(region, inventory, strike.key))
   }
 
-  recorded = inventory.pitch(region.sample) else return []
+  recorded = inventory.pitch(region.place) else return []
   voice = region.voice
   runs = region.tuning.overstretched_runs(voice.keys.span, recorded)
   runs.map(span => Voice { ..voice, keys: Response { ..voice.keys, span } })
 }
 
 fn has_wrong_pitch(region: Region, inventory: Inventory) -> Bool {
-  inventory.pitch(region.sample) is some(recorded)
+  inventory.pitch(region.place) is some(recorded)
     and region.tuning.mistaken_root(recorded) is not none
 }
 
@@ -348,7 +348,7 @@ pub proof fn a_clean_map_plays_well(instrument: Instrument, inventory: Inventory
 
   // Every region has frames to play and a loop that stays inside them, wherever it's mapped.
   claim every region in instrument.regions {
-    inventory.get(region.sample) is some(recording)
+    inventory.get(region.place) is some(recording)
       and region.offset < recording.frames
       and if region.played_loop is some(played) { played.fits(recording.frames) }
   } by {

@@ -4,6 +4,7 @@ import ./loops { Loop }
 import ./midi { Midi }
 import ./opcodes { Bounds, Control, Inherited }
 import ./pitches { Semitones, Tuning }
+import ./places { Place }
 import ./recordings { Frames }
 import ./sfz
 import ./voices { Response, Voice }
@@ -11,7 +12,8 @@ import ./zones { Area, Span, Takes }
 
 pub data Region {
   line: Int,
-  sample: Text,
+  sample: Text,  // The recording's name, as the map gives it.
+  place: Place,  // Where that leads.
   voice: Voice,
   tuning: Tuning,
   offset: Frames,  // The first frame that's played.
@@ -46,7 +48,12 @@ pub type Instrument {
   // Every region can be struck, so a fault in it has a range to be reported on.
   claim every region in @regions { region.voice.velocities.span.high >= 1 }
 
-pub fn parse(text: Str, max_stretch: Semitones = pitches.default_max_stretch) -> Instrument {
+// `folder` is the one that the map is in.
+pub fn parse(
+  text: Str,
+  folder: Place,
+  max_stretch: Semitones = pitches.default_max_stretch,
+) -> Instrument {
   defaults = Inherited { tuning: Tuning { max_stretch } }
   var control = Control {}, global = defaults, master = defaults, group = defaults
   var instrument = Instrument { range: zones.playable }
@@ -71,7 +78,7 @@ pub fn parse(text: Str, max_stretch: Semitones = pitches.default_max_stretch) ->
       "group" => group = instrument.inherit(master, section)
       "region" => {
         settings = instrument.inherit(group, section)
-        instrument.add_region(settings, control.default_path, section.line)
+        instrument.add_region(settings, folder, control.default_path, section.line)
       }
       "curve" => {
         // The settings that would use a curve are all refused, so its shape doesn't matter.
@@ -101,7 +108,13 @@ fn Instrument.ignore(edit self, setting: sfz.Setting, section: sfz.Section) {
   @unchecked.add(setting.name)
 }
 
-fn Instrument.add_region(edit self, settings: Inherited, folder: Str, line: Int) {
+fn Instrument.add_region(
+  edit self,
+  settings: Inherited,
+  folder: Place,
+  default_path: Str,
+  line: Int,
+) {
   if settings.sample.is_empty() { fail Mistake { line, message: "the region has no sample" } }
   if settings.velocities.high == 0 { fail Mistake { line, message: "hivel=0 can't be struck" } }
   (position, cycle) = (settings.seq_position, settings.seq_length)
@@ -127,10 +140,11 @@ fn Instrument.add_region(edit self, settings: Inherited, folder: Str, line: Int)
     takes: Takes { first: position, last: position, cycle },
   }
 
-  sample = folder + settings.sample
+  sample = default_path + settings.sample
   @regions.push(Region {
     line,
     sample,
+    place: folder.follow(sample),
     voice,
     tuning: settings.tuning,
     offset: settings.offset,

@@ -1,12 +1,14 @@
 fn between(low: Midi, high: Midi) -> Span { Span { low, high } }
 
+fn parse_map(text: Str) -> Instrument { parse(text, places.folder_of("/studio/map.sfz")) }
+
 fn refusal(text: Str) -> Text {
-  _ = parse(text) catch mistake { return "{mistake.line}: {mistake.message}" }
+  _ = parse_map(text) catch mistake { return "{mistake.line}: {mistake.message}" }
   "accepted"
 }
 
 test "the nearest header's setting wins, and a header forgets those at and below its level" {
-  instrument = parse("""
+  instrument = parse_map("""
     <global> lovel=1 <region> sample=a
     <master> lovel=2 <region> sample=a
     <group> lovel=3 <region> sample=a lovel=4 <region> sample=a
@@ -18,7 +20,7 @@ test "the nearest header's setting wins, and a header forgets those at and below
 }
 
 test "every setting reaches the region's voice" {
-  instrument = parse("""
+  instrument = parse_map("""
     <control> default_path=piano/
     <region> sample=a.wav
     <group> check_layer=room trigger=release seq_length=3 locc64=64 xfout_locc64=100
@@ -39,7 +41,9 @@ test "every setting reaches the region's voice" {
 }
 
 fn whole_layers(map: Str) -> List<Text> {
-  parse("<global> sample=a {map}").layers.filter(layer => layer.is_whole()).map(layer => layer.name)
+  parse_map("<global> sample=a {map}").layers
+    .filter(layer => layer.is_whole())
+    .map(layer => layer.name)
 }
 
 test "only main is whole, unless a region says otherwise" {
@@ -78,18 +82,19 @@ test "a setting's other spelling means the same" {
     ("loop_end=5", "loopend=5"),
     ("tune=5", "pitch=5"),
   )
-  expect parse("<region> sample=a {usual}").regions == parse("<region> sample=a {other}").regions
+  expect parse_map("<region> sample=a {usual}").regions
+    == parse_map("<region> sample=a {other}").regions
 }
 
 test "the range is all of MIDI unless the map declares one" {
-  expect parse("").range
+  expect parse_map("").range
     == Area { keys: between(0, 127), velocities: between(1, 127), pedal: between(0, 127) }
-  expect parse("<control> check_lokey=a0 check_hikey=c8 check_lovel=5 check_hivel=99").range
+  expect parse_map("<control> check_lokey=a0 check_hikey=c8 check_lovel=5 check_hivel=99").range
     == Area { keys: between(21, 108), velocities: between(5, 99), pedal: between(0, 127) }
 }
 
 test "settings that don't choose regions are listed as unchecked" {
-  expect parse("<group> volume=-3 pan=60 volume=1 <curve> v000=0").unchecked.keys()
+  expect parse_map("<group> volume=-3 pan=60 volume=1 <curve> v000=0").unchecked.keys()
     == ["volume", "pan", "<curve>"]
 }
 
@@ -141,8 +146,8 @@ test "under any header, a setting that matters either takes effect or is refused
     "loop_end=9",
   )
   start = if header == "global" { "<global> sample=a" } else { "<global> sample=a <{header}>" }
-  plain = parse("{start} <region>")
-  changed = parse("{start} {setting} <region>") catch mistake {
+  plain = parse_map("{start} <region>")
+  changed = parse_map("{start} {setting} <region>") catch mistake {
     expect mistake.message == "{setting} isn't supported under <{header}>"
     return
   }

@@ -6,6 +6,7 @@ import ./checks
 import ./input { Mistake }
 import ./instruments
 import ./pitches { Semitones }
+import ./places { Place }
 import ./recordings { Inventory }
 import ./report
 import ./rotations
@@ -42,15 +43,20 @@ fn main() -> u8 {
   claim before check_map(_, inventory, max_stretch) {
     any cli.read<Options>(_, _, _, _, _) returned options {
       max_stretch == options.max_stretch and any io.read_text(path, _) returned text {
-        path == options.inventory.path() and any recordings.parse(read) returned parsed {
-          read == text and identical(parsed, inventory)
+        path == options.inventory.path() and any recordings.parse(read, folder) returned parsed {
+          read == text and identical(parsed, inventory) and any find_folder(file) returned found {
+            file == options.inventory and found == folder
+          }
         }
       }
     }
   }
 
   options = cli.read<Options>("mapcheck") catch e { return cli.report(e) }
-  inventory = recordings.parse(io.read_text(options.inventory.path())) catch e {
+  inventory = {
+    text = io.read_text(options.inventory.path())
+    recordings.parse(text, find_folder(options.inventory))
+  } catch e {
     return match e {
       io.Error(error) => give_up("{error.unquoted()}")
       Mistake(mistake) => refuse(options.inventory, mistake)
@@ -81,8 +87,9 @@ fn check_map(file: cli.File, inventory: Inventory, max_stretch: Semitones) -> u8
   claim report.of returned _ or (result == 2 and Console.print never called)
   claim not report.of returned _
     or (any io.read_text(path, _) returned text {
-      path == file.path() and any instruments.parse(read, limit) returned instrument {
+      path == file.path() and any instruments.parse(read, folder, limit) returned instrument {
         read == text
+          and (any find_folder(map) returned found { map == file and found == folder })
           and limit == max_stretch
           and result == if checks.is_clean(instrument, inventory) { 0 } else { 1 }
       }
@@ -97,7 +104,7 @@ fn check_map(file: cli.File, inventory: Inventory, max_stretch: Semitones) -> u8
   claim never uses Console except [print_lines]
 
   checked = {
-    instrument = instruments.parse(io.read_text(file.path()), max_stretch)
+    instrument = instruments.parse(io.read_text(file.path()), find_folder(file), max_stretch)
     report.of(file.text(), instrument, inventory)
   } catch e {
     return match e {
@@ -114,6 +121,13 @@ fn check_map(file: cli.File, inventory: Inventory, max_stretch: Semitones) -> u8
 
   print_lines(checked.lines)
   if checked.fault_count == 0 { exit_clean } else { exit_faulty }
+}
+
+// Following links makes the answer the same by whatever path the file was named. The file has just
+// been read, so if it's in no folder it's a pipe, and has only its given name, such as /dev/stdin.
+fn find_folder(file: cli.File) -> Place {
+  path = io.real_path(file.path()) catch io.Error { reason: :missing, .. } { file.text() }
+  places.folder_of(path)
 }
 
 fn print_lines(lines: [Text]) {

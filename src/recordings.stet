@@ -2,51 +2,47 @@
 import csv
 import ./input { Mistake }
 import ./midi { Midi }
+import ./places { Place }
 
 pub type Frames = Int where it >= 0
 
 // A noise or a drum has no pitch.
 pub data Recording { frames: Frames, pitch: Midi? }
 
-pub type Inventory { by_name: Map<Text, Recording> }
+pub type Inventory { by_place: Map<Place, Recording> }
 
-pub fn Inventory.get(self, file: Str) -> Recording? { @by_name.get(standard_name(file)) }
+pub fn Inventory.get(self, file: Place) -> Recording? { @by_place.get(file) }
 
-pub fn Inventory.pitch(self, file: Str) -> Midi? { (try @get(file)).pitch }
+pub fn Inventory.pitch(self, file: Place) -> Midi? { (try @get(file)).pitch }
 
-// Maps that are written on Windows have backslashes. Case is kept, since it matters on Linux.
-fn standard_name(file: Str) -> Text {
-  path = file.replace("\\", "/")
-  root = if path.starts_with("/") { "/" } else { "" }
-  root + path.split('/').filter(name => name != "" and name != ".").join("/")
-}
-
-// Reads CSV that has the columns file, frames and pitch, and perhaps others.
-pub fn parse(text: Str) -> Inventory {
-  parse_rows(text) catch csv.ParseError(error) {
+// Reads CSV that has the columns file, frames and pitch, and perhaps others. Its files count from
+// `folder`.
+pub fn parse(text: Str, folder: Place) -> Inventory {
+  parse_rows(text, folder) catch csv.ParseError(error) {
     fail Mistake { line: error.line, message: "{error.kind.message()}" }
   }
 }
 
-fn parse_rows(text: Str) -> Inventory {
+fn parse_rows(text: Str, folder: Place) -> Inventory {
   var rows = csv.named_reader(text, ',')
   rows.rename_columns(name => name.trim().lower_ascii())
   (file_at, frames_at, pitch_at) =
     (column(rows, "file"), column(rows, "frames"), column(rows, "pitch"))
 
-  var by_name = Map<Text, Recording>()
+  var by_place = Map<Place, Recording>()
   while rows.next() {
     line = rows.line
-    name = standard_name(rows.row[file_at].trim())
+    file = rows.row[file_at].trim()
+    (name, place) = (places.tidy(file), folder.follow(file))
     if name.is_empty() { fail Mistake { line, message: "the file has no name" } }
-    if by_name.has(name) { fail Mistake { line, message: "{name} is listed twice" } }
-    by_name[name] = Recording {
+    if by_place.has(place) { fail Mistake { line, message: "{name} is listed twice" } }
+    by_place[place] = Recording {
       frames: parse_frames(rows.row[frames_at].trim(), line),
       pitch: parse_pitch(rows.row[pitch_at].trim(), line),
     }
   }
 
-  Inventory { by_name }
+  Inventory { by_place }
 }
 
 fn column(rows: csv.Reader, name: Str) -> Size {

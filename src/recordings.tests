@@ -1,19 +1,24 @@
+const studio = places.folder_of("/studio/list.csv")
+
 fn refusal(text: Str) -> Text {
-  _ = parse(text) catch mistake { return "{mistake.line}: {mistake.message}" }
+  _ = parse(text, studio) catch mistake { return "{mistake.line}: {mistake.message}" }
   "accepted"
 }
 
 test "columns are found by name, as a spreadsheet saves them" {
-  inventory =
-    parse("\u{FEFF}Pitch, File,mic,Frames\r\nF#4,\"a, soft.wav\",x, 900\r\n,thump.wav,y,20\r\n")
-  expect inventory.get("a, soft.wav") == Recording { frames: 900, pitch: 66 }
-  expect inventory.get("thump.wav") == Recording { frames: 20, pitch: none }
+  inventory = parse(
+    "\u{FEFF}Pitch, File,mic,Frames\r\nF#4,\"a, soft.wav\",x, 900\r\n,thump.wav,y,20\r\n",
+    studio,
+  )
+  expect inventory.get(studio.follow("a, soft.wav")) == Recording { frames: 900, pitch: 66 }
+  expect inventory.get(studio.follow("thump.wav")) == Recording { frames: 20, pitch: none }
 }
 
 test "a name matches however its folders are separated, but only in its own case" {
-  inventory = parse("file,frames,pitch\n./piano/a.wav,1,60")
-  expect inventory.get(each("piano/a.wav", `piano\a.wav`, "piano//./a.wav")) is not none
-  expect inventory.get(each("piano/A.wav", "/piano/a.wav", "a.wav")) is none
+  inventory = parse("file,frames,pitch\n./piano/a.wav,1,60", studio)
+  expect inventory.get(studio.follow(each("piano/a.wav", `piano\a.wav`, "piano//./a.wav")))
+    is not none
+  expect inventory.get(studio.follow(each("piano/A.wav", "/piano/a.wav", "a.wav"))) is none
 }
 
 test "a damaged inventory is refused" {

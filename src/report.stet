@@ -62,7 +62,7 @@ fn Report.add_finding(edit self, finding: Finding, instrument: Instrument, inven
   for index in patch.regions.keys().sorted() {
     region = instrument.regions[index]
     @add_line(
-      "    line {region.line}: {explain(fault, patch.zone, region, inventory.get(region.sample))}"
+      "    line {region.line}: {explain(fault, patch.zone, region, inventory.get(region.place))}"
     )
   }
 }

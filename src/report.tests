@@ -1,3 +1,5 @@
+import ./places
+
 const studio = """
   file,frames,pitch
   a.wav,1000,
@@ -9,8 +11,9 @@ const studio = """
 
 // Returns the report's lines about faults, for a map of the keys C4 to D4.
 fn faults_in(map: Str) -> Text {
-  instrument = instruments.parse("{map}\n<control> check_lokey=60 check_hikey=62")
-  report = of("map", instrument, recordings.parse(studio))
+  folder = places.folder_of("/studio/map")
+  instrument = instruments.parse("{map}\n<control> check_lokey=60 check_hikey=62", folder)
+  report = of("map", instrument, recordings.parse(studio, folder))
   report.lines.filter_map(line => line.strip_prefix("  ")).join("\n")
 }
 
