@@ -289,6 +289,35 @@ test "a recording is found exactly if its own place is listed, however it's name
   })
 }
 
+test "a key that has lost its release sample is reported" with scenarios {
+  with_studio(() => {
+    write_file(
+      "piano.sfz",
+      """
+        <control> check_lokey=60 check_hikey=63
+        <region> sample=a.wav
+        <region> sample=a.wav lokey=60 hikey=60 lovel=127
+        <group> trigger=release sample=noise.wav
+        <region> key=60
+        <region> key=62 seq_length=2 seq_position=1
+        """,
+    )
+    expect run_command("-i studio.csv piano.sfz") == CommandResult {
+      exit_code: 1,
+      stdout: """
+        piano.sfz: 4 regions, checked on keys C4 to D#4 (60-63), velocity 1-127
+          release hole in layer main: key C#4 (61), velocity 1-127
+          release hole in layer main: key D4 (62), velocity 1-127, take 2 of 2
+          overlap: key C4 (60), velocity 127
+            line 2: a.wav
+            line 3: a.wav
+        piano.sfz: 3 faults
+
+        """,
+    }
+  })
+}
+
 const example_map: [u8] = embed "../example/piano.sfz"
 const example_inventory: [u8] = embed "../example/recordings.csv"
 const example_report: [u8] = embed "../example/report.txt"

@@ -219,6 +219,27 @@ test "a hole in every layer is reported once" {
     == "hole: key C#4 (61), velocity 1-127"
 }
 
+test "release holes come after the holes in every layer, whatever else sounds there" {
+  expect faults_in("""
+    <group> sample=a.wav <region> hikey=60
+    <group> sample=a.wav trigger=release <region> key=60 <region> key=62
+    <group> sample=b.wav check_layer=room check_whole=yes
+    <region> key=62 <region> trigger=release
+    """)
+    == """
+      hole: key C#4 (61), velocity 1-127
+      hole in layer main: key D4 (62), velocity 1-127
+      hole in layer room: key C4 (60), velocity 1-127
+      release hole in layer main: key C#4 (61), velocity 1-127
+      """
+}
+
+test "even a whole layer's release samples may stop short" {
+  limit = each("hikey=60", "lovel=100", "hicc64=63", "key=60 <region> key=90 trigger=release")
+  expect faults_in("<group> sample=a.wav check_whole=yes <region> <region> trigger=release {limit}")
+    == ""
+}
+
 type Length = Int where 2 <= it <= 100
 
 type Mishap =
