@@ -79,6 +79,12 @@ spec fn starts_note(region: Region, strike: Strike) -> Bool {
   region.voice.trigger == :attack and region.voice.sounds(strike)
 }
 
+spec fn plays_release(instrument: Instrument, layer: Size, strike: Strike) -> Bool {
+  instrument.range.has(strike) and any region in instrument.regions {
+    region.voice.layer == layer and region.voice.trigger == :release and region.voice.sounds(strike)
+  }
+}
+
 spec fn is_triggered(region: Region, strike: Strike) -> Bool {
   zones.playable.has(strike) and region.voice.is_triggered(strike)
 }
@@ -380,4 +386,19 @@ pub proof fn a_clean_map_plays_well(instrument: Instrument, inventory: Inventory
   } by {
     prove not is_faulty(:overlap, instrument, inventory, strike)
   }
+}
+
+// Between two strikes that have a layer's release samples, none lacks one, on any take.
+pub proof fn a_clean_map_skips_no_release(
+  instrument: Instrument,
+  inventory: Inventory,
+  layer: Size,
+  low: Strike,
+  strike: Strike,
+  high: Strike,
+) {
+  require is_clean(instrument, inventory)
+  require plays_release(instrument, layer, low), plays_release(instrument, layer, high)
+  require every axis: Axis { low.value(axis) <= strike.value(axis) <= high.value(axis) }
+  claim plays_release(instrument, layer, strike)
 }

@@ -153,7 +153,10 @@ pub fn check(map: DrawnMap) -> List<(Blow, Faults)> {
   control = Map.of_pairs(map.control)
   range = axis_names.map(name => ends(control, "check_", name, 0, 127))
   blows = every_blow(map)
-  var extents = layer_extents(regions, blows.filter(blow => is_inside(blow, range)))
+  declared = blows.filter(blow => is_inside(blow, range))
+  releases = regions.filter(region => region.is_release)
+  release_extents = layer_extents(releases, declared)
+  var extents = layer_extents(regions.filter(region => not region.is_release), declared)
   for region in regions {
     if not region.is_release and is_whole_layer(region.layer, regions) {
       extents[region.layer] = range
@@ -168,6 +171,11 @@ pub fn check(map: DrawnMap) -> List<(Blow, Faults)> {
     }
 
     if is_inside(blow, range) { add_heard_faults(edit faults, regions, extents, blow) }
+    for layer, extent in release_extents {
+      is_heard = releases.any(region => region.layer == layer and region.is_heard(blow))
+      if is_inside(blow, extent) and not is_heard { faults["release hole in layer {layer}"] = [] }
+    }
+
     (blow, faults)
   })
 }
@@ -186,12 +194,12 @@ fn is_inside(blow: Blow, extent: Extent) -> Bool {
   every at, span in extent { is_between(blow.values[at], span) }
 }
 
-// The lowest and highest value on each axis at which each layer starts a note.
+// The lowest and highest value on each axis at which these regions are heard, for each layer.
 fn layer_extents(regions: [Region], blows: [Blow]) -> Map<Text, Extent> {
   var extents = Map<Text, Extent>()
   for blow in blows {
     for region in regions {
-      if region.is_release or not region.is_heard(blow) { continue }
+      if not region.is_heard(blow) { continue }
       edit extent = extents.get_or_insert(region.layer, List.filled(3, (127, 0)))
       for at, value in blow.values {
         extent[at] = (min(extent[at].0, value), max(extent[at].1, value))
@@ -306,7 +314,17 @@ test "the drawn maps have every kind of fault, and some have none" {
   }
 
   expect seen.keys().sorted() == [
-    "bad loop", "hole", "hole in layer main", "hole in layer room", "missing recording", "none",
-    "nothing to play", "overlap", "overstretched", "wrong pitch",
+    "bad loop",
+    "hole",
+    "hole in layer main",
+    "hole in layer room",
+    "missing recording",
+    "none",
+    "nothing to play",
+    "overlap",
+    "overstretched",
+    "release hole in layer main",
+    "release hole in layer room",
+    "wrong pitch",
   ]
 }
