@@ -7,7 +7,6 @@
 - **How far is overstretched?** More than 3 semitones, unless the map or the command line says otherwise.
 - **How quiet is silent?** A map is refused if one setting, such as `volume` or `amplitude`, turns a region down by more than about 80 dB. Settings are judged one at a time, even where a later one overrides them, and their losses aren't added up. So `ampeg_sustain=0` is refused even after a long decay, while `volume=-80 group_volume=-80` passes, and so does `fil_type=lpf_6p cutoff=100` on the top keys.
 - **Can `off_by` silence a note?** It's taken to cut off only what earlier strikes started, so it's ignored. A player that lets two layers of one strike cut each other off would lose one of them.
-- **Must release samples be complete?** No. A key with no release sample isn't reported, even between two that have one.
 - **How well must a crossfade line up?** Hardly at all. A fade-out over 64-127 and a fade-in over 1-64 excuse every strike, though one region is always at full strength. So do fades of no width, and one that lies outside its region's range. The alternative is to excuse only regions that trade places.
 - **Which folder is a linked file in?** The one that it really is in, so that every path to it gives the same faults. So if harp/map.sfz is a symbolic link to piano/map.sfz, it's checked against the piano's recordings, though a player might look in harp/. Copy such a map instead. The alternative needs leave to look at folders that the command line doesn't name.
 - **Does a second `<control>` forget `default_path`?** No, though players may differ.
@@ -33,6 +32,7 @@
 - A whole layer is asked for notes if it has any region that isn't a release sample, even one that's never heard in the declared range.
 - A layer that isn't whole has to be complete between its own lowest and highest key, velocity and pedal position, on every take. Give the parts of a deliberately sparse layer different names.
 - A release sample fills no hole, and can only double another release sample.
+- Release holes are listed after the holes in every layer, and before overlaps. Layers come in the order of their first regions.
 - Holes, overlaps and stretch are checked inside the declared range. Missing recordings, offsets, loops and wrong pitches are checked in every region.
 - A recording of 0 frames counts as missing. Neither a missing recording nor a region with nothing to play is also reported as a hole.
 - File names and drive letters match in their own case only. A backslash counts as a slash, `./` and doubled slashes are ignored, and `..` at the root or the top of a drive stays there. In a map, `//` starts a comment even inside a name.

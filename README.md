@@ -59,6 +59,7 @@ The proofs start from the regions and recordings that were read, and hold for an
 **What counts as a fault**
 - A hole is a strike in the declared range on which no note is heard. A region is heard wherever it's started, even inside a fade, except from a fade's quiet end outward.
 - A layer has a hole where only other layers' notes are heard. For a whole layer that's anywhere in the declared range, and for any other it's between the lowest and highest key, velocity and pedal position at which its own are. A release sample isn't a note, and a layer that has only those is never asked for notes.
+- A layer has a release hole where none of its release samples is heard, between the lowest and highest key, velocity and pedal position in the declared range at which one is. That's so whatever else sounds there, and whether or not the layer is whole.
 - Two regions with the same layer and trigger overlap wherever both are heard, unless one fades out and the other in on the same axis, and the strike is inside one of their fades. Two with the same fades always do.
 - Regions in different layers never overlap. Nor do two on a strike where one is getting quieter along an axis and the other louder. Nor do two inside a fade, where one only fades out and the other only fades in on that axis. Nor do two anywhere, if one fades out across the same two or more values as the other fades in, with any second fade on its far side.
 - A recording is missing exactly if looking it up finds no frames. Otherwise a region has nothing to play exactly if its `offset` is beyond the last of them.

@@ -3,12 +3,13 @@ import ./instruments { Instrument, Region }
 import ./midi { Midi }
 import ./recordings { Inventory }
 import ./sweep { Patch }
-import ./voices { Response, Voice }
+import ./voices { Response, Trigger, Voice }
 import ./zones { Area, Axis, Span, Strike, Zone }
 
 pub type Fault =
   | hole
   | hole_in_layer(Size)  // Without this, a layer of hammer noise would hide every missing string.
+  | release_hole(Size)
   | overlap
   | missing_recording
   | nothing_to_play
@@ -21,11 +22,14 @@ pub data Finding { fault: Fault, patch: Patch }
 // Every kind of fault to look for, in the order that they're reported.
 fn faults(instrument: Instrument) -> List<Fault> {
   claim every fault: Fault {
-    result.has(fault) == not (fault is :hole_in_layer(layer) and layer >= instrument.layers.size)
+    result.has(fault)
+      == not (fault is :hole_in_layer(layer) | :release_hole(layer)
+        and layer >= instrument.layers.size)
   }
 
   var kinds: List<Fault> = [:hole]
-  for layer in 0..instrument.layers.size { kinds.push(:hole_in_layer(layer)) }
+  kinds.append(List.filled_by(instrument.layers.size, layer => Fault.hole_in_layer(layer)))
+  kinds.append(List.filled_by(instrument.layers.size, layer => Fault.release_hole(layer)))
   kinds.extend([
     :overlap,
     :missing_recording,
@@ -54,6 +58,8 @@ spec fn is_faulty(
       and every region in regions {
         region.voice.layer != layer or not starts_note(region, strike)
       }
+    :release_hole(layer) => is_within_layer(instrument, layer, :release, strike)
+      and not plays_release(instrument, layer, strike)
     :overlap => instrument.range.has(strike) and any region in regions {
       any other in regions { region.voice.doubles(other.voice, strike) }
     }
@@ -91,7 +97,7 @@ spec fn is_triggered(region: Region, strike: Strike) -> Bool {
 
 spec fn is_note_expected(instrument: Instrument, layer: Size, strike: Strike) -> Bool {
   if must_cover_range(instrument, layer) { return instrument.range.has(strike) }
-  is_within_layer(instrument, layer, strike)
+  is_within_layer(instrument, layer, :attack, strike)
 }
 
 // The layer is whole, and has a region that isn't a release sample.
@@ -103,20 +109,33 @@ spec fn must_cover_range(instrument: Instrument, layer: Size) -> Bool {
     }
 }
 
-spec fn plays_layer(regions: [Region], range: Area, layer: Size, strike: Strike) -> Bool {
-  range.has(strike)
-    and any region in regions { region.voice.layer == layer and starts_note(region, strike) }
+spec fn plays_layer(
+  regions: [Region],
+  range: Area,
+  layer: Size,
+  trigger: Trigger,
+  strike: Strike,
+) -> Bool {
+  range.has(strike) and any region in regions {
+    region.voice.layer == layer and region.voice.trigger == trigger and region.voice.sounds(strike)
+  }
 }
 
 // On every axis, the layer plays somewhere at or below the strike, and somewhere at or above it.
-spec fn is_within_layer(instrument: Instrument, layer: Size, strike: Strike) -> Bool {
+spec fn is_within_layer(
+  instrument: Instrument,
+  layer: Size,
+  trigger: Trigger,
+  strike: Strike,
+) -> Bool {
   (regions, range) = (instrument.regions, instrument.range)
   every axis: Axis {
     (any below: Strike {
-      plays_layer(regions, range, layer, below) and below.value(axis) <= strike.value(axis)
+      plays_layer(regions, range, layer, trigger, below) and below.value(axis) <= strike.value(axis)
     })
       and any above: Strike {
-        plays_layer(regions, range, layer, above) and above.value(axis) >= strike.value(axis)
+        plays_layer(regions, range, layer, trigger, above)
+          and above.value(axis) >= strike.value(axis)
       }
   }
 }
@@ -204,15 +223,19 @@ fn find(fault: Fault, instrument: Instrument, inventory: Inventory) -> List<Patc
     }
   }
 
-  playing = instrument.regions.map(region => region.voice)
-  attacks = playing.filter(voice => voice.trigger == :attack)
   match fault {
-    :hole => sweep.find(:silent, attacks, instrument.range)
+    :hole => sweep.find(:silent, notes(instrument), instrument.range)
     :hole_in_layer(layer) => {
       area = area_to_cover(instrument, layer) else return []
-      sweep.find(:lacks_layer(layer), attacks, area)
+      sweep.find(:lacks_layer(layer), notes(instrument), area)
     }
-    :overlap => sweep.find(:doubled, playing, instrument.range)
+    :release_hole(layer) => {
+      area = layer_extent(instrument, layer, :release) else return []
+      releases =
+        all_voices(instrument).filter(voice => voice.layer == layer and voice.trigger == :release)
+      sweep.find(:silent, releases, area)
+    }
+    :overlap => sweep.find(:doubled, all_voices(instrument), instrument.range)
     :missing_recording => find_regions(instrument, region => is_missing(region, inventory))
     :nothing_to_play => find_regions(instrument, region => starts_too_late(region, inventory))
     :bad_loop => find_regions(instrument, region => has_bad_loop(region, inventory))
@@ -222,6 +245,14 @@ fn find(fault: Fault, instrument: Instrument, inventory: Inventory) -> List<Patc
     }
     :wrong_pitch => find_regions(instrument, region => has_wrong_pitch(region, inventory))
   }
+}
+
+fn all_voices(instrument: Instrument) -> List<Voice> {
+  instrument.regions.map(region => region.voice)
+}
+
+fn notes(instrument: Instrument) -> List<Voice> {
+  all_voices(instrument).filter(voice => voice.trigger == :attack)
 }
 
 // A layer that isn't whole may cover just part of the declared range, as resonance does with the
@@ -235,13 +266,15 @@ fn area_to_cover(instrument: Instrument, layer: Size) -> Area? {
     region => region.voice.layer == layer and region.voice.trigger == :attack
   )
   if has_notes and instrument.layers[layer].is_whole() { return instrument.range }
-  layer_extent(instrument, layer)
+  layer_extent(instrument, layer, :attack)
 }
 
-// The smallest area that holds all that's heard of the layer's notes in the declared range.
-fn layer_extent(instrument: Instrument, layer: Size) -> Area? {
+// The smallest area that holds all that's heard in the declared range of the layer's notes, or of
+// its release samples.
+fn layer_extent(instrument: Instrument, layer: Size, trigger: Trigger) -> Area? {
   claim every strike: Strike {
-    (result is some(area) and area.has(strike)) == is_within_layer(instrument, layer, strike)
+    (result is some(area) and area.has(strike))
+      == is_within_layer(instrument, layer, trigger, strike)
   } by {
     prove strike.value(:key) == strike.key
     prove strike.value(:velocity) == strike.velocity
@@ -252,7 +285,7 @@ fn layer_extent(instrument: Instrument, layer: Size) -> Area? {
   var extent: Area? = none
   for at, region in instrument.regions {
     invariant every strike: Strike {
-      if plays_layer(regions[..at], range, layer, strike) {
+      if plays_layer(regions[..at], range, layer, trigger, strike) {
         extent is some(area) and area.has(strike)
       }
     }
@@ -260,19 +293,20 @@ fn layer_extent(instrument: Instrument, layer: Size) -> Area? {
     invariant every axis: Axis {
       if extent is some(area) {
         (any strike: Strike {
-          plays_layer(regions, range, layer, strike) and strike.value(axis) == area.span(axis).low
+          plays_layer(regions, range, layer, trigger, strike)
+            and strike.value(axis) == area.span(axis).low
         })
           and any strike: Strike {
-            plays_layer(regions, range, layer, strike)
+            plays_layer(regions, range, layer, trigger, strike)
               and strike.value(axis) == area.span(axis).high
           }
       }
     }
 
-    if region.voice.layer != layer or region.voice.trigger != :attack { continue }
+    if region.voice.layer != layer or region.voice.trigger != trigger { continue }
     part = region.voice.audible_part(instrument.range) else continue
-    prove plays_layer(regions, range, layer, part.lowest_strike(region.voice.takes.first))
-    prove plays_layer(regions, range, layer, part.highest_strike(region.voice.takes.first))
+    prove plays_layer(regions, range, layer, trigger, part.lowest_strike(region.voice.takes.first))
+    prove plays_layer(regions, range, layer, trigger, part.highest_strike(region.voice.takes.first))
     extent = part.hull(extent else part)
   }
 
@@ -401,4 +435,6 @@ pub proof fn a_clean_map_skips_no_release(
   require plays_release(instrument, layer, low), plays_release(instrument, layer, high)
   require every axis: Axis { low.value(axis) <= strike.value(axis) <= high.value(axis) }
   claim plays_release(instrument, layer, strike)
+
+  prove not is_faulty(:release_hole(layer), instrument, inventory, strike)
 }

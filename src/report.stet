@@ -74,6 +74,7 @@ fn title(fault: Fault, instrument: Instrument) -> Text {
   match fault {
     :hole => "hole"
     :hole_in_layer(layer) => "hole in layer {instrument.layers[layer].name}"
+    :release_hole(layer) => "release hole in layer {instrument.layers[layer].name}"
     :overlap => "overlap"
     :missing_recording => "missing recording"
     :nothing_to_play => "nothing to play"
@@ -86,7 +87,7 @@ fn title(fault: Fault, instrument: Instrument) -> Text {
 fn explain(fault: Fault, zone: Zone, region: Region, recording: Recording?) -> Text {
   sample = region.sample
   match fault {
-    :hole | :hole_in_layer(_) | :overlap => sample
+    :hole | :hole_in_layer(_) | :release_hole(_) | :overlap => sample
     :missing_recording if recording is none => "{sample} isn't in the inventory"
     :missing_recording => "{sample} has no frames"
     :nothing_to_play => {
