@@ -318,6 +318,43 @@ test "a key that has lost its release sample is reported" with scenarios {
   })
 }
 
+test "a loop that playing never reaches is a bad loop" with scenarios {
+  with_studio(() => {
+    write_file("studio.csv", "file,frames,pitch\na.wav,1000,\n")
+    write_file(
+      "pad.sfz",
+      """
+        <control> check_lokey=60 check_hikey=67
+        <group> sample=a.wav loop_mode=loop_continuous
+        <region> key=60 end=899 loop_start=500 loop_end=900
+        <region> key=61 end=900 loop_start=500 loop_end=900
+        <region> key=62 offset=901 loop_start=10 loop_end=900
+        <region> key=63 offset=900 end=5000 loop_start=10 loop_end=900
+        <region> key=64 end=100 loop_start=500
+        <region> key=65 end=100
+        <region> key=66 end=100 loop_end=1000
+        <region> key=67 end=5000
+        """,
+    )
+    expect run_command("-i studio.csv pad.sfz") == CommandResult {
+      exit_code: 1,
+      stdout: """
+        pad.sfz: 8 regions, checked on keys C4 to G4 (60-67), velocity 1-127
+          bad loop: key C4 (60), velocity 1-127
+            line 3: a.wav loops to frame 900, but playing ends at frame 899
+          bad loop: key D4 (62), velocity 1-127
+            line 5: a.wav loops to frame 900, but playing starts at frame 901
+          bad loop: key E4 (64), velocity 1-127
+            line 7: a.wav loops from frame 500, which isn't before the end at 100
+          bad loop: key F#4 (66), velocity 1-127
+            line 9: a.wav loops to frame 1000, but its last frame is 999
+        pad.sfz: 4 faults
+
+        """,
+    }
+  })
+}
+
 const example_map: [u8] = embed "../example/piano.sfz"
 const example_inventory: [u8] = embed "../example/recordings.csv"
 const example_report: [u8] = embed "../example/report.txt"

@@ -154,6 +154,15 @@ test "a loop with no start begins at frame 0" {
     .ends_with("from frame 0, which isn't before the end at 0")
 }
 
+test "a loop that's never reached is reported even if its recording is missing or too short" {
+  (region, why) = each(
+    ("lost.wav end=100 loop_end=900", "loops to frame 900, but playing ends at frame 100"),
+    ("lost.wav end=100 loop_start=500", "loops from frame 500, which isn't before the end at 100"),
+    ("a.wav offset=1000 loop_start=10", "loops to frame 999, but playing starts at frame 1000"),
+  )
+  expect faults_in("<region> sample={region}").ends_with(why)
+}
+
 test "overstretched keys merge across regions, within the declared range" {
   expect faults_in("""
     <region> sample=c4.wav hikey=61 check_stretch=0 tune=-2.5
