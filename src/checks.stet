@@ -1,5 +1,6 @@
 // Finds an instrument's faults.
 import ./instruments { Instrument, Region }
+import ./loops { Loop, Playback }
 import ./midi { Midi }
 import ./recordings { Inventory }
 import ./sweep { Patch }
@@ -67,7 +68,7 @@ spec fn is_faulty(
       is_triggered(region, strike) and frames_of(region, inventory) == 0
     }
     :nothing_to_play => any region in regions {
-      is_triggered(region, strike) and 0 < frames_of(region, inventory) <= region.offset
+      is_triggered(region, strike) and 0 < frames_of(region, inventory) <= region.playback.offset
     }
     :bad_loop => any region in regions {
       is_triggered(region, strike) and not loops_well(region, inventory)
@@ -327,7 +328,7 @@ fn is_missing(region: Region, inventory: Inventory) -> Bool {
 
 fn starts_too_late(region: Region, inventory: Inventory) -> Bool {
   recording = inventory.get(region.place) else return false
-  not is_missing(region, inventory) and region.offset >= recording.frames
+  not is_missing(region, inventory) and region.playback.offset >= recording.frames
 }
 
 fn has_bad_loop(region: Region, inventory: Inventory) -> Bool {
@@ -355,6 +356,12 @@ fn overstretched_parts(region: Region, inventory: Inventory) -> List<Voice> {
 fn has_wrong_pitch(region: Region, inventory: Inventory) -> Bool {
   inventory.pitch(region.place) is some(recorded)
     and region.tuning.mistaken_root(recorded) is not none
+}
+
+spec fn comes_around(played: Loop, playback: Playback) -> Bool {
+  not (playback.end is some(end) and played.start is :frame(first) and end <= first)
+    and not (playback.end is some(end) and played.end is some(:frame(last)) and end < last)
+    and not (played.end is some(:frame(last)) and last < playback.offset)
 }
 
 // What an engineer relies on when a map is called clean, said without the kinds of fault.
@@ -387,10 +394,13 @@ pub proof fn a_clean_map_plays_well(instrument: Instrument, inventory: Inventory
   }
 
   // Every region has frames to play and a loop that stays inside them, wherever it's mapped.
+  // Playing neither stops before the loop has come around, nor starts after it.
   claim every region in instrument.regions {
     inventory.get(region.place) is some(recording)
-      and region.offset < recording.frames
-      and if region.played_loop is some(played) { played.fits(recording.frames) }
+      and region.playback.offset < recording.frames
+      and if region.played_loop is some(played) {
+        played.fits(recording.frames) and comes_around(played, region.playback)
+      }
   } by {
     spec voice = region.voice
     spec strike = Strike {

@@ -18,6 +18,9 @@ pub data DrawnMap {
 
 pub data Recording { file: Text, frames: Int, pitch: Int? }
 
+// What one map's sections choose among. They can inherit these in any order without being refused.
+data Palette { layers: List<Settings>, parts: List<Settings> }
+
 pub const axis_names: List<Text> = ["key", "vel", "cc64"]
 
 pub fn draw(seed: u32) -> DrawnMap {
@@ -29,12 +32,12 @@ pub fn draw(seed: u32) -> DrawnMap {
     control.append(pair("check_", "vel", draw_pair(edit rng, lowest[1])))
   }
 
-  layers = draw_layers(edit rng)
-  var sections: List<Section> = [draw_section(edit rng, :global, lowest, layers)]
+  palette = Palette { layers: draw_layers(edit rng), parts: draw_parts(edit rng) }
+  var sections: List<Section> = [draw_section(edit rng, :global, lowest, palette)]
   is_tiny = rng.chance(0.3)  // Few larger maps are clean, or have only one fault.
   for _ in 0..if is_tiny { rng.between(1, 2) } else { rng.below(16) } {
     header = Header.all[rng.weighted([1.0, 2.0, 3.0, 12.0]) else panic("the weights are positive")]
-    sections.push(draw_section(edit rng, header, lowest, layers))
+    sections.push(draw_section(edit rng, header, lowest, palette))
   }
 
   DrawnMap { lowest, control, sections }
@@ -84,7 +87,17 @@ fn draw_layers(edit rng: Rng) -> List<Settings> {
   layers
 }
 
-fn draw_section(edit rng: Rng, header: Header, lowest: [Int], layers: [Settings]) -> Section {
+// Either every offset comes with a later end, or none does.
+fn draw_parts(edit rng: Rng) -> List<Settings> {
+  has_ends = rng.chance(0.5)
+  [0, 4, 5, 9, 10].map(offset => {
+    var part: Settings = [("offset", "{offset}")]
+    if has_ends { part.push(("end", "{rng.between(offset + 1, 11)}")) }
+    part
+  })
+}
+
+fn draw_section(edit rng: Rng, header: Header, lowest: [Int], palette: Palette) -> Section {
   var settings = Settings()
   if header == :global {
     settings = one(edit rng, "sample", ["a.wav", "noise.wav"])
@@ -94,8 +107,8 @@ fn draw_section(edit rng: Rng, header: Header, lowest: [Int], layers: [Settings]
   for _ in 0..rng.below(if header == :region { 8 } else { 4 }) {
     settings.append(match rng.below(10) {
       0 | 1 => draw_pitch(edit rng, lowest[0] + rng.below(4))
-      2 | 3 => draw_playback(edit rng)
-      else => draw_timing(edit rng, lowest, layers)
+      2 | 3 => draw_playback(edit rng, palette.parts)
+      else => draw_timing(edit rng, lowest, palette.layers)
     })
   }
 
@@ -113,13 +126,13 @@ fn draw_pitch(edit rng: Rng, key: Int) -> Settings {
   }
 }
 
-fn draw_playback(edit rng: Rng) -> Settings {
+fn draw_playback(edit rng: Rng, parts: [Settings]) -> Settings {
   points = ["-1", "0", "1", "3", "4", "4.0", "4.5", "5", "9", "10"]
   match rng.below(8) {
     0 => one(edit rng, "loop_start", points)
     1 | 2 => one(edit rng, "loop_end", points)
     3 => one(edit rng, "loop_mode", ["no_loop", "one_shot", "loop_continuous", "loop_sustain"])
-    4 => one(edit rng, "offset", ["0", "4", "5", "9", "10"])
+    4 => parts[rng.below(parts.size)]
     5 => one(edit rng, "sample", ["empty.wav", "lost.wav", "A.wav"])
     else => one(edit rng, "sample", ["a.wav", "b.wav", "./b.wav", "noise.wav"])
   }

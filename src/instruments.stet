@@ -1,11 +1,10 @@
 // Reads a map into regions that each have all of their inherited settings.
 import ./input { Mistake }
-import ./loops { Loop }
+import ./loops { Loop, Playback }
 import ./midi { Midi }
 import ./opcodes { Bounds, Control, Inherited }
 import ./pitches { Semitones, Tuning }
 import ./places { Place }
-import ./recordings { Frames }
 import ./sfz
 import ./voices { Response, Voice }
 import ./zones { Area, Span, Takes }
@@ -16,7 +15,7 @@ pub data Region {
   place: Place,  // Where that leads.
   voice: Voice,
   tuning: Tuning,
-  offset: Frames,  // The first frame that's played.
+  playback: Playback,
   played_loop: Loop?,
 }
 
@@ -147,7 +146,7 @@ fn Instrument.add_region(
     place: folder.follow(sample),
     voice,
     tuning: settings.tuning,
-    offset: settings.offset,
+    playback: Playback { offset: settings.offset, end: settings.end },
     played_loop: settings.played_loop(),
   })
 }

@@ -1,4 +1,5 @@
 // The rule for loop points.
+import ./recordings { Frames }
 
 pub type Point = frame(Int) | not_whole(Text)
 
@@ -8,6 +9,9 @@ pub fn parse_point(text: Str) -> Point {
   is_whole = (fraction else "").bytes.all(digit => digit == '0')
   if is_whole and whole.to_int() is some(frame) { :frame(frame) } else { :not_whole(text) }
 }
+
+// The first and last frames that a region asks to play. Its recording may run out sooner.
+pub data Playback { offset: Frames = 0, end: Frames? = none }
 
 // Frames are counted from 0, and `end` is the last one played. With no end, the loop runs to the
 // recording's last frame.

@@ -256,23 +256,35 @@ fn Region.defects(self) -> List<(Text, Text)> {
     }
   }
 
-  if @has_bad_loop() { found.push(("bad loop", " loops ")) }
+  if @loop_defect() is some(why) { found.push(("bad loop", why)) }
   if @has_wrong_pitch() { found.push(("wrong pitch", " is recorded at ")) }
   found
 }
 
-fn Region.has_bad_loop(self) -> Bool {
+fn Region.loop_defect(self) -> Text? {
   is_looped = match @settings.get("loop_mode") {
     some(mode) => mode.starts_with("loop_")
     none => @settings.has("loop_start") or @settings.has("loop_end")
   }
 
+  if not is_looped { return none }
+
   // A recording that isn't listed could be longer than any loop.
   last_frame = F64(@recording?.frames else 1000) - 1.0
+  (offset, stop) = (F64(number(@settings, "offset", 0)), F64(number(@settings, "end", 1000)))
   start = @settings.get("loop_start")?.to_float() else 0.0
-  end = @settings.get("loop_end")?.to_float() else last_frame
+  end = @settings.get("loop_end")?.to_float() else min(last_frame, stop)
   is_whole = start == start.floor() and end == end.floor()
-  is_looped and not (is_whole and 0.0 <= start < end <= last_frame)
+  if not (is_whole and 0.0 <= start < end <= last_frame) { return " loops " }
+  if stop < end {
+    return " loops to frame {end}, but playing ends at frame {stop}"
+  }
+
+  if offset > end {
+    return " loops to frame {end}, but playing starts at frame {offset}"
+  }
+
+  none
 }
 
 fn Region.root(self, recorded: Int) -> Int {

@@ -92,7 +92,7 @@ fn explain(fault: Fault, zone: Zone, region: Region, recording: Recording?) -> T
     :missing_recording => "{sample} has no frames"
     :nothing_to_play => {
       frames = recording?.frames else panic("only a listed recording can end too soon")
-      "{sample} starts at frame {region.offset}, but its last frame is {frames - 1}"
+      "{sample} starts at frame {region.playback.offset}, but its last frame is {frames - 1}"
     }
     :bad_loop => {
       played = region.played_loop else panic("a region with a bad loop has a loop")
