@@ -3,7 +3,6 @@
 ## Open questions
 - **Which formats?** SPEC.md names none. Maps are SFZ, the usual text format with inherited groups, and the inventory is CSV.
 - **Is a loop's end its last frame, or the one after?** Its last, as in SFZ. So a recording of 1,000 frames allows `loop_end=999`, and not 1000.
-- **Must a loop also lie between `offset` and `end`?** No. It's judged against the whole recording, as SPEC.md says. So `end=100 loop_start=500 loop_end=900` passes, though the loop is never reached.
 - **How far is overstretched?** More than 3 semitones, unless the map or the command line says otherwise.
 - **How quiet is silent?** A map is refused if one setting, such as `volume` or `amplitude`, turns a region down by more than about 80 dB. Settings are judged one at a time, even where a later one overrides them, and their losses aren't added up. So `ampeg_sustain=0` is refused even after a long decay, while `volume=-80 group_volume=-80` passes, and so does `fil_type=lpf_6p cutoff=100` on the top keys.
 - **Can `off_by` silence a note?** It's taken to cut off only what earlier strikes started, so it's ignored. A player that lets two layers of one strike cut each other off would lose one of them.
@@ -23,6 +22,7 @@
 7. A map that the checker can't understand is never called clean.
 8. In a map with no faults, every whole layer that has notes is heard on every strike in the declared range.
 9. A recording in one folder never stands in for one in another.
+10. A loop passes only if playing reaches its last frame.
 
 ## Other rules
 - All 128 pedal positions are checked. The report calls 0 to 63 "up" and 64 to 127 "down".
@@ -42,7 +42,8 @@
 - A built-in sound, such as `sample=*silence`, is a missing recording unless the inventory lists it as it would a file of that map, as in `piano/*silence`.
 - Stretch includes `transpose` and `tune`, and is rounded to the nearest semitone.
 - A pitch is wrong if the region's key center, which is C4 by default, isn't the inventory's pitch, unless `transpose` and `tune` make up the difference or `pitch_keytrack` is 0.
-- A loop with no start begins at frame 0, and one with no end runs to the last frame. Loop points aren't checked under `no_loop` or `one_shot`.
+- A loop with no start begins at frame 0, and one with no end runs to `end` or the recording's last frame, whichever comes first. An `end` beyond the recording is no fault. Loop points aren't checked under `no_loop` or `one_shot`.
+- A loop is only said to be unreached if nothing else is wrong with the loop. That's said even if its region also lacks its recording, or has nothing to play.
 - A region with no sample, a backward range, `hivel=0` or a take beyond its rotation gets the map refused, with its line. So does an `end` that isn't after the `offset`, such as `end=-1`, which mutes a region.
 - A `check_whole` other than `yes` or `no` gets the map refused. So does a layer whose regions say both, with the line of the first region that disagrees.
 - An inventory that lists a file twice, or has a row of empty cells, is refused. If `-i` is given twice, only the last is read.

@@ -44,7 +44,7 @@ Maps are SFZ. A `<region>` inherits from its `<group>`, `<master>` and `<global>
 | Release samples | `trigger=release` |
 | Pitch | `pitch_keycenter` `pitch_keytrack` `transpose` `tune` |
 | The stretch allowed | `check_stretch`, in semitones. Otherwise the option `--max-stretch`, or 3 |
-| Loops | `loop_mode` `loop_start` `loop_end`. Frames count from 0, and the end is the last one played |
+| Loops | `loop_mode` `loop_start` `loop_end`. Frames count from 0, and the end is the last one played. It has to lie from `offset` to `end` |
 
 Settings that can't silence a note or choose a region, such as `pan`, are listed in the report as not checked. src/harmless.stet has them all, with the values that each may have, so `amplitude=50` passes and `amplitude=0` doesn't. A `<curve>`'s number and points aren't checked either. Any other setting gets the map refused, with its line. That includes a misspelled one, and those that choose regions by key switch, at random, by legato or by another controller. So do `#include`, `#define` and `<effect>`.
 
@@ -53,7 +53,7 @@ The proofs start from the regions and recordings that were read, and hold for an
 
 **The verdict**
 - A map ends in "no faults", with code 0, exactly if no strike has a fault of any kind, in any layer. Otherwise its code is 1. Once the inventory is read, every map that's named is checked, one that can't be gets 2, and the highest code is the command's.
-- In a map with no faults, a note is heard on every strike in the declared range, and so is every whole layer that has notes. Every region's recording is listed and has frames to play, and every loop lies within its recording.
+- In a map with no faults, a note is heard on every strike in the declared range, and so is every whole layer that has notes. Every region's recording is listed and has frames to play, and every loop lies within its recording and is played to its last frame.
 - For each kind of fault, the ranges that are found hold every strike that has it, and no other, at every pedal position and however long the takes rotate. Each range is counted, and its line is printed.
 
 **What counts as a fault**
@@ -64,7 +64,7 @@ The proofs start from the regions and recordings that were read, and hold for an
 - Regions in different layers never overlap. Nor do two on a strike where one is getting quieter along an axis and the other louder. Nor do two inside a fade, where one only fades out and the other only fades in on that axis. Nor do two anywhere, if one fades out across the same two or more values as the other fades in, with any second fade on its far side.
 - A recording is missing exactly if looking it up finds no frames. Otherwise a region has nothing to play exactly if its `offset` is beyond the last of them.
 - Once its backslashes are read as slashes, a name never leads to the same recording from two different folders, unless it starts with a slash, or has a colon or `..` in it.
-- A loop passes exactly if its points are whole frames, it starts before it ends, and it lies within the recording. If the recording isn't listed, it passes if a long enough one would hold it.
+- A loop passes exactly if its points are whole frames, it starts before it ends, it lies within the recording, and its last frame is neither before `offset` nor after `end`. If the recording isn't listed, it passes if a long enough one would hold it.
 - With any tuning, a key is overstretched exactly if it moves the recording more than half a semitone beyond the limit. A pitch is wrong exactly if the key center isn't the recorded pitch and plays out of tune, unless `pitch_keytrack` is 0.
 
 **Only tested,** by running the command on drawn maps and comparing what it prints with a model that tries every strike:

@@ -147,8 +147,8 @@ spec fn frames_of(region: Region, inventory: Inventory) -> Int {
 
 spec fn loops_well(region: Region, inventory: Inventory) -> Bool {
   played = region.played_loop else return true
-  recording = inventory.get(region.place) else return played.could_fit()
-  played.fits(recording.frames)
+  recording = inventory.get(region.place) else return played.could_fit(region.playback)
+  played.fits(recording.frames, region.playback)
 }
 
 spec fn is_overstretched(region: Region, inventory: Inventory, key: Midi) -> Bool {
@@ -333,11 +333,11 @@ fn starts_too_late(region: Region, inventory: Inventory) -> Bool {
 
 fn has_bad_loop(region: Region, inventory: Inventory) -> Bool {
   claim if region.played_loop is some(played) and inventory.get(region.place) is some(recording) {
-    result == not played.fits(recording.frames)
+    result == not played.fits(recording.frames, region.playback)
   }
 
   played = region.played_loop else return false
-  played.defect(inventory.get(region.place)?.frames) is not none
+  played.defect(inventory.get(region.place)?.frames, region.playback) is not none
 }
 
 // Returns the region's voice, narrowed to each run of overstretched keys.
@@ -399,7 +399,7 @@ pub proof fn a_clean_map_plays_well(instrument: Instrument, inventory: Inventory
     inventory.get(region.place) is some(recording)
       and region.playback.offset < recording.frames
       and if region.played_loop is some(played) {
-        played.fits(recording.frames) and comes_around(played, region.playback)
+        played.fits(recording.frames, region.playback) and comes_around(played, region.playback)
       }
   } by {
     spec voice = region.voice

@@ -13,8 +13,17 @@ pub fn parse_point(text: Str) -> Point {
 // The first and last frames that a region asks to play. Its recording may run out sooner.
 pub data Playback { offset: Frames = 0, end: Frames? = none }
 
+fn Playback.last_frame(self, frames: Int?) -> Int? {
+  length = frames else return @end
+  if @end is some(end) { min(end, length - 1) } else { length - 1 }
+}
+
+spec fn Playback.reaches(self, frame: Int) -> Bool {
+  @offset <= frame and not (@end is some(end) and end < frame)
+}
+
 // Frames are counted from 0, and `end` is the last one played. With no end, the loop runs to the
-// recording's last frame.
+// playback's end or the recording's last frame, whichever comes first.
 pub data Loop { start: Point, end: Point? }
 
 pub type Defect =
@@ -22,12 +31,14 @@ pub type Defect =
   | backward(start: Int, end: Int)
   | before_recording(start: Int)
   | past_recording(end: Int, last_frame: Int)
+  | after_playback(end: Int, last_played: Int)
+  | before_playback(end: Int, first_played: Int)
 
 // `frames` is none if the recording is missing. What can be judged without it still is.
-pub fn Loop.defect(self, frames: Int?) -> Defect? {
-  claim if frames is some(length) { (result is none) == @fits(length) }
+pub fn Loop.defect(self, frames: Int?, playback: Playback) -> Defect? {
+  claim if frames is some(length) { (result is none) == @fits(length, playback) }
 
-  claim if frames is none { (result is none) == @could_fit() }
+  claim if frames is none { (result is none) == @could_fit(playback) }
 
   // A player that follows a loop that passed never reads outside the recording.
   claim if result is none
@@ -46,28 +57,35 @@ pub fn Loop.defect(self, frames: Int?) -> Defect? {
   end = match @end {
     some(:frame(frame)) => frame
     some(:not_whole(text)) => return :not_whole(text)
-    none => (try frames) - 1
+    none => try playback.last_frame(frames)
   }
 
   if start >= end { return :backward(start, end) }
   if frames is some(length) and end >= length { return :past_recording(end, length - 1) }
+  if playback.end is some(stop) and end > stop { return :after_playback(end, stop) }
+  if end < playback.offset { return :before_playback(end, playback.offset) }
   none
 }
 
 // "A loop must start before it ends and lie wholly within its recording, counted in whole frames."
-pub spec fn Loop.fits(self, frames: Int) -> Bool {
+// Playing has to reach its last frame too.
+pub spec fn Loop.fits(self, frames: Int, playback: Playback) -> Bool {
   match (@start, @end) {
-    (:frame(start), some(:frame(end))) => 0 <= start < end < frames
-    (:frame(start), none) => 0 <= start < frames - 1
+    (:frame(start), some(:frame(end))) => 0 <= start < end < frames and playback.reaches(end)
+    (:frame(start), none) => {
+      end = min(frames - 1, playback.end else frames)
+      0 <= start < end and playback.reaches(end)
+    }
     else => false
   }
 }
 
 // Whether the loop would fit a recording that was long enough.
-pub spec fn Loop.could_fit(self) -> Bool {
+pub spec fn Loop.could_fit(self, playback: Playback) -> Bool {
   match (@start, @end) {
-    (:frame(start), some(:frame(end))) => 0 <= start < end
+    (:frame(start), some(:frame(end))) => 0 <= start < end and playback.reaches(end)
     (:frame(start), none) => 0 <= start
+      and if playback.end is some(end) { start < end and playback.reaches(end) }
     else => false
   }
 }

@@ -1,5 +1,7 @@
-fn defect(start: Str, end: Str?, frames: Int?) -> Defect? {
-  Loop { start: parse_point(start), end: end.map(text => parse_point(text)) }.defect(frames)
+fn defect(start: Str, end: Str?, frames: Int?, playback: Playback = Playback {}) -> Defect? {
+  Loop { start: parse_point(start), end: end.map(text => parse_point(text)) }.defect(
+    frames, playback,
+  )
 }
 
 test "a loop may use the first frame and the last, and none beyond" {
@@ -26,4 +28,18 @@ test "without its recording, a loop is judged on its own" {
   expect defect("5", "6", none) is none
   expect defect("5", none, none) is none
   expect defect("6", "5", none) == :backward(6, 5)
+}
+
+test "playing has to reach a loop's last frame, and may start inside the loop" {
+  playback = Playback { offset: 100, end: 200 }
+  expect defect("5", each("100", "200"), 1000, playback) is none
+  expect defect("5", "99", 1000, playback) == :before_playback(99, 100)
+  expect defect("5", "201", 1000, playback) == :after_playback(201, 200)
+}
+
+test "a loop with no end runs as far as playing does" {
+  expect defect("199", none, 1000, Playback { end: 200 }) is none
+  expect defect("200", none, 1000, Playback { end: 200 }) == :backward(200, 200)
+  expect defect("998", none, 1000, Playback { end: 1000 }) is none
+  expect defect("999", none, 1000, Playback { end: 1000 }) == :backward(999, 999)
 }

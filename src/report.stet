@@ -96,7 +96,8 @@ fn explain(fault: Fault, zone: Zone, region: Region, recording: Recording?) -> T
     }
     :bad_loop => {
       played = region.played_loop else panic("a region with a bad loop has a loop")
-      defect = played.defect(recording?.frames) else panic("a bad loop has a defect")
+      defect =
+        played.defect(recording?.frames, region.playback) else panic("a bad loop has a defect")
       "{sample} {describe_defect(defect)}"
     }
     :overstretched => "{sample} {describe_stretch(region, zone.area, pitch_of(recording))}"
@@ -129,6 +130,8 @@ fn describe_defect(defect: loops.Defect) -> Text {
     :backward(start, end) => "loops from frame {start}, which isn't before the end at {end}"
     :before_recording(start) => "loops from frame {start}, but its first frame is 0"
     :past_recording(end, last_frame) => "loops to frame {end}, but its last frame is {last_frame}"
+    :after_playback(end, last) => "loops to frame {end}, but playing ends at frame {last}"
+    :before_playback(end, first) => "loops to frame {end}, but playing starts at frame {first}"
   }
 }
 
