@@ -1,16 +1,7 @@
 # Notes
 
 ## Open questions
-- **Which formats?** SPEC.md names none. Maps are SFZ, the usual text format with inherited groups, and the inventory is CSV.
-- **Is a loop's end its last frame, or the one after?** Its last, as in SFZ. So a recording of 1,000 frames allows `loop_end=999`, and not 1000.
-- **How far is overstretched?** More than 3 semitones, unless the map or the command line says otherwise.
-- **How quiet is silent?** A map is refused if one setting, such as `volume` or `amplitude`, turns a region down by more than about 80 dB. Settings are judged one at a time, even where a later one overrides them, and their losses aren't added up. So `ampeg_sustain=0` is refused even after a long decay, while `volume=-80 group_volume=-80` passes, and so does `fil_type=lpf_6p cutoff=100` on the top keys.
-- **Can `off_by` silence a note?** It's taken to cut off only what earlier strikes started, so it's ignored. A player that lets two layers of one strike cut each other off would lose one of them.
-- **How well must a crossfade line up?** Hardly at all. A fade-out over 64-127 and a fade-in over 1-64 excuse every strike, though one region is always at full strength. So do fades of no width, and one that lies outside its region's range. The alternative is to excuse only regions that trade places.
 - **Which folder is a linked file in?** The one that it really is in, so that every path to it gives the same faults. So if harp/map.sfz is a symbolic link to piano/map.sfz, it's checked against the piano's recordings, though a player might look in harp/. Copy such a map instead. The alternative needs leave to look at folders that the command line doesn't name.
-- **Does a second `<control>` forget `default_path`?** No, though players may differ.
-- **Should a fault in several rotations be reported once for each?** It's reported by their combined takes. So losing take 3 of five layers with 5, 7, 11, 13 and 16 takes gives 22,410 ranges, and takes over a minute on a whole piano.
-- **May a map be refused for its takes?** It is if one kind of fault on one note depends on rotations that need over a million strikes to repeat together, as when lengths of 97, 98, 99 and 100 each lack a take. SPEC.md gives no such limit.
 
 ## Rules that must always hold
 1. Every silent note in the declared range is reported, at any strength, pedal position and take, and a note that sounds is never called a hole.
@@ -46,6 +37,7 @@
 - A loop is only said to be unreached if nothing else is wrong with the loop. That's said even if its region also lacks its recording, or has nothing to play.
 - A region with no sample, a backward range, `hivel=0` or a take beyond its rotation gets the map refused, with its line. So does an `end` that isn't after the `offset`, such as `end=-1`, which mutes a region.
 - A `check_whole` other than `yes` or `no` gets the map refused. So does a layer whose regions say both, with the line of the first region that disagrees.
+- A map is refused if one setting, such as `volume` or `amplitude`, turns a region down by more than about 80 dB, even where a later one overrides it. `ampeg_sustain=0` is refused even after a long decay.
 - An inventory that lists a file twice, or has a row of empty cells, is refused. If `-i` is given twice, only the last is read.
 - A map or an inventory that isn't UTF-8 is refused, even if only a comment is at fault.
-- If a map declares its range twice, the later setting holds for the whole map.
+- If a map declares its range twice, the later setting holds for the whole map. A second `<control>` keeps the `default_path` of the first, unless it gives its own.

@@ -48,6 +48,12 @@ Maps are SFZ. A `<region>` inherits from its `<group>`, `<master>` and `<global>
 
 Settings that can't silence a note or choose a region, such as `pan`, are listed in the report as not checked. src/harmless.stet has them all, with the values that each may have, so `amplitude=50` passes and `amplitude=0` doesn't. A `<curve>`'s number and points aren't checked either. Any other setting gets the map refused, with its line. That includes a misspelled one, and those that choose regions by key switch, at random, by legato or by another controller. So do `#include`, `#define` and `<effect>`.
 
+## Limits
+- **A declared crossfade needn't line up.** A fade-out over 64-127 and a fade-in over 1-64 excuse every strike, though one region is always at full strength. A fade also counts if it has no width, or lies outside its region's range.
+- **Quiet settings aren't added together.** Each is judged alone, so `volume=-80 group_volume=-80` passes, and so does `fil_type=lpf_6p cutoff=100` on the top keys.
+- **`off_by` is ignored.** If a player lets two layers of one strike cut each other off, that isn't reported.
+- **Faults in unequal rotations are listed by combined take, which can be slow or refused.** Losing take 3 of five layers with 5, 7, 11, 13 and 16 takes gives 22,410 ranges, and takes over a minute on a whole piano. A map is refused if one kind of fault on one note depends on rotations that need over a million strikes to repeat together, as when lengths of 97, 98, 99 and 100 each lack a take.
+
 ## What's proved, and what's tested
 The proofs start from the regions and recordings that were read, and hold for any map that isn't refused.
 
