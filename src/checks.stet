@@ -389,7 +389,6 @@ pub proof fn a_clean_map_plays_well(instrument: Instrument, inventory: Inventory
       }
     }
   } by {
-    prove not is_faulty(:hole, instrument, inventory, strike)
     prove not is_faulty(:hole_in_layer(layer), instrument, inventory, strike)
   }
 

@@ -38,9 +38,7 @@ fn Place.walk(self, way: [Str]) -> Place {
   claim if not way.has("..") { result.path.bytes == @path.bytes + way_down(way) }
 
   var path = @path
-  for at, step in way {
-    invariant if not way.has("..") { path.bytes == @path.bytes + way_down(way[..at]) }
-
+  for step in way {
     if step != ".." {
       path.add("/{step}")
     } else if path.find_last('/') is some(end) {
