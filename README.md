@@ -69,7 +69,7 @@ The proofs start from the regions and recordings that were read, and hold for an
 - Two regions with the same layer and trigger overlap wherever both are heard, unless one fades out and the other in on the same axis, and the strike is inside one of their fades. Two with the same fades always do.
 - Regions in different layers never overlap. Nor do two on a strike where one is getting quieter along an axis and the other louder. Nor do two inside a fade, where one only fades out and the other only fades in on that axis. Nor do two anywhere, if one fades out across the same two or more values as the other fades in, with any second fade on its far side.
 - A recording is missing exactly if looking it up finds no frames. Otherwise a region has nothing to play exactly if its `offset` is beyond the last of them.
-- Once its backslashes are read as slashes, a name never leads to the same recording from two different folders, unless it starts with a slash, or has a colon or `..` in it.
+- Once its backslashes are read as slashes, a name never leads to the same place from two different folders, unless it starts with a slash, or has a colon or `..` in it. Finding the folders is only tested.
 - A loop passes exactly if its points are whole frames, it starts before it ends, it lies within the recording, and its last frame is neither before `offset` nor after `end`. If the recording isn't listed, it passes if a long enough one would hold it.
 - With any tuning, a key is overstretched exactly if it moves the recording more than half a semitone beyond the limit. A pitch is wrong exactly if the key center isn't the recorded pitch and plays out of tune, unless `pitch_keytrack` is 0.
 
