@@ -14,16 +14,22 @@
 8. In a map with no faults, every whole layer that has notes is heard on every strike in the declared range.
 9. A recording in one folder never stands in for one in another.
 10. A loop passes only if playing reaches its last frame.
+11. In a map with no faults, a note is heard on every declared strike of every articulation, including the one that it loads in.
+12. Regions of different switches never overlap, and never fill each other's holes.
+
+In a map with key switches, these hold in each articulation, on its own declared range.
 
 ## Other rules
 - All 128 pedal positions are checked. The report calls 0 to 63 "up" and 64 to 127 "down".
 - All rotations on a note start together and advance on every strike, so rotations of 2 and 3 make 6 takes.
 - A fade is silent at its outer end, so two fades that only touch there leave a hole.
 - A crossfade needs one region fading out and another fading in on the same axis, and excuses just the strikes inside either fade. Where either has both fades, the first has to begin fading in before the second and finish fading out before it, or else there has to be a stretch over which the first only falls and the second only rises.
-- A whole layer is asked for notes if it has any region that isn't a release sample, even one that's never heard in the declared range.
-- A layer that isn't whole has to be complete between its own lowest and highest key, velocity and pedal position, on every take. Give the parts of a deliberately sparse layer different names.
+- A whole layer is asked for notes in every articulation if it has any region that isn't a release sample, even one that belongs to another switch or is never heard in the declared range.
+- A layer that isn't whole has to be complete between its own lowest and highest key, velocity and pedal position in each articulation, on every take. Give the parts of a deliberately sparse layer different names.
 - A release sample fills no hole, and can only double another release sample.
-- Release holes are listed after the holes in every layer, and before overlaps. Layers come in the order of their first regions.
+- Release holes are listed after the holes in every layer, and before overlaps. Switch clashes come last. Layers come in the order of their first regions in the entire map.
+- Within one kind and layer, the ranges that every articulation has come first, then those before any switch, then each switch's from the lowest. A map with a single articulation names no switch in its faults.
+- A switch clash is looked for on every switch's key in every articulation, even before any switch. Clashes on neighboring switches merge, and a region that has faded out doesn't clash.
 - Holes, overlaps and stretch are checked inside the declared range. Missing recordings, offsets, loops and wrong pitches are checked in every region.
 - A recording of 0 frames counts as missing. Neither a missing recording nor a region with nothing to play is also reported as a hole.
 - File names and drive letters match in their own case only. A backslash counts as a slash, `./` and doubled slashes are ignored, and `..` at the root or the top of a drive stays there. In a map, `//` starts a comment even inside a name.
@@ -37,6 +43,9 @@
 - A loop is only said to be unreached if nothing else is wrong with the loop. That's said even if its region also lacks its recording, or has nothing to play.
 - A region with no sample, a backward range, `hivel=0` or a take beyond its rotation gets the map refused, with its line. So does an `end` that isn't after the `offset`, such as `end=-1`, which mutes a region.
 - A `check_whole` other than `yes` or `no` gets the map refused. So does a layer whose regions say both, with the line of the first region that disagrees.
+- The `sw_` settings, and `check_lokey` and `check_hikey` outside `<control>`, count only where a region has or inherits them. On a region without `sw_last`, `sw_default` counts, but `sw_label`, `sw_lokey` and `sw_hikey` mean nothing.
+- Switches are judged once the entire map has been read, so any other reason to refuse it is given first.
+- If an articulation's keys run backward, the region at fault is the first that gives an end. If regions give both ends, it's the one that gives the second.
 - A map is refused if one setting, such as `volume` or `amplitude`, turns a region down by more than about 80 dB, even where a later one overrides it. `ampeg_sustain=0` is refused even after a long decay.
 - An inventory that lists a file twice, or has a row of empty cells, is refused. If `-i` is given twice, only the last is read.
 - A map or an inventory that isn't UTF-8 is refused, even if only a comment is at fault.
