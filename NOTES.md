@@ -1,7 +1,7 @@
 # Notes
 
 ## Open questions
-- **Which folder is a linked file in?** The one that it really is in, so that every path to it gives the same faults. So if harp/map.sfz is a symbolic link to piano/map.sfz, it's checked against the piano's recordings, though a player might look in harp/. Copy such a map instead. The alternative needs leave to look at folders that the command line doesn't name.
+None.
 
 ## Rules that must always hold
 1. Every silent note in the declared range is reported, at any strength, pedal position and take, and a note that sounds is never called a hole.
@@ -35,7 +35,6 @@ In a map with key switches, these hold in each articulation, on its own declared
 - File names and drive letters match in their own case only. A backslash counts as a slash, `./` and doubled slashes are ignored, and `..` at the root or the top of a drive stays there. In a map, `//` starts a comment even inside a name.
 - A name is absolute if it starts with a slash, or with a letter, a colon and a slash. `default_path` is put before `sample` first, even before an absolute one.
 - Links aren't followed in the names of recordings. So an absolute name only matches a relative one if it gives the folder's real path.
-- A file that comes through a pipe counts from the folder in its name, such as /dev for /dev/stdin, so it needs absolute names.
 - A built-in sound, such as `sample=*silence`, is a missing recording unless the inventory lists it as it would a file of that map, as in `piano/*silence`.
 - Stretch includes `transpose` and `tune`, and is rounded to the nearest semitone.
 - A pitch is wrong if the region's key center, which is C4 by default, isn't the inventory's pitch, unless `transpose` and `tune` make up the difference or `pitch_keytrack` is 0.

@@ -52,6 +52,8 @@ Settings that can't silence a note or choose a region, such as `pan`, are listed
 - **A declared crossfade needn't line up.** A fade-out over 64-127 and a fade-in over 1-64 excuse every strike, though one region is always at full strength. A fade also counts if it has no width, or lies outside its region's range.
 - **Quiet settings aren't added together.** Each is judged alone, so `volume=-80 group_volume=-80` passes, and so does `fil_type=lpf_6p cutoff=100` on the top keys.
 - **`off_by` is ignored.** If a player lets two layers of one strike cut each other off, that isn't reported.
+- **A linked file counts from its real folder.** If harp/map.sfz is a symbolic link to piano/map.sfz, it's checked against the piano's recordings, though a player might look in harp/. Copy such a map instead.
+- **A piped file needs absolute names.** It counts from the folder in its own name, such as /dev for /dev/stdin.
 - **Faults in unequal rotations are listed by combined take, which can be slow or refused.** Losing take 3 of five layers with 5, 7, 11, 13 and 16 takes gives 22,410 ranges, and takes over a minute on a whole piano. A map is refused if one kind of fault on one note depends on rotations that need over a million strikes to repeat together, as when lengths of 97, 98, 99 and 100 each lack a take.
 
 ## What's proved, and what's tested
