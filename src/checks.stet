@@ -1,4 +1,5 @@
 // Finds an instrument's faults.
+import ./articulations { Articulation }
 import ./instruments { Instrument, Region }
 import ./loops { Loop, Playback }
 import ./midi { Midi }
@@ -18,7 +19,8 @@ pub type Fault =
   | overstretched
   | wrong_pitch
 
-pub data Finding { fault: Fault, patch: Patch }
+// `only_in` is none for a range that every articulation has.
+pub data Finding { fault: Fault, patch: Patch, only_in: Articulation? }
 
 // Every kind of fault to look for, in the order that they're reported.
 fn faults(instrument: Instrument) -> List<Fault> {
@@ -42,66 +44,94 @@ fn faults(instrument: Instrument) -> List<Fault> {
   kinds
 }
 
-// What each fault means, for one strike. This mustn't call the functions that `find` judges regions
-// by, or a slip in one of those would change both.
+// What each fault means, for one strike in one articulation. This mustn't call the functions that
+// `find` judges regions by, or a slip in one of those would change both.
 spec fn is_faulty(
   fault: Fault,
   instrument: Instrument,
+  articulation: Articulation,
   inventory: Inventory,
   strike: Strike,
 ) -> Bool {
   regions = instrument.regions
   match fault {
-    :hole => instrument.range.has(strike)
-      and every region in regions { not starts_note(region, strike) }
-    :hole_in_layer(layer) => is_note_expected(instrument, layer, strike)
-      and (any region in regions { starts_note(region, strike) })
+    :hole => articulation.range.has(strike)
+      and every region in regions { not starts_note(region, articulation, strike) }
+    :hole_in_layer(layer) => is_note_expected(instrument, articulation, layer, strike)
+      and (any region in regions { starts_note(region, articulation, strike) })
       and every region in regions {
-        region.voice.layer != layer or not starts_note(region, strike)
+        region.voice.layer != layer or not starts_note(region, articulation, strike)
       }
-    :release_hole(layer) => is_within_layer(instrument, layer, :release, strike)
-      and not plays_release(instrument, layer, strike)
-    :overlap => instrument.range.has(strike) and any region in regions {
-      any other in regions { region.voice.doubles(other.voice, strike) }
+    :release_hole(layer) => is_within_layer(instrument, articulation, layer, :release, strike)
+      and not plays_release(instrument, articulation, layer, strike)
+    :overlap => articulation.range.has(strike) and any region in regions {
+      any other in regions {
+        plays_in(region, articulation)
+          and plays_in(other, articulation)
+          and region.voice.doubles(other.voice, strike)
+      }
     }
     :missing_recording => any region in regions {
-      is_triggered(region, strike) and frames_of(region, inventory) == 0
+      is_triggered(region, articulation, strike) and frames_of(region, inventory) == 0
     }
     :nothing_to_play => any region in regions {
-      is_triggered(region, strike) and 0 < frames_of(region, inventory) <= region.playback.offset
+      is_triggered(region, articulation, strike)
+        and 0 < frames_of(region, inventory) <= region.playback.offset
     }
     :bad_loop => any region in regions {
-      is_triggered(region, strike) and not loops_well(region, inventory)
+      is_triggered(region, articulation, strike) and not loops_well(region, inventory)
     }
-    :overstretched => instrument.range.has(strike) and any region in regions {
-      region.voice.sounds(strike) and is_overstretched(region, inventory, strike.key)
+    :overstretched => articulation.range.has(strike) and any region in regions {
+      is_heard(region, articulation, strike) and is_overstretched(region, inventory, strike.key)
     }
     :wrong_pitch => any region in regions {
-      is_triggered(region, strike) and is_misrooted(region, inventory)
+      is_triggered(region, articulation, strike) and is_misrooted(region, inventory)
     }
   }
 }
 
-spec fn starts_note(region: Region, strike: Strike) -> Bool {
-  region.voice.trigger == :attack and region.voice.sounds(strike)
+spec fn plays_in(region: Region, articulation: Articulation) -> Bool {
+  if region.switching.switch is some(key) { articulation.switch == key }
 }
 
-spec fn plays_release(instrument: Instrument, layer: Size, strike: Strike) -> Bool {
-  instrument.range.has(strike) and any region in instrument.regions {
-    region.voice.layer == layer and region.voice.trigger == :release and region.voice.sounds(strike)
+spec fn is_heard(region: Region, articulation: Articulation, strike: Strike) -> Bool {
+  plays_in(region, articulation) and region.voice.sounds(strike)
+}
+
+spec fn starts_note(region: Region, articulation: Articulation, strike: Strike) -> Bool {
+  region.voice.trigger == :attack and is_heard(region, articulation, strike)
+}
+
+spec fn plays_release(
+  instrument: Instrument,
+  articulation: Articulation,
+  layer: Size,
+  strike: Strike,
+) -> Bool {
+  articulation.range.has(strike) and any region in instrument.regions {
+    region.voice.layer == layer
+      and region.voice.trigger == :release
+      and is_heard(region, articulation, strike)
   }
 }
 
-spec fn is_triggered(region: Region, strike: Strike) -> Bool {
-  zones.playable.has(strike) and region.voice.is_triggered(strike)
+spec fn is_triggered(region: Region, articulation: Articulation, strike: Strike) -> Bool {
+  plays_in(region, articulation)
+    and zones.playable.has(strike)
+    and region.voice.is_triggered(strike)
 }
 
-spec fn is_note_expected(instrument: Instrument, layer: Size, strike: Strike) -> Bool {
-  if must_cover_range(instrument, layer) { return instrument.range.has(strike) }
-  is_within_layer(instrument, layer, :attack, strike)
+spec fn is_note_expected(
+  instrument: Instrument,
+  articulation: Articulation,
+  layer: Size,
+  strike: Strike,
+) -> Bool {
+  if must_cover_range(instrument, layer) { return articulation.range.has(strike) }
+  is_within_layer(instrument, articulation, layer, :attack, strike)
 }
 
-// The layer is whole, and has a region that isn't a release sample.
+// The layer is whole, and has a region that isn't a release sample, in any articulation.
 spec fn must_cover_range(instrument: Instrument, layer: Size) -> Bool {
   instrument.layers.get(layer) is some(declared)
     and (declared.check_whole == true or (declared.check_whole is none and declared.name == "main"))
@@ -112,30 +142,34 @@ spec fn must_cover_range(instrument: Instrument, layer: Size) -> Bool {
 
 spec fn plays_layer(
   regions: [Region],
-  range: Area,
+  articulation: Articulation,
   layer: Size,
   trigger: Trigger,
   strike: Strike,
 ) -> Bool {
-  range.has(strike) and any region in regions {
-    region.voice.layer == layer and region.voice.trigger == trigger and region.voice.sounds(strike)
+  articulation.range.has(strike) and any region in regions {
+    region.voice.layer == layer
+      and region.voice.trigger == trigger
+      and is_heard(region, articulation, strike)
   }
 }
 
 // On every axis, the layer plays somewhere at or below the strike, and somewhere at or above it.
 spec fn is_within_layer(
   instrument: Instrument,
+  articulation: Articulation,
   layer: Size,
   trigger: Trigger,
   strike: Strike,
 ) -> Bool {
-  (regions, range) = (instrument.regions, instrument.range)
+  regions = instrument.regions
   every axis: Axis {
     (any below: Strike {
-      plays_layer(regions, range, layer, trigger, below) and below.value(axis) <= strike.value(axis)
+      plays_layer(regions, articulation, layer, trigger, below)
+        and below.value(axis) <= strike.value(axis)
     })
       and any above: Strike {
-        plays_layer(regions, range, layer, trigger, above)
+        plays_layer(regions, articulation, layer, trigger, above)
           and above.value(axis) >= strike.value(axis)
       }
   }
@@ -164,22 +198,38 @@ spec fn is_misrooted(region: Region, inventory: Inventory) -> Bool {
 }
 
 pub spec fn is_clean(instrument: Instrument, inventory: Inventory) -> Bool {
-  every fault: Fault {
-    every strike: Strike { not is_faulty(fault, instrument, inventory, strike) }
+  every articulation in instrument.articulations {
+    every fault: Fault {
+      every strike: Strike {
+        not is_faulty(fault, instrument, articulation, inventory, strike)
+      }
+    }
   }
 }
 
-spec fn is_found(findings: [Finding], fault: Fault, strike: Strike) -> Bool {
-  any finding in findings { finding.fault == fault and finding.patch.zone.has(strike) }
+spec fn is_found(
+  findings: [Finding],
+  fault: Fault,
+  articulation: Articulation,
+  strike: Strike,
+) -> Bool {
+  any finding in findings {
+    finding.fault == fault
+      and (finding.only_in is none or finding.only_in == articulation)
+      and finding.patch.zone.has(strike)
+  }
 }
 
 // Returns the faults in the order that they're reported.
 pub fn find_all(instrument: Instrument, inventory: Inventory) -> List<Finding> {
-  // Every kind of fault is searched for, in every layer.
+  // Every kind of fault is searched for, in every layer of every articulation.
   claim if succeeds {
-    every fault: Fault {
-      every strike: Strike {
-        is_found(result, fault, strike) == is_faulty(fault, instrument, inventory, strike)
+    every articulation in instrument.articulations {
+      every fault: Fault {
+        every strike: Strike {
+          is_found(result, fault, articulation, strike)
+            == is_faulty(fault, instrument, articulation, inventory, strike)
+        }
       }
     }
   }
@@ -189,24 +239,34 @@ pub fn find_all(instrument: Instrument, inventory: Inventory) -> List<Finding> {
   var findings = List<Finding>()
   kinds = faults(instrument)
   for at, fault in kinds {
-    invariant every kind: Fault {
-      every strike: Strike {
-        is_found(findings, kind, strike)
-          == (kinds[..at].has(kind) and is_faulty(kind, instrument, inventory, strike))
+    invariant every articulation in instrument.articulations {
+      every kind: Fault {
+        every strike: Strike {
+          is_found(findings, kind, articulation, strike)
+            == (kinds[..at].has(kind)
+              and is_faulty(kind, instrument, articulation, inventory, strike))
+        }
       }
     }
 
-    patches = find(fault, instrument, inventory).sorted_by(patch => position(patch.zone))
-    findings.append(patches.map(patch => Finding { fault, patch }))
+    for articulation in instrument.articulations {
+      only_in: Articulation? = if instrument.articulations.size > 1 { articulation } else { none }
+      patches =
+        find(fault, instrument, articulation, inventory).sorted_by(patch => position(patch.zone))
+      findings.append(patches.map(patch => Finding { fault, patch, only_in }))
+    }
   }
 
   // No range is empty.
   prove if findings.first() is some(first) {
-    is_found(
-      findings,
-      first.fault,
-      first.patch.zone.area.lowest_strike(first.patch.zone.takes.first),
-    )
+    any articulation in instrument.articulations {
+      is_found(
+        findings,
+        first.fault,
+        articulation,
+        first.patch.zone.area.lowest_strike(first.patch.zone.takes.first),
+      )
+    }
   }
 
   findings
@@ -216,77 +276,98 @@ fn position(zone: Zone) -> (Int, Int, Int, Int) {
   (zone.area.keys.low, zone.area.velocities.low, zone.area.pedal.low, zone.takes.first)
 }
 
-fn find(fault: Fault, instrument: Instrument, inventory: Inventory) -> List<Patch> {
+fn find(
+  fault: Fault,
+  instrument: Instrument,
+  articulation: Articulation,
+  inventory: Inventory,
+) -> List<Patch> {
   // The ranges hold every faulty strike, and no other.
   claim if succeeds {
     every strike: Strike {
-      sweep.covers(result, strike) == is_faulty(fault, instrument, inventory, strike)
+      sweep.covers(result, strike) == is_faulty(fault, instrument, articulation, inventory, strike)
     }
   }
 
   match fault {
-    :hole => sweep.find(:silent, notes(instrument), instrument.range)
+    :hole => sweep.find(:silent, notes(instrument, articulation), articulation.range)
     :hole_in_layer(layer) => {
-      area = area_to_cover(instrument, layer) else return []
-      sweep.find(:lacks_layer(layer), notes(instrument), area)
+      area = area_to_cover(instrument, articulation, layer) else return []
+      sweep.find(:lacks_layer(layer), notes(instrument, articulation), area)
     }
     :release_hole(layer) => {
-      area = layer_extent(instrument, layer, :release) else return []
-      releases =
-        all_voices(instrument).filter(voice => voice.layer == layer and voice.trigger == :release)
+      area = layer_extent(instrument, articulation, layer, :release) else return []
+      releases = all_voices(instrument, articulation)
+        .filter(voice => voice.layer == layer and voice.trigger == :release)
       sweep.find(:silent, releases, area)
     }
-    :overlap => sweep.find(:doubled, all_voices(instrument), instrument.range)
-    :missing_recording => find_regions(instrument, region => is_missing(region, inventory))
-    :nothing_to_play => find_regions(instrument, region => starts_too_late(region, inventory))
-    :bad_loop => find_regions(instrument, region => has_bad_loop(region, inventory))
+    :overlap => sweep.find(:doubled, all_voices(instrument, articulation), articulation.range)
+    :missing_recording =>
+      find_regions(instrument, articulation, region => is_missing(region, inventory))
+    :nothing_to_play =>
+      find_regions(instrument, articulation, region => starts_too_late(region, inventory))
+    :bad_loop => find_regions(instrument, articulation, region => has_bad_loop(region, inventory))
     :overstretched => {
-      stretched = instrument.regions.flat_map(region => overstretched_parts(region, inventory))
-      sweep.find(:sounding, stretched, instrument.range)
+      stretched = instrument.regions.flat_map(region => {
+        if articulation.has(region) { overstretched_parts(region, inventory) } else { [] }
+      })
+
+      sweep.find(:sounding, stretched, articulation.range)
     }
-    :wrong_pitch => find_regions(instrument, region => has_wrong_pitch(region, inventory))
+    :wrong_pitch =>
+      find_regions(instrument, articulation, region => has_wrong_pitch(region, inventory))
   }
 }
 
-fn all_voices(instrument: Instrument) -> List<Voice> {
-  instrument.regions.map(region => region.voice)
+fn all_voices(instrument: Instrument, articulation: Articulation) -> List<Voice> {
+  instrument.regions.filter_map(region => if articulation.has(region) {
+    region.voice
+  } else {
+    none
+  })
 }
 
-fn notes(instrument: Instrument) -> List<Voice> {
-  all_voices(instrument).filter(voice => voice.trigger == :attack)
+fn notes(instrument: Instrument, articulation: Articulation) -> List<Voice> {
+  all_voices(instrument, articulation).filter(voice => voice.trigger == :attack)
 }
 
 // A layer that isn't whole may cover just part of the declared range, as resonance does with the
 // pedal down.
-fn area_to_cover(instrument: Instrument, layer: Size) -> Area? {
+fn area_to_cover(instrument: Instrument, articulation: Articulation, layer: Size) -> Area? {
   claim every strike: Strike {
-    (result is some(area) and area.has(strike)) == is_note_expected(instrument, layer, strike)
+    (result is some(area) and area.has(strike))
+      == is_note_expected(instrument, articulation, layer, strike)
   }
 
   has_notes = instrument.regions.any(
     region => region.voice.layer == layer and region.voice.trigger == :attack
   )
-  if has_notes and instrument.layers[layer].is_whole() { return instrument.range }
-  layer_extent(instrument, layer, :attack)
+  if has_notes and instrument.layers[layer].is_whole() { return articulation.range }
+  layer_extent(instrument, articulation, layer, :attack)
 }
 
 // The smallest area that holds all that's heard in the declared range of the layer's notes, or of
 // its release samples.
-fn layer_extent(instrument: Instrument, layer: Size, trigger: Trigger) -> Area? {
+fn layer_extent(
+  instrument: Instrument,
+  articulation: Articulation,
+  layer: Size,
+  trigger: Trigger,
+) -> Area? {
   claim every strike: Strike {
     (result is some(area) and area.has(strike))
-      == is_within_layer(instrument, layer, trigger, strike)
+      == is_within_layer(instrument, articulation, layer, trigger, strike)
   } by {
     prove strike.value(:key) == strike.key
     prove strike.value(:velocity) == strike.velocity
     prove strike.value(:pedal) == strike.pedal
   }
 
-  spec (regions, range) = (instrument.regions, instrument.range)
+  spec regions = instrument.regions
   var extent: Area? = none
   for at, region in instrument.regions {
     invariant every strike: Strike {
-      if plays_layer(regions[..at], range, layer, trigger, strike) {
+      if plays_layer(regions[..at], articulation, layer, trigger, strike) {
         extent is some(area) and area.has(strike)
       }
     }
@@ -294,20 +375,33 @@ fn layer_extent(instrument: Instrument, layer: Size, trigger: Trigger) -> Area? 
     invariant every axis: Axis {
       if extent is some(area) {
         (any strike: Strike {
-          plays_layer(regions, range, layer, trigger, strike)
+          plays_layer(regions, articulation, layer, trigger, strike)
             and strike.value(axis) == area.span(axis).low
         })
           and any strike: Strike {
-            plays_layer(regions, range, layer, trigger, strike)
+            plays_layer(regions, articulation, layer, trigger, strike)
               and strike.value(axis) == area.span(axis).high
           }
       }
     }
 
+    if not articulation.has(region) { continue }
     if region.voice.layer != layer or region.voice.trigger != trigger { continue }
-    part = region.voice.audible_part(instrument.range) else continue
-    prove plays_layer(regions, range, layer, trigger, part.lowest_strike(region.voice.takes.first))
-    prove plays_layer(regions, range, layer, trigger, part.highest_strike(region.voice.takes.first))
+    part = region.voice.audible_part(articulation.range) else continue
+    prove plays_layer(
+      regions,
+      articulation,
+      layer,
+      trigger,
+      part.lowest_strike(region.voice.takes.first),
+    )
+    prove plays_layer(
+      regions,
+      articulation,
+      layer,
+      trigger,
+      part.highest_strike(region.voice.takes.first),
+    )
     extent = part.hull(extent else part)
   }
 
@@ -315,8 +409,12 @@ fn layer_extent(instrument: Instrument, layer: Size, trigger: Trigger) -> Area? 
 }
 
 // A broken region is a fault wherever it's triggered, even outside the declared range.
-fn find_regions(instrument: Instrument, is_broken: fn(Region) -> Bool) -> List<Patch> {
-  broken = instrument.regions.filter(is_broken)
+fn find_regions(
+  instrument: Instrument,
+  articulation: Articulation,
+  is_broken: fn(Region) -> Bool,
+) -> List<Patch> {
+  broken = instrument.regions.filter(region => articulation.has(region) and is_broken(region))
   sweep.find(:sounding, broken.map(region => region.voice.without_fades()), zones.playable)
 }
 
@@ -364,42 +462,48 @@ spec fn comes_around(played: Loop, playback: Playback) -> Bool {
     and not (played.end is some(:frame(last)) and last < playback.offset)
 }
 
-// What an engineer relies on when a map is called clean, said without the kinds of fault.
-pub proof fn a_clean_map_plays_well(instrument: Instrument, inventory: Inventory) {
-  require is_clean(instrument, inventory)
+// What an engineer relies on in each articulation of a map that's called clean, said without the
+// kinds of fault.
+pub proof fn a_clean_map_plays_well(
+  instrument: Instrument,
+  articulation: Articulation,
+  inventory: Inventory,
+) {
+  require is_clean(instrument, inventory), instrument.articulations.has(articulation)
 
   // Every strike in the declared range is heard.
   claim every strike: Strike {
-    if instrument.range.has(strike) {
+    if articulation.range.has(strike) {
       any region in instrument.regions {
-        region.voice.trigger == :attack and region.voice.sounds(strike)
+        region.voice.trigger == :attack and is_heard(region, articulation, strike)
       }
     }
   } by {
-    prove not is_faulty(:hole, instrument, inventory, strike)
+    prove not is_faulty(:hole, instrument, articulation, inventory, strike)
   }
 
   // So is every whole layer that has notes, on each of those strikes.
   claim every layer: Size {
     every strike: Strike {
-      if must_cover_range(instrument, layer) and instrument.range.has(strike) {
+      if must_cover_range(instrument, layer) and articulation.range.has(strike) {
         any region in instrument.regions {
-          region.voice.layer == layer and starts_note(region, strike)
+          region.voice.layer == layer and starts_note(region, articulation, strike)
         }
       }
     }
   } by {
-    prove not is_faulty(:hole_in_layer(layer), instrument, inventory, strike)
+    prove not is_faulty(:hole_in_layer(layer), instrument, articulation, inventory, strike)
   }
 
   // Every region has frames to play and a loop that stays inside them, wherever it's mapped.
   // Playing neither stops before the loop has come around, nor starts after it.
   claim every region in instrument.regions {
-    inventory.get(region.place) is some(recording)
-      and region.playback.offset < recording.frames
-      and if region.played_loop is some(played) {
-        played.fits(recording.frames, region.playback) and comes_around(played, region.playback)
-      }
+    not plays_in(region, articulation)
+      or (inventory.get(region.place) is some(recording)
+        and region.playback.offset < recording.frames
+        and if region.played_loop is some(played) {
+          played.fits(recording.frames, region.playback) and comes_around(played, region.playback)
+        })
   } by {
     spec voice = region.voice
     spec strike = Strike {
@@ -409,16 +513,18 @@ pub proof fn a_clean_map_plays_well(instrument: Instrument, inventory: Inventory
       turn: voice.takes.first,
     }
 
-    prove not is_faulty(:missing_recording, instrument, inventory, strike)
-    prove not is_faulty(:nothing_to_play, instrument, inventory, strike)
-    prove not is_faulty(:bad_loop, instrument, inventory, strike)
+    prove not is_faulty(:missing_recording, instrument, articulation, inventory, strike)
+    prove not is_faulty(:nothing_to_play, instrument, articulation, inventory, strike)
+    prove not is_faulty(:bad_loop, instrument, articulation, inventory, strike)
   }
 
   // Of the regions in one layer that have no fades, a strike never starts two.
   claim every strike: Strike {
     every at, one in instrument.regions {
       every other in instrument.regions[..at] {
-        if instrument.range.has(strike)
+        if articulation.range.has(strike)
+            and plays_in(one, articulation)
+            and plays_in(other, articulation)
             and (one.voice.layer, one.voice.trigger) == (other.voice.layer, other.voice.trigger)
             and one.voice == one.voice.without_fades()
             and other.voice == other.voice.without_fades() {
@@ -427,23 +533,25 @@ pub proof fn a_clean_map_plays_well(instrument: Instrument, inventory: Inventory
       }
     }
   } by {
-    prove not is_faulty(:overlap, instrument, inventory, strike)
+    prove not is_faulty(:overlap, instrument, articulation, inventory, strike)
   }
 }
 
 // Between two strikes that have a layer's release samples, none lacks one, on any take.
 pub proof fn a_clean_map_skips_no_release(
   instrument: Instrument,
+  articulation: Articulation,
   inventory: Inventory,
   layer: Size,
   low: Strike,
   strike: Strike,
   high: Strike,
 ) {
-  require is_clean(instrument, inventory)
-  require plays_release(instrument, layer, low), plays_release(instrument, layer, high)
+  require is_clean(instrument, inventory), instrument.articulations.has(articulation)
+  require plays_release(instrument, articulation, layer, low),
+    plays_release(instrument, articulation, layer, high)
   require every axis: Axis { low.value(axis) <= strike.value(axis) <= high.value(axis) }
-  claim plays_release(instrument, layer, strike)
+  claim plays_release(instrument, articulation, layer, strike)
 
-  prove not is_faulty(:release_hole(layer), instrument, inventory, strike)
+  prove not is_faulty(:release_hole(layer), instrument, articulation, inventory, strike)
 }

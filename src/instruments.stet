@@ -1,4 +1,5 @@
 // Reads a map into regions that each have all of their inherited settings.
+import ./articulations { Articulation, Switching }
 import ./input { Mistake }
 import ./loops { Loop, Playback }
 import ./midi { Midi }
@@ -13,6 +14,7 @@ pub data Region {
   line: Int,
   sample: Text,  // The recording's name, as the map gives it.
   place: Place,  // Where that leads.
+  switching: Switching,
   voice: Voice,
   tuning: Tuning,
   playback: Playback,
@@ -34,18 +36,32 @@ fn Layer.declare(edit self, is_whole: Bool, line: Int) {
 }
 
 pub type Instrument {
-  pub readonly range: Area,
-  pub readonly regions: List<Region> = [],
-  pub readonly layers: List<Layer> = [],
-  pub readonly unchecked: Set<Text> = Set(),  // The harmless settings that it has, such as pan.
+  pub readonly range: Area,  // As <control> declares it.
+  pub readonly regions: List<Region>,
+  pub readonly layers: List<Layer>,
+  pub readonly articulations: List<Articulation>,
+  pub readonly unchecked: Set<Text>,  // The harmless settings that it has, such as pan.
 }
-  // No two regions can be taken for one, and no layer goes unlisted.
-  claim every at, region in @regions {
-    region.voice.region == at and region.voice.layer < @layers.size
-  }
+  claim are_well_formed(@regions, @layers)
 
-  // Every region can be struck, so a fault in it has a range to be reported on.
-  claim every region in @regions { region.voice.velocities.span.high >= 1 }
+// An instrument that's still being read, so that its articulations aren't known yet.
+type Draft {
+  range: Area = zones.playable,
+  regions: List<Region> = [],
+  layers: List<Layer> = [],
+  unchecked: Set<Text> = Set(),
+}
+  claim are_well_formed(@regions, @layers)
+
+// No two regions can be taken for one, and no layer goes unlisted. Every region can be struck, so a
+// fault in it has a range to be reported on.
+spec fn are_well_formed(regions: [Region], layers: [Layer]) -> Bool {
+  every at, region in regions {
+    region.voice.region == at
+      and region.voice.layer < layers.size
+      and region.voice.velocities.span.high >= 1
+  }
+}
 
 // `folder` is the one that the map is in.
 pub fn parse(
@@ -55,45 +71,51 @@ pub fn parse(
 ) -> Instrument {
   defaults = Inherited { tuning: Tuning { max_stretch } }
   var control = Control {}, global = defaults, master = defaults, group = defaults
-  var instrument = Instrument { range: zones.playable }
+  var draft = Draft {}
   for section in sfz.parse(text) {
     match section.header {
       "control" => {
         for setting in section.settings {
-          if not control.apply(setting) { instrument.ignore(setting, section) }
+          if not control.apply(setting) { draft.ignore(setting, section) }
         }
 
-        instrument.range = declared_range(control, section.line)
+        draft.range = declared_range(control, section.line)
       }
       "global" => {
-        global = instrument.inherit(defaults, section)
+        global = draft.inherit(defaults, section)
         master = global
         group = global
       }
       "master" => {
-        master = instrument.inherit(global, section)
+        master = draft.inherit(global, section)
         group = master
       }
-      "group" => group = instrument.inherit(master, section)
+      "group" => group = draft.inherit(master, section)
       "region" => {
-        settings = instrument.inherit(group, section)
-        instrument.add_region(settings, folder, control.default_path, section.line)
+        settings = draft.inherit(group, section)
+        draft.add_region(settings, folder, control.default_path, section.line)
       }
       "curve" => {
         // The settings that would use a curve are all refused, so its shape doesn't matter.
-        instrument.unchecked.add("<curve>")
+        draft.unchecked.add("<curve>")
         for setting in section.settings {
-          if not opcodes.defines_curve(setting) { instrument.ignore(setting, section) }
+          if not opcodes.defines_curve(setting) { draft.ignore(setting, section) }
         }
       }
       else => fail Mistake { line: section.line, message: "<{section.header}> isn't supported" }
     }
   }
 
-  instrument
+  draft.finish()
 }
 
-fn Instrument.inherit(edit self, take parent: Inherited, section: sfz.Section) -> Inherited {
+fn Draft.finish(take self) -> Instrument {
+  found = articulations.of(@regions, @range)
+  Draft { range, regions, layers, unchecked } = take self
+  Instrument { range, regions, layers, articulations: found, unchecked }
+}
+
+fn Draft.inherit(edit self, take parent: Inherited, section: sfz.Section) -> Inherited {
   var settings = parent
   for setting in section.settings {
     if not settings.apply(setting) { @ignore(setting, section) }
@@ -102,18 +124,12 @@ fn Instrument.inherit(edit self, take parent: Inherited, section: sfz.Section) -
   settings
 }
 
-fn Instrument.ignore(edit self, setting: sfz.Setting, section: sfz.Section) {
+fn Draft.ignore(edit self, setting: sfz.Setting, section: sfz.Section) {
   opcodes.check_harmless(setting, section.header)
   @unchecked.add(setting.name)
 }
 
-fn Instrument.add_region(
-  edit self,
-  settings: Inherited,
-  folder: Place,
-  default_path: Str,
-  line: Int,
-) {
+fn Draft.add_region(edit self, settings: Inherited, folder: Place, default_path: Str, line: Int) {
   if settings.sample.is_empty() { fail Mistake { line, message: "the region has no sample" } }
   if settings.velocities.high == 0 { fail Mistake { line, message: "hivel=0 can't be struck" } }
   (position, cycle) = (settings.seq_position, settings.seq_length)
@@ -144,6 +160,7 @@ fn Instrument.add_region(
     line,
     sample,
     place: folder.follow(sample),
+    switching: settings.switching,
     voice,
     tuning: settings.tuning,
     playback: Playback { offset: settings.offset, end: settings.end },

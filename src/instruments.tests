@@ -102,7 +102,9 @@ test "a setting that could change the verdict is refused" {
   setting = each(
     "lorand=0.5",
     "hicc1=63",
-    "sw_last=24",
+    "sw_down=24",
+    "sw_previous=24",
+    "sw_lolast=24",
     "on_locc64=1",
     "xfin_locc1=0",
     "check_layre=a",
@@ -136,6 +138,8 @@ test "under any header, a setting that matters either takes effect or is refused
     "check_lokey=21",
     "check_layer=room",
     "check_whole=no",
+    "sw_last=24",
+    "sw_default=24",
     "key=60",
     "hivel=64",
     "xfin_hicc64=64",

@@ -355,6 +355,80 @@ test "a loop that playing never reaches is a bad loop" with scenarios {
   })
 }
 
+test "a map with no switch for its default is checked before any switch" with scenarios {
+  with_studio(() => {
+    write_file(
+      "flute.sfz",
+      """
+        <control> check_lokey=60 check_hikey=62
+        <region> sample=a.wav sw_last=24 lokey=60 hikey=61
+        """,
+    )
+    write_file(
+      "oboe.sfz",
+      """
+        <control> check_lokey=60 check_hikey=62
+        <global> sw_default=25 lokey=60 hikey=62
+        <region> sample=a.wav sw_last=24
+        <region> sample=noise.wav check_layer=breath
+        """,
+    )
+    expect run_command("-i studio.csv flute.sfz oboe.sfz") == CommandResult {
+      exit_code: 1,
+      stdout: """
+        flute.sfz: 1 region, checked on keys C4 to D4 (60-62), velocity 1-127
+          checked with switch C1 (24): keys C4 to D4 (60-62)
+          hole: keys C4 to D4 (60-62), velocity 1-127, before any switch
+          hole: key D4 (62), velocity 1-127, switch C1 (24)
+        flute.sfz: 2 faults
+        oboe.sfz: 2 regions, checked on keys C4 to D4 (60-62), velocity 1-127
+          checked with switch C1 (24): keys C4 to D4 (60-62)
+          hole in layer main: keys C4 to D4 (60-62), velocity 1-127, before any switch
+        oboe.sfz: 1 fault
+
+        """,
+    }
+  })
+}
+
+test "whole layers are asked for in every articulation, and the bounds of others are its own"
+    with scenarios {
+  with_studio(() => {
+    write_file(
+      "guitar.sfz",
+      """
+        <control> check_lokey=60 check_hikey=62
+        <global> sw_default=24 lokey=60 hikey=62 sample=noise.wav
+        <region> check_layer=pick
+        <group> sw_last=24
+        <region> sample=a.wav
+        <region> trigger=release key=60
+        <region> trigger=release key=62
+        <region> check_layer=buzz key=60
+        <group> sw_last=25
+        <region> sample=a.wav
+        <region> trigger=release key=61
+        <region> check_layer=buzz key=62
+        <group> sw_last=26
+        <region> trigger=release
+        """,
+    )
+    expect run_command("-i studio.csv guitar.sfz") == CommandResult {
+      exit_code: 1,
+      stdout: """
+        guitar.sfz: 9 regions, checked on keys C4 to D4 (60-62), velocity 1-127
+          checked with switch C1 (24): keys C4 to D4 (60-62)
+          checked with switch C#1 (25): keys C4 to D4 (60-62)
+          checked with switch D1 (26): keys C4 to D4 (60-62)
+          hole in layer main: keys C4 to D4 (60-62), velocity 1-127, switch D1 (26)
+          release hole in layer main: key C#4 (61), velocity 1-127, switch C1 (24)
+        guitar.sfz: 2 faults
+
+        """,
+    }
+  })
+}
+
 const example_map: [u8] = embed "../example/piano.sfz"
 const example_inventory: [u8] = embed "../example/recordings.csv"
 const example_report: [u8] = embed "../example/report.txt"

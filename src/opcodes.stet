@@ -1,4 +1,5 @@
 // What SFZ's settings, which it calls opcodes, mean to the checker.
+import ./articulations { Switching }
 import ./harmless
 import ./input { Mistake }
 import ./loops { Loop }
@@ -78,6 +79,7 @@ pub data Inherited {
   sample: Text = "",
   layer: Text = main_layer,
   check_whole: Bool? = none,
+  switching: Switching = Switching {},
   trigger: Trigger = :attack,
   keys: Bounds = Bounds {},
   velocities: Bounds = Bounds {},
@@ -104,6 +106,8 @@ pub fn Inherited.apply(edit self, setting: Setting) -> Bool {
     "sample" => @sample = name(setting)
     "check_layer" => @layer = name(setting)
     "check_whole" => @check_whole = yes_or_no(setting)
+    "sw_last" => @switching.switch = key(setting)
+    "sw_default" => @switching.default = key(setting)
     "trigger" => @trigger = trigger(setting)
     "seq_length" => @seq_length = number(setting, 1, max_seq_length)
     "seq_position" => @seq_position = number(setting, 1, max_seq_length)

@@ -1,5 +1,6 @@
 // Words an instrument's faults for the engineer.
 import printf
+import ./articulations { Articulation }
 import ./checks { Fault, Finding }
 import ./instruments { Instrument, Region }
 import ./loops
@@ -26,6 +27,12 @@ pub fn of(name: Str, instrument: Instrument, inventory: Inventory) -> Report {
   var report = Report {}
   regions = instrument.regions.size.with_noun("region", "regions")
   report.add_line("{name}: {regions}, checked on {describe_area(instrument.range)}")
+  for articulation in instrument.articulations {
+    if articulation.switch is none { continue }
+    keys = describe_keys(articulation.range.keys)
+    report.add_line("  checked with {describe_articulation(articulation)}: {keys}")
+  }
+
   findings = checks.find_all(instrument, inventory)
   for at, finding in findings {
     invariant every done in findings[..at] { report.lines.has(heading(done, instrument)) }
@@ -48,15 +55,21 @@ fn verdict(name: Str, count: Int) -> Text {
 }
 
 fn heading(finding: Finding, instrument: Instrument) -> Text {
-  Finding { fault, patch } = finding
-  printf.replace_control_chars("  {title(fault, instrument)}: {describe_zone(patch.zone)}")
+  Finding { fault, patch, only_in } = finding
+  ending = if only_in is some(articulation) {
+    ", {describe_articulation(articulation)}"
+  } else {
+    ""
+  }
+
+  printf.replace_control_chars("  {title(fault, instrument)}: {describe_zone(patch.zone)}{ending}")
 }
 
 fn Report.add_finding(edit self, finding: Finding, instrument: Instrument, inventory: Inventory) {
   claim @fault_count == old @fault_count + 1
   claim (old @lines + [heading(finding, instrument)]).is_prefix_of(@lines)
 
-  Finding { fault, patch } = finding
+  Finding { fault, patch, .. } = finding
   @fault_count += 1
   @lines.push(heading(finding, instrument))
   for index in patch.regions.keys().sorted() {
@@ -133,6 +146,11 @@ fn describe_defect(defect: loops.Defect) -> Text {
     :after_playback(end, last) => "loops to frame {end}, but playing ends at frame {last}"
     :before_playback(end, first) => "loops to frame {end}, but playing starts at frame {first}"
   }
+}
+
+fn describe_articulation(articulation: Articulation) -> Text {
+  key = articulation.switch else return "before any switch"
+  "switch {describe_key(key)}"
 }
 
 // The pedal and the takes are left out where they make no difference.
