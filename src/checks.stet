@@ -22,6 +22,9 @@ pub type Fault =
 // `only_in` is none for a range that every articulation has.
 pub data Finding { fault: Fault, patch: Patch, only_in: Articulation? }
 
+// The ranges that have one kind of fault in one articulation.
+data Search { articulation: Articulation, patches: List<Patch> }
+
 // Every kind of fault to look for, in the order that they're reported.
 fn faults(instrument: Instrument) -> List<Fault> {
   claim every fault: Fault {
@@ -249,12 +252,12 @@ pub fn find_all(instrument: Instrument, inventory: Inventory) -> List<Finding> {
       }
     }
 
-    for articulation in instrument.articulations {
-      only_in: Articulation? = if instrument.articulations.size > 1 { articulation } else { none }
-      patches =
-        find(fault, instrument, articulation, inventory).sorted_by(patch => position(patch.zone))
-      findings.append(patches.map(patch => Finding { fault, patch, only_in }))
-    }
+    searches = instrument.articulations.map(articulation => {
+      patches = find(fault, instrument, articulation, inventory)
+      Search { articulation, patches: patches.sorted_by(patch => position(patch.zone)) }
+    })
+
+    findings.append(combine(fault, searches))
   }
 
   // No range is empty.
@@ -270,6 +273,30 @@ pub fn find_all(instrument: Instrument, inventory: Inventory) -> List<Finding> {
   }
 
   findings
+}
+
+// A range that every articulation has comes first, and just once, with the regions blamed in any.
+fn combine(fault: Fault, searches: [Search]) -> List<Finding> {
+  common = common_zones(searches)
+  var blamed = Map<Zone, Set<Size>>(), own = List<Finding>()
+  for search in searches {
+    for patch in search.patches {
+      if common.has(patch.zone) {
+        blamed.get_or_insert(patch.zone, Set()).add_all(patch.regions)
+      } else {
+        own.push(Finding { fault, patch, only_in: search.articulation })
+      }
+    }
+  }
+
+  blamed.map((zone, regions) => Finding { fault, patch: Patch { zone, regions }, only_in: none })
+    + own
+}
+
+fn common_zones(searches: [Search]) -> Set<Zone> {
+  found = searches.map(search => Set.of(search.patches.map(patch => patch.zone)))
+  first = found.first() else return Set()
+  first.filter(zone => found.all(others => others.has(zone)))
 }
 
 fn position(zone: Zone) -> (Int, Int, Int, Int) {

@@ -429,6 +429,40 @@ test "whole layers are asked for in every articulation, and the bounds of others
   })
 }
 
+test "a range that every articulation has is reported once, with the lines blamed in any"
+    with scenarios {
+  with_studio(() => {
+    write_file(
+      "violin.sfz",
+      """
+        <control> check_lokey=60 check_hikey=61
+        <global> sw_default=24 lokey=60 hikey=61
+        <region> sample=a.wav sw_last=24
+        <region> sample=a.wav sw_last=25 hivel=100
+        <region> sample=a.wav lovel=101
+        <region> sample=gone.wav key=60 sw_last=25 check_layer=bow
+        <region> sample=lost.wav key=60 sw_last=24 check_layer=bow
+        """,
+    )
+    expect run_command("-i studio.csv violin.sfz") == CommandResult {
+      exit_code: 1,
+      stdout: """
+        violin.sfz: 5 regions, checked on keys C4 to C#4 (60-61), velocity 1-127
+          checked with switch C1 (24): keys C4 to C#4 (60-61)
+          checked with switch C#1 (25): keys C4 to C#4 (60-61)
+          overlap: keys C4 to C#4 (60-61), velocity 101-127, switch C1 (24)
+            line 3: a.wav
+            line 5: a.wav
+          missing recording: key C4 (60), velocity 1-127
+            line 6: gone.wav isn't in the inventory
+            line 7: lost.wav isn't in the inventory
+        violin.sfz: 2 faults
+
+        """,
+    }
+  })
+}
+
 const example_map: [u8] = embed "../example/piano.sfz"
 const example_inventory: [u8] = embed "../example/recordings.csv"
 const example_report: [u8] = embed "../example/report.txt"

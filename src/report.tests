@@ -249,6 +249,59 @@ test "even a whole layer's release samples may stop short" {
     == ""
 }
 
+// Like `faults_in`, without the line that each switch has.
+fn switched_faults_in(map: Str) -> Text {
+  faults_in(map).lines().filter(line => not line.starts_with("checked with ")).join("\n")
+}
+
+test "a map with a single articulation names no switch in its faults" {
+  expect switched_faults_in("<region> sample=a.wav sw_last=24 sw_default=24 hikey=61")
+    == "hole: key D4 (62), velocity 1-127"
+}
+
+test "a range that only some articulations have is reported for each of them, after the others" {
+  expect switched_faults_in("""
+    <global> sample=a.wav
+    <region> key=61
+    <region> key=60 sw_last=26 seq_length=2
+    <region> key=60 sw_last=25
+    <region> key=60 sw_last=24 seq_length=2
+    """)
+    == """
+      hole: key D4 (62), velocity 1-127
+      hole: key C4 (60), velocity 1-127, before any switch
+      hole: key C4 (60), velocity 1-127, take 2 of 2, switch C1 (24)
+      hole: key C4 (60), velocity 1-127, take 2 of 2, switch D1 (26)
+      """
+}
+
+test "a shared region's fault is reported for each articulation if it merges further in one" {
+  expect switched_faults_in("""
+    <global> sw_default=24 <region> sample=a.wav key=60 <region> sample=lost.wav key=61
+    <region> sample=a.wav key=62 sw_last=24
+    <region> sample=gone.wav key=62 sw_last=25
+    """)
+    == """
+      missing recording: key C#4 (61), velocity 1-127, switch C1 (24)
+        line 1: lost.wav isn't in the inventory
+      missing recording: keys C#4 to D4 (61-62), velocity 1-127, switch C#1 (25)
+        line 1: lost.wav isn't in the inventory
+        line 3: gone.wav isn't in the inventory
+      """
+}
+
+test "the same range in two layers isn't one fault" {
+  expect switched_faults_in("""
+    <global> sample=a.wav sw_default=24 check_whole=yes
+    <region> sw_last=25 check_layer=bow
+    <region> sw_last=24
+    """)
+    == """
+      hole in layer bow: keys C4 to D4 (60-62), velocity 1-127, switch C1 (24)
+      hole in layer main: keys C4 to D4 (60-62), velocity 1-127, switch C#1 (25)
+      """
+}
+
 type Length = Int where 2 <= it <= 100
 
 type Mishap =
