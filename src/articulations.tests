@@ -35,6 +35,25 @@ test "the first region that disagrees on the default is refused" {
 }
 
 test "a switch is a key" {
-  name = each("sw_last", "sw_default")
+  name = each("sw_last", "sw_default", "sw_lokey", "sw_hikey")
   expect refusal("{name}=128") == "1: {name}=128 must be a key from 0 to 127, or C-1 to G9"
+}
+
+test "a switch's label is the first that isn't empty, among its own regions" {
+  found = articulations_of("""
+    sw_label=Shared <region>
+    <group> sw_last=24 <region> sw_label= <region> sw_label=Long bow <region> sw_label=Arco
+    <group> sw_last=25 <region>
+    <group> sw_last=26 <region> sw_label=
+    """)
+  expect found.map(articulation => articulation.label) == ["", "Long bow", "Shared", ""]
+}
+
+test "a switch has to lie in its own region's range of switches" {
+  expect refusal(
+    "<region> sw_last=0 <region> sw_last=127 <region> sw_lokey=24 sw_hikey=24 sw_last=24"
+  ) == "accepted"
+  switch = each(23, 26)
+  expect refusal("sw_lokey=24 sw_hikey=25 <region>\n<region> sw_last={switch}")
+    == "2: sw_last={switch} is outside sw_lokey=24 to sw_hikey=25"
 }

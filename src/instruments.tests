@@ -140,6 +140,9 @@ test "under any header, a setting that matters either takes effect or is refused
     "check_whole=no",
     "sw_last=24",
     "sw_default=24",
+    "sw_lokey=24",
+    "sw_hikey=24",
+    "sw_label=Arco",
     "key=60",
     "hivel=64",
     "xfin_hicc64=64",

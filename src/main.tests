@@ -463,6 +463,54 @@ test "a range that every articulation has is reported once, with the lines blame
   })
 }
 
+test "one articulation's lost take is reported under its label" with scenarios {
+  with_studio(() => {
+    write_file(
+      "violin.sfz",
+      """
+        <control> check_lokey=60 check_hikey=63
+        <global> sw_default=24 sample=a.wav lokey=60 hikey=62
+        <group> sw_last=25 sw_label=Pizz seq_length=2
+        <region> seq_position=1
+        <region> seq_position=2 hikey=61
+        <group> sw_last=24 sw_label=Arco
+        <region> lokey=61
+        """,
+    )
+    expect run_command("-i studio.csv violin.sfz") == CommandResult {
+      exit_code: 1,
+      stdout: """
+        violin.sfz: 3 regions, checked on keys C4 to D#4 (60-63), velocity 1-127
+          checked with switch C1 (24) Arco: keys C4 to D#4 (60-63)
+          checked with switch C#1 (25) Pizz: keys C4 to D#4 (60-63)
+          hole: key D#4 (63), velocity 1-127
+          hole: key C4 (60), velocity 1-127, switch C1 (24) Arco
+          hole: key D4 (62), velocity 1-127, take 2 of 2, switch C#1 (25) Pizz
+        violin.sfz: 3 faults
+
+        """,
+    }
+  })
+}
+
+test "a switch outside its region's range of switches is refused" with scenarios {
+  with_studio(() => {
+    write_file(
+      "violin.sfz",
+      """
+        <control> check_lokey=60 check_hikey=60
+        <global> sw_lokey=24 sw_hikey=25 sw_default=24 key=60
+        <region> sample=a.wav sw_last=24
+        <region> sample=a.wav sw_last=26
+        """,
+    )
+    expect run_command("-i studio.csv violin.sfz") == CommandResult {
+      exit_code: 2,
+      stderr: "mapcheck: violin.sfz:4: sw_last=26 is outside sw_lokey=24 to sw_hikey=25\n",
+    }
+  })
+}
+
 const example_map: [u8] = embed "../example/piano.sfz"
 const example_inventory: [u8] = embed "../example/recordings.csv"
 const example_report: [u8] = embed "../example/report.txt"

@@ -108,6 +108,9 @@ pub fn Inherited.apply(edit self, setting: Setting) -> Bool {
     "check_whole" => @check_whole = yes_or_no(setting)
     "sw_last" => @switching.switch = key(setting)
     "sw_default" => @switching.default = key(setting)
+    "sw_lokey" => @switching.lowest_switch = key(setting)
+    "sw_hikey" => @switching.highest_switch = key(setting)
+    "sw_label" => @switching.label = setting.value
     "trigger" => @trigger = trigger(setting)
     "seq_length" => @seq_length = number(setting, 1, max_seq_length)
     "seq_position" => @seq_position = number(setting, 1, max_seq_length)

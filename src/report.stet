@@ -150,7 +150,8 @@ fn describe_defect(defect: loops.Defect) -> Text {
 
 fn describe_articulation(articulation: Articulation) -> Text {
   key = articulation.switch else return "before any switch"
-  "switch {describe_key(key)}"
+  name = "switch {describe_key(key)}"
+  if articulation.label.is_empty() { name } else { "{name} {articulation.label}" }
 }
 
 // The pedal and the takes are left out where they make no difference.

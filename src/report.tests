@@ -302,6 +302,11 @@ test "the same range in two layers isn't one fault" {
       """
 }
 
+test "a label can't send escapes to the terminal" {
+  expect not faults_in("<region> sample=a.wav key=60 sw_last=24 sw_label=\u{1B}[2J")
+    .contains("\u{1B}")
+}
+
 type Length = Int where 2 <= it <= 100
 
 type Mishap =
