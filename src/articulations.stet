@@ -2,7 +2,7 @@
 import ./input { Mistake }
 import ./instruments { Region }
 import ./midi { Midi }
-import ./zones { Area }
+import ./zones { Area, Span }
 
 // What a region says about key switches.
 pub data Switching {
@@ -11,6 +11,8 @@ pub data Switching {
   lowest_switch: Midi = 0,
   highest_switch: Midi = 127,
   label: Text = "",
+  check_lokey: Midi? = none,
+  check_hikey: Midi? = none,
 }
 
 // `switch` is none before any switch is pressed, and in a map that has no switches.
@@ -20,32 +22,75 @@ pub fn Articulation.has(self, region: Region) -> Bool {
   region.switching.switch is none or region.switching.switch == @switch
 }
 
+// What a switch's regions decide between them. Its declared keys may still run backward.
+data Switch {
+  key: Midi,
+  label: Text,
+  low_key: Midi,
+  high_key: Midi,
+  settled_on: Int,  // The line by which regions have decided all that they will of those keys.
+}
+
 // Returns the articulations in the order that they're reported. `range` is <control>'s.
 pub fn of(regions: [Region], range: Area) -> List<Articulation> {
-  switches = Set.of(regions.filter_map(region => region.switching.switch)).keys().sorted()
+  keys = Set.of(regions.filter_map(region => region.switching.switch)).keys().sorted()
+  switches = keys.map(key => gather(regions, key, range.keys))
   default = regions.filter_map(region => region.switching.default).first()
   for region in regions {
-    check_switch(region.switching, region.line)
-    check_agrees("sw_default", region.switching.default, default, region.line)
+    check_region(region.switching, region.line, switches, default)
   }
 
-  switched = switches.map(switch => Articulation { switch, label: label(regions, switch), range })
-  if switches.any(switch => switch == default) { return switched }
+  switched = switches.map(switch => Articulation {
+    switch: switch.key,
+    label: switch.label,
+    range: Area { ..range, keys: Span { low: switch.low_key, high: switch.high_key } },
+  })
+
+  if keys.any(key => key == default) { return switched }
   [Articulation { switch: none, range }] + switched
 }
 
-fn label(regions: [Region], switch: Midi) -> Text {
-  labeled = regions.first_where(
-    region => region.switching.switch == switch and not region.switching.label.is_empty()
-  )
-  labeled?.switching.label else ""
+// The first region to give a setting decides it, and `declared` has the ends that none gives.
+fn gather(regions: [Region], key: Midi, declared: Span) -> Switch {
+  labeled = first_to_give(regions, key, own => not own.label.is_empty())
+  low = first_to_give(regions, key, own => own.check_lokey is not none)
+  high = first_to_give(regions, key, own => own.check_hikey is not none)
+  Switch {
+    key,
+    label: labeled?.switching.label else "",
+    low_key: low?.switching.check_lokey else declared.low,
+    high_key: high?.switching.check_hikey else declared.high,
+    settled_on: max(low?.line else 0, high?.line else 0),
+  }
 }
 
-fn check_switch(own: Switching, line: Int) {
-  switch = own.switch else return
-  (low, high) = (own.lowest_switch, own.highest_switch)
-  if not (low <= switch <= high) {
-    fail Mistake { line, message: "sw_last={switch} is outside sw_lokey={low} to sw_hikey={high}" }
+fn first_to_give(regions: [Region], key: Midi, gives: fn(Switching) -> Bool) -> read Region? {
+  regions.first_where(region => region.switching.switch == key and gives(region.switching))
+}
+
+fn check_region(own: Switching, line: Int, switches: [Switch], default: Midi?) {
+  check_agrees("sw_default", own.default, default, line)
+  switch = switches.first_where(switch => switch.key == own.switch) else {
+    if own.check_lokey is none and own.check_hikey is none { return }
+    fail Mistake { line, message: "a region can't have check_lokey or check_hikey without sw_last" }
+  }
+
+  (key, lowest, highest) = (switch.key, own.lowest_switch, own.highest_switch)
+  if not (lowest <= key <= highest) {
+    fail Mistake {
+      line,
+      message: "sw_last={key} is outside sw_lokey={lowest} to sw_hikey={highest}",
+    }
+  }
+
+  (low, high) = (switch.low_key, switch.high_key)
+  check_agrees("check_lokey", own.check_lokey, low, line)
+  check_agrees("check_hikey", own.check_hikey, high, line)
+  if low > high and line >= switch.settled_on {
+    fail Mistake {
+      line,
+      message: "check_lokey={low} is above check_hikey={high} for sw_last={key}",
+    }
   }
 }
 

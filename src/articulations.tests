@@ -34,8 +34,8 @@ test "the first region that disagrees on the default is refused" {
   ) == "2: sw_default=25 disagrees with an earlier sw_default=24"
 }
 
-test "a switch is a key" {
-  name = each("sw_last", "sw_default", "sw_lokey", "sw_hikey")
+test "the settings of a switch are keys" {
+  name = each("sw_last", "sw_default", "sw_lokey", "sw_hikey", "check_lokey", "check_hikey")
   expect refusal("{name}=128") == "1: {name}=128 must be a key from 0 to 127, or C-1 to G9"
 }
 
@@ -56,4 +56,48 @@ test "a switch has to lie in its own region's range of switches" {
   switch = each(23, 26)
   expect refusal("sw_lokey=24 sw_hikey=25 <region>\n<region> sw_last={switch}")
     == "2: sw_last={switch} is outside sw_lokey=24 to sw_hikey=25"
+}
+
+test "one region decides an end of its articulation's keys, and <control> the rest" {
+  found = articulations_of("""
+    <control> check_lokey=10 check_hivel=99
+    <region> sw_last=24 <region> sw_last=24 check_lokey=50 <region> sw_last=24 check_lokey=50
+    <group> sw_last=25 check_lokey=80 <region> <region> check_hikey=90
+    <group> sw_last=26 <region>
+    <control> check_lokey=60 check_hikey=70
+    """)
+  expect found.map(one => (one.range.keys.low, one.range.keys.high))
+    == [(60, 70), (50, 70), (80, 90), (60, 70)]
+  expect found.all(one => one.range.velocities == Span { low: 1, high: 99 })
+}
+
+test "only a region with a switch may declare keys" {
+  name = each("check_lokey", "check_hikey")
+  expect refusal("{name}=60 <region> sw_last=24\n<region>")
+    == "2: a region can't have check_lokey or check_hikey without sw_last"
+}
+
+test "the first region that disagrees on its articulation's keys is refused" {
+  name = each("check_lokey", "check_hikey")
+  expect refusal("sw_last=24 <region> {name}=60 <region> sw_last=25 {name}=61\n<region> {name}=61")
+    == "2: {name}=61 disagrees with an earlier {name}=60"
+}
+
+test "keys that run backward are refused at the region that settles them" {
+  expect refusal("sw_last=24 <region>\n<region> check_lokey=61\n<region> check_hikey=60\n<region>")
+    == "3: check_lokey=61 is above check_hikey=60 for sw_last=24"
+  expect refusal("sw_last=24 <region>\n<region> check_lokey=61\n<region> <control> check_hikey=60")
+    == "2: check_lokey=61 is above check_hikey=60 for sw_last=24"
+}
+
+test "of several regions at fault, the first in the map is named" {
+  faults = [
+    "sw_last=26 check_lokey=61",
+    "sw_last=25 check_lokey=61",
+    "sw_last=24 sw_lokey=25",
+    "check_lokey=0",
+    "sw_default=1",
+  ]
+  regions = "<region> {each(faults)}\n<region> {each(faults)}"
+  expect refusal("<region> sw_default=0\n{regions} <control> check_hikey=60").starts_with("2: ")
 }

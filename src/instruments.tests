@@ -108,7 +108,7 @@ test "a setting that could change the verdict is refused" {
     "on_locc64=1",
     "xfin_locc1=0",
     "check_layre=a",
-    "check_lokey=21",
+    "check_lovel=21",
     "default_path=a/",
     "note_offset=12",
     "hikye=60",
@@ -136,9 +136,10 @@ test "under any header, a setting that matters either takes effect or is refused
     "sample=b",
     "default_path=b/",
     "check_lokey=21",
+    "check_hikey=108",
     "check_layer=room",
     "check_whole=no",
-    "sw_last=24",
+    "sw_last=25",
     "sw_default=24",
     "sw_lokey=24",
     "sw_hikey=24",
@@ -152,7 +153,8 @@ test "under any header, a setting that matters either takes effect or is refused
     "offset=1",
     "loop_end=9",
   )
-  start = if header == "global" { "<global> sample=a" } else { "<global> sample=a <{header}>" }
+  global = "<global> sample=a sw_last=24"
+  start = if header == "global" { global } else { "{global} <{header}>" }
   plain = parse_map("{start} <region>")
   changed = parse_map("{start} {setting} <region>") catch mistake {
     expect mistake.message == "{setting} isn't supported under <{header}>"

@@ -511,6 +511,53 @@ test "a switch outside its region's range of switches is refused" with scenarios
   })
 }
 
+test "an articulation may declare its own keys" with scenarios {
+  with_studio(() => {
+    write_file(
+      "violin.sfz",
+      """
+        <control> check_lokey=60 check_hikey=62
+        <global> sw_lokey=c1 sw_hikey=d1 sw_default=c1 lokey=60 hikey=62
+        <group> sw_last=d1 check_lokey=62 check_hikey=63
+        <region> sample=a.wav lokey=62 hikey=63
+        <group> sw_last=c1 sw_label=Long bow
+        <region> sample=a.wav
+        <group> check_layer=bow
+        <region> sample=noise.wav pan=10
+        """,
+    )
+    expect run_command("-i studio.csv violin.sfz") == CommandResult {
+      stdout: """
+        violin.sfz: 3 regions, checked on keys C4 to D4 (60-62), velocity 1-127
+          checked with switch C1 (24) Long bow: keys C4 to D4 (60-62)
+          checked with switch D1 (26): keys D4 to D#4 (62-63)
+          not checked: pan
+        violin.sfz: no faults
+
+        """,
+    }
+  })
+}
+
+test "regions that disagree on their articulation's keys are refused" with scenarios {
+  with_studio(() => {
+    write_file(
+      "violin.sfz",
+      """
+        <control> check_lokey=60 check_hikey=62
+        <global> sw_default=24 sample=a.wav
+        <region> sw_last=24 key=60 check_hikey=60
+        <region> sw_last=25 key=60 check_hikey=61
+        <region> sw_last=25 key=61 check_hikey=62
+        """,
+    )
+    expect run_command("-i studio.csv violin.sfz") == CommandResult {
+      exit_code: 2,
+      stderr: "mapcheck: violin.sfz:5: check_hikey=62 disagrees with an earlier check_hikey=61\n",
+    }
+  })
+}
+
 const example_map: [u8] = embed "../example/piano.sfz"
 const example_inventory: [u8] = embed "../example/recordings.csv"
 const example_report: [u8] = embed "../example/report.txt"

@@ -111,6 +111,8 @@ pub fn Inherited.apply(edit self, setting: Setting) -> Bool {
     "sw_lokey" => @switching.lowest_switch = key(setting)
     "sw_hikey" => @switching.highest_switch = key(setting)
     "sw_label" => @switching.label = setting.value
+    "check_lokey" => @switching.check_lokey = key(setting)
+    "check_hikey" => @switching.check_hikey = key(setting)
     "trigger" => @trigger = trigger(setting)
     "seq_length" => @seq_length = number(setting, 1, max_seq_length)
     "seq_position" => @seq_position = number(setting, 1, max_seq_length)
