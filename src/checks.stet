@@ -5,7 +5,7 @@ import ./loops { Loop, Playback }
 import ./midi { Midi }
 import ./recordings { Inventory }
 import ./sweep { Patch }
-import ./voices { Response, Trigger, Voice }
+import ./voices { Trigger, Voice }
 import ./zones { Area, Axis, Span, Strike, Zone }
 
 pub type Fault =
@@ -18,6 +18,7 @@ pub type Fault =
   | bad_loop
   | overstretched
   | wrong_pitch
+  | switch_clash
 
 // `only_in` is none for a range that every articulation has.
 pub data Finding { fault: Fault, patch: Patch, only_in: Articulation? }
@@ -43,6 +44,7 @@ fn faults(instrument: Instrument) -> List<Fault> {
     :bad_loop,
     :overstretched,
     :wrong_pitch,
+    :switch_clash,
   ])
   kinds
 }
@@ -90,6 +92,9 @@ spec fn is_faulty(
     :wrong_pitch => any region in regions {
       is_triggered(region, articulation, strike) and is_misrooted(region, inventory)
     }
+    :switch_clash => zones.playable.has(strike)
+      and (any region in regions { region.switching.switch == strike.key })
+      and any region in regions { is_heard(region, articulation, strike) }
   }
 }
 
@@ -343,6 +348,11 @@ fn find(
     }
     :wrong_pitch =>
       find_regions(instrument, articulation, region => has_wrong_pitch(region, inventory))
+    :switch_clash => {
+      switches = instrument.articulations.filter_map(other => other.switch)
+      clashing = all_voices(instrument, articulation).flat_map(voice => parts_on(switches, voice))
+      sweep.find(:sounding, clashing, zones.playable)
+    }
   }
 }
 
@@ -475,7 +485,18 @@ fn overstretched_parts(region: Region, inventory: Inventory) -> List<Voice> {
   recorded = inventory.pitch(region.place) else return []
   voice = region.voice
   runs = region.tuning.overstretched_runs(voice.keys.span, recorded)
-  runs.map(span => Voice { ..voice, keys: Response { ..voice.keys, span } })
+  runs.map(span => voice.on_keys(span))
+}
+
+// Returns the voice, narrowed to each of these keys that it has.
+fn parts_on(keys: [Midi], voice: Voice) -> List<Voice> {
+  claim every strike: Strike {
+    (any part in result { part.sounds(strike) }) == (voice.sounds(strike) and keys.has(strike.key))
+  }
+
+  keys
+    .filter(key => voice.keys.span.has(key))
+    .map(key => voice.on_keys(Span { low: key, high: key }))
 }
 
 fn has_wrong_pitch(region: Region, inventory: Inventory) -> Bool {

@@ -558,6 +558,38 @@ test "regions that disagree on their articulation's keys are refused" with scena
   })
 }
 
+test "a note on a switch's key is a clash, inside the declared range or outside it" with scenarios {
+  with_studio(() => {
+    write_file(
+      "horn.sfz",
+      """
+        <control> check_lokey=60 check_hikey=61
+        <global> sw_default=24
+        <region> sample=noise.wav sw_last=24 lokey=25 hikey=61
+        <region> sample=a.wav sw_last=25 lokey=60 hikey=61
+        <region> sample=a.wav sw_last=61 lokey=60 hikey=61
+        """,
+    )
+    expect run_command("-i studio.csv horn.sfz") == CommandResult {
+      exit_code: 1,
+      stdout: """
+        horn.sfz: 3 regions, checked on keys C4 to C#4 (60-61), velocity 1-127
+          checked with switch C1 (24): keys C4 to C#4 (60-61)
+          checked with switch C#1 (25): keys C4 to C#4 (60-61)
+          checked with switch C#4 (61): keys C4 to C#4 (60-61)
+          switch clash: key C#4 (61), velocity 1-127
+            line 3: noise.wav
+            line 4: a.wav
+            line 5: a.wav
+          switch clash: key C#1 (25), velocity 1-127, switch C1 (24)
+            line 3: noise.wav
+        horn.sfz: 2 faults
+
+        """,
+    }
+  })
+}
+
 const example_map: [u8] = embed "../example/piano.sfz"
 const example_inventory: [u8] = embed "../example/recordings.csv"
 const example_report: [u8] = embed "../example/report.txt"

@@ -94,13 +94,14 @@ fn title(fault: Fault, instrument: Instrument) -> Text {
     :bad_loop => "bad loop"
     :overstretched => "overstretched"
     :wrong_pitch => "wrong pitch"
+    :switch_clash => "switch clash"
   }
 }
 
 fn explain(fault: Fault, zone: Zone, region: Region, recording: Recording?) -> Text {
   sample = region.sample
   match fault {
-    :hole | :hole_in_layer(_) | :release_hole(_) | :overlap => sample
+    :hole | :hole_in_layer(_) | :release_hole(_) | :overlap | :switch_clash => sample
     :missing_recording if recording is none => "{sample} isn't in the inventory"
     :missing_recording => "{sample} has no frames"
     :nothing_to_play => {

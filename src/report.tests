@@ -255,7 +255,7 @@ fn switched_faults_in(map: Str) -> Text {
 }
 
 test "a map with a single articulation names no switch in its faults" {
-  expect switched_faults_in("<region> sample=a.wav sw_last=24 sw_default=24 hikey=61")
+  expect switched_faults_in("<region> sample=a.wav sw_last=24 sw_default=24 lokey=60 hikey=61")
     == "hole: key D4 (62), velocity 1-127"
 }
 
@@ -292,7 +292,7 @@ test "a shared region's fault is reported for each articulation if it merges fur
 
 test "the same range in two layers isn't one fault" {
   expect switched_faults_in("""
-    <global> sample=a.wav sw_default=24 check_whole=yes
+    <global> sample=a.wav sw_default=24 check_whole=yes lokey=60
     <region> sw_last=25 check_layer=bow
     <region> sw_last=24
     """)
@@ -305,6 +305,41 @@ test "the same range in two layers isn't one fault" {
 test "a label can't send escapes to the terminal" {
   expect not faults_in("<region> sample=a.wav key=60 sw_last=24 sw_label=\u{1B}[2J")
     .contains("\u{1B}")
+}
+
+test "clashes come last, merge across neighboring switches and spare the keys between others" {
+  expect switched_faults_in("""
+    <global> sample=a.wav sw_lokey=24 sw_hikey=30 sw_default=24
+    <group> lokey=60 <region> sw_last=24 <region> sw_last=25 <region> sw_last=27
+    <group> <region> trigger=release hikey=30 lovel=100
+    <region> sample=f4.wav key=40
+    """)
+    == """
+      wrong pitch: key E2 (40), velocity 1-127
+        line 4: f4.wav is recorded at F4 (65), but mapped as E2 (40)
+      switch clash: keys C1 to C#1 (24-25), velocity 100-127
+        line 3: a.wav
+      switch clash: key D#1 (27), velocity 100-127
+        line 3: a.wav
+      """
+}
+
+test "a region that has faded out on a switch's key doesn't clash" {
+  expect switched_faults_in(
+    "<region> sample=a.wav sw_last=24 sw_default=24 xfin_lokey=24 xfin_hikey=30"
+  ) == ""
+}
+
+test "a switch inside the declared range is a hole where it's silent, and a clash where it isn't" {
+  expect switched_faults_in("""
+    <global> sample=a.wav sw_last=62 sw_default=62 <region> hikey=61
+    <region> key=62 hicc64=63
+    """)
+    == """
+      hole: key D4 (62), velocity 1-127, pedal down
+      switch clash: key D4 (62), velocity 1-127, pedal up
+        line 2: a.wav
+      """
 }
 
 type Length = Int where 2 <= it <= 100

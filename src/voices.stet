@@ -140,6 +140,11 @@ pub fn Voice.without_fades(self) -> Voice {
   }
 }
 
+// The same voice, with the same fades, mapped to other keys.
+pub fn Voice.on_keys(self, span: Span) -> Voice {
+  Voice { ..self, keys: Response { ..@keys, span } }
+}
+
 // Returns the part of the area where the voice sounds on some take.
 pub fn Voice.audible_part(self, area: Area) -> Area? {
   claim every strike: Strike {
