@@ -14,6 +14,7 @@ pub data DrawnMap {
   lowest: List<Int>,
   control: Settings,
   sections: List<Section>,
+  switches: List<Int> = [],  // The keys that its sw_last and sw_default choose among.
 }
 
 pub data Recording { file: Text, frames: Int, pitch: Int? }
@@ -41,6 +42,62 @@ pub fn draw(seed: u32) -> DrawnMap {
   }
 
   DrawnMap { lowest, control, sections }
+}
+
+const flawless: List<Section> = [
+  Section { header: :global, settings: [("sample", "noise.wav")] },
+  Section { header: :region, settings: [] },
+]
+
+// Adds key switches to a drawn map. Some lie among its notes, and some well away from them.
+pub fn draw_switched(seed: u32) -> DrawnMap {
+  var map = draw(seed), rng = random.new(~seed)
+  if rng.chance(0.2) { map.sections = flawless }  // Then only its switches can give it faults.
+  lowest = map.lowest[0]
+  map.switches = if rng.chance(0.5) { [24, 25, 27] } else { [24, lowest + 1, lowest + 2] }
+  if rng.chance(0.7) {
+    map.sections[0].settings = pair("", "key", (lowest, lowest + 3)) + map.sections[0].settings
+  }
+
+  default = map.switches[rng.below(3)]
+  ranges = map.switches.map(_ => draw_declared_ends(edit rng, map))
+  for edit section in map.sections {
+    if rng.chance(0.3) { section.settings.push(("sw_default", "{default}")) }
+    if rng.chance(0.3) {
+      section.settings.append(one(edit rng, "sw_label", ["", "Arco", "Long bow"]))
+    }
+
+    if rng.chance(0.5) { continue }
+    at = rng.below(3)
+    section.settings.push(("sw_last", "{map.switches[at]}"))
+    if section.header == :region and rng.chance(0.5) { section.settings.append(ranges[at]) }
+  }
+
+  if rng.chance(0.4) {
+    map.sections = map.sections.flat_map(section => copies(section, map.switches[..2]))
+  }
+
+  map
+}
+
+// Gives each switch its own copy of a region that names none, so that articulations are often
+// alike.
+fn copies(section: Section, switches: [Int]) -> List<Section> {
+  if section.header != :region or section.settings.any(((name, _)) => name == "sw_last") {
+    return [section]
+  }
+
+  switches.map(key => Section { ..section, settings: section.settings + [("sw_last", "{key}")] })
+}
+
+// One end is only given without the other if it can't run backward against <control>'s.
+fn draw_declared_ends(edit rng: Rng, map: DrawnMap) -> Settings {
+  (low, high) = draw_pair(edit rng, map.lowest[0])
+  match rng.below(3) {
+    0 => [("check_lokey", "{map.lowest[0]}")]
+    1 => [("check_hikey", "{map.lowest[0] + 3}")]
+    else => pair("check_", "key", (low, high))
+  }
 }
 
 pub fn DrawnMap.text(self) -> Text {

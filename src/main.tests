@@ -606,7 +606,16 @@ test "the README's example" with scenarios {
 // This covers what the claims leave out: reading, inheriting, which regions are blamed, how far
 // ranges merge, and the words that they're printed in.
 test "the printed report agrees with a model that tries every strike" (seed: u32) with scenarios {
-  map = drawing.draw(seed)
+  expect_modeled_report(drawing.draw(seed))
+}
+
+test "so does the report of a map with key switches" (seed: u32) with scenarios {
+  expect_modeled_report(drawing.draw_switched(seed))
+}
+
+fn expect_modeled_report(map: DrawnMap) {
+  articulations = model.articulations(map)
+  switches = articulations.filter(articulation => articulation.switch is not none)
   with_studio(() => {
     write_file("drawn.sfz", map.text())
     write_file("drawn.csv", map.inventory())
@@ -614,13 +623,34 @@ test "the printed report agrees with a model that tries every strike" (seed: u32
     expect run.stderr == ""
 
     lines = run.stdout.lines()
-    ranges = reading.ranges(lines[1..lines.size - 1])
+    expect lines[1..1 + switches.size].map(reading.switch)
+      == switches.map(switch => (switch.name, switch.range[0]))
+    ranges = reading.ranges(lines[1 + switches.size..lines.size - 1])
     verdict = if ranges.is_empty() { "no faults" } else { ranges.size.with_noun("fault", "faults") }
     expect lines.last() == "drawn.sfz: {verdict}"
     expect run.exit_code == if ranges.is_empty() { 0 } else { 1 }
     expect ranges.all(range => ranges.all(next => not range.could_join(next)))
+    expect_grouped(ranges, articulations.map(articulation => articulation.name))
     expect_modeled(ranges, map)
   })
+}
+
+// No range is repeated for every articulation, and those of one title are in order.
+fn expect_grouped(ranges: [Range], names: [Text]) {
+  for range in ranges {
+    alike = ranges.filter(other => other.title == range.title)
+    repeats = alike.count(
+      other => (other.spans, other.takes, other.cycle) == (range.spans, range.takes, range.cycle)
+    )
+    expect if range.only_in is none { repeats == 1 } else { repeats < names.size }
+
+    positions = alike.map(other => {
+      group = names.find_where(name => name == other.only_in) else -1
+      (group, other.spans[0].0, other.spans[1].0, other.spans[2].0, other.takes.0)
+    })
+
+    expect positions.is_sorted()
+  }
 }
 
 fn expect_modeled(ranges: [Range], map: DrawnMap) {

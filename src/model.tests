@@ -2,8 +2,11 @@
 // to share no code with the real one.
 import ./drawing { DrawnMap, Header, Recording, axis_names }
 
-// `values` has the key, the velocity and the pedal's position.
-pub data Blow { values: [Int; 3], turn: Int }
+// `values` has the key, the velocity and the pedal's position. `articulation` is its name.
+pub data Blow { values: [Int; 3], turn: Int, articulation: Text }
+
+// A switch's name is as the report gives it from the key's number on, such as "(24) Arco".
+pub data Articulation { name: Text, switch: Int?, range: Extent }
 
 // How the report's line about a region starts. Where that differs between the strikes of one range,
 // the most severe is printed.
@@ -13,7 +16,7 @@ pub data Blame { line: Int, start: Text, severity: Int }
 pub type Faults = Map<Text, List<Blame>>
 
 type Settings = Map<Text, Text>
-type Extent = List<(Int, Int)>
+pub type Extent = List<(Int, Int)>
 
 const no_rise = (0, 0)
 const no_fall = (127, 127)
@@ -84,6 +87,38 @@ fn regions_of(map: DrawnMap) -> List<Region> {
   regions
 }
 
+fn Region.key_of(self, name: Str) -> Int? { (try @settings.get(name)).to_int() }
+
+// Returns them in the order that they're reported.
+pub fn articulations(map: DrawnMap) -> List<Articulation> {
+  regions = regions_of(map)
+  control = Map.of_pairs(map.control)
+  range = axis_names.map(name => ends(control, "check_", name, 0, 127))
+  var found = List<Articulation>(), starts_switched = false
+  for key in 0..=127 {
+    own = regions.filter(region => region.key_of("sw_last") == key)
+    if own.is_empty() { continue }
+    var articulation = Articulation { name: "({key})", switch: key, range }
+    for region in reverse own {
+      if region.settings.get("sw_label") is some(label) and label != "" {
+        articulation.name = "({key}) {label}"
+      }
+
+      (low, high) = articulation.range[0]
+      articulation.range[0] = ends(region.settings, "check_", "key", low, high)
+    }
+
+    found.push(articulation)
+    if regions.any(region => region.key_of("sw_default") == key) { starts_switched = true }
+  }
+
+  if not starts_switched {
+    found.insert(0, Articulation { name: "before any switch", switch: none, range })
+  }
+
+  found
+}
+
 fn is_between(value: Int, span: (Int, Int)) -> Bool { span.0 <= value <= span.1 }
 
 fn Region.is_started(self, blow: Blow) -> Bool {
@@ -131,16 +166,22 @@ fn Region.clashes(self, other: Region, blow: Blow) -> Bool {
 pub fn steps(map: DrawnMap, axis: Size) -> List<Int> {
   var values: List<Int> = [if axis == 1 { 1 } else { 0 }]
   for value in map.lowest[axis]..=min(map.lowest[axis] + 4, 127) { values.push_unique(value) }
+  if axis == 0 {
+    for key in map.switches.flat_map(switch => [switch, switch + 1]) { values.push_unique(key) }
+  }
+
   values
 }
 
 // Rotations of two and three takes repeat after six strikes, and the seventh starts them again.
-fn every_blow(map: DrawnMap) -> List<Blow> {
+fn every_blow(map: DrawnMap, articulation: Text) -> List<Blow> {
   var blows = List<Blow>()
   for key in steps(map, 0) {
     for velocity in steps(map, 1) {
       for pedal in steps(map, 2) {
-        for turn in 1..=7 { blows.push(Blow { values: [key, velocity, pedal], turn }) }
+        for turn in 1..=7 {
+          blows.push(Blow { values: [key, velocity, pedal], turn, articulation })
+        }
       }
     }
   }
@@ -149,16 +190,21 @@ fn every_blow(map: DrawnMap) -> List<Blow> {
 }
 
 pub fn check(map: DrawnMap) -> List<(Blow, Faults)> {
-  regions = regions_of(map)
-  control = Map.of_pairs(map.control)
-  range = axis_names.map(name => ends(control, "check_", name, 0, 127))
-  blows = every_blow(map)
+  articulations(map).flat_map(articulation => check_articulation(map, articulation))
+}
+
+fn check_articulation(map: DrawnMap, articulation: Articulation) -> List<(Blow, Faults)> {
+  entire_map = regions_of(map)
+  switches = entire_map.filter_map(region => region.key_of("sw_last"))
+  regions = entire_map.filter(region => [none, articulation.switch].has(region.key_of("sw_last")))
+  range = articulation.range
+  blows = every_blow(map, articulation.name)
   declared = blows.filter(blow => is_inside(blow, range))
   releases = regions.filter(region => region.is_release)
   release_extents = layer_extents(releases, declared)
   var extents = layer_extents(regions.filter(region => not region.is_release), declared)
-  for region in regions {
-    if not region.is_release and is_whole_layer(region.layer, regions) {
+  for region in entire_map {
+    if not region.is_release and is_whole_layer(region.layer, entire_map) {
       extents[region.layer] = range
     }
   }
@@ -168,6 +214,9 @@ pub fn check(map: DrawnMap) -> List<(Blow, Faults)> {
     for region in regions {
       if not region.is_started(blow) { continue }
       for (title, why) in region.defects() { region.blame(edit faults, title, why) }
+      if switches.has(blow.values[0]) and region.is_heard(blow) {
+        region.blame(edit faults, "switch clash", "")
+      }
     }
 
     if is_inside(blow, range) { add_heard_faults(edit faults, regions, extents, blow) }
@@ -339,4 +388,16 @@ test "the drawn maps have every kind of fault, and some have none" {
     "release hole in layer room",
     "wrong pitch",
   ]
+}
+
+test "the maps with switches have clashes, and some with several articulations have no faults" {
+  var seen = Set<Text>()
+  for seed in u32(0)..200 {
+    map = drawing.draw_switched(seed)
+    titles = check(map).flat_map(((_, faults)) => faults.keys())
+    if titles.is_empty() and articulations(map).size > 1 { seen.add("none") }
+    seen.extend(titles)
+  }
+
+  expect seen.has("switch clash") and seen.has("none") and seen.size == 13
 }

@@ -7,23 +7,33 @@ pub data Range {
   spans: [(Int, Int); 3],
   takes: (Int, Int),
   cycle: Int,
+  only_in: Text? = none,  // An articulation's name, as the model gives it.
   blames: List<Text> = [],
 }
 
 pub fn Range.has(self, blow: Blow) -> Bool {
-  @takes.0 <= (blow.turn - 1) % @cycle + 1 <= @takes.1
+  (@only_in is none or @only_in == blow.articulation)
+    and @takes.0 <= (blow.turn - 1) % @cycle + 1 <= @takes.1
     and every at, span in @spans { span.0 <= blow.values[at] <= span.1 }
 }
 
-// Whether `next` begins just after this range, and is the same in every other way.
+// Whether `next` begins just after this range in some articulation, and is the same in every other
+// way.
 pub fn Range.could_join(self, next: Range) -> Bool {
   (ours, theirs) = (@spans[..] + [@takes], next.spans[..] + [next.takes])
   (@title, @cycle) == (next.title, next.cycle)
+    and (@only_in is none or next.only_in is none or @only_in == next.only_in)
     and [0, 1, 2, 3].count(at => ours[at] != theirs[at]) == 1
     and any at, span in ours { span.1 + 1 == theirs[at].0 }
 }
 
-// Takes the lines between a report's first and its last.
+// Returns the name and the declared keys on a line such as "  checked with switch C1 (24): key …".
+pub fn switch(line: Str) -> (Text, (Int, Int)) {
+  found = range(line.strip_prefix("  checked with switch ") else panic("not a switch: {line}"))
+  (found.title.cut(' ').1 else panic("no key: {line}"), found.spans[0])
+}
+
+// Takes the lines between a report's switches and its last line.
 pub fn ranges(lines: [Str]) -> List<Range> {
   var found = List<Range>()
   for line in lines {
@@ -50,6 +60,8 @@ fn range(line: Str) -> Range {
       ["pedal", "at", positions] => found.spans[2] = span(positions)
       ["take" | "takes", takes, "of", cycle] =>
         (found.takes, found.cycle) = (span(takes), number(cycle))
+      ["before", "any", "switch"] => found.only_in = part
+      ["switch", key, ..] => found.only_in = part.trim_prefix("switch {key} ")
       else => panic("not a range: {line}")
     }
   }
