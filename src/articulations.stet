@@ -22,6 +22,38 @@ pub fn Articulation.has(self, region: Region) -> Bool {
   region.switching.switch is none or region.switching.switch == @switch
 }
 
+pub spec fn is_switch(regions: [Region], key: Midi?) -> Bool {
+  key is not none and any region in regions { region.switching.switch == key }
+}
+
+// Each switch has an articulation. There's one more unless the map's default is a switch.
+pub spec fn are_complete(listed: [Articulation], regions: [Region]) -> Bool {
+  (every key: Midi {
+    (any articulation in listed { articulation.switch == key }) == is_switch(regions, key)
+  })
+    and (any articulation in listed { articulation.switch is none })
+      == every region in regions { not is_switch(regions, region.switching.default) }
+}
+
+// The range has the ends that the switch's regions give, and is otherwise <control>'s.
+pub spec fn is_declared(range: Area, switch: Midi?, regions: [Region], control: Area) -> Bool {
+  if switch is none { return range == control }
+  range == (Area { ..control, keys: range.keys })
+    and (every region in regions {
+      if region.switching.switch == switch {
+        (region.switching.check_lokey is none or region.switching.check_lokey == range.keys.low)
+          and (region.switching.check_hikey is none
+            or region.switching.check_hikey == range.keys.high)
+      }
+    })
+    and (range.keys.low == control.keys.low or any region in regions {
+      region.switching.switch == switch and region.switching.check_lokey is not none
+    })
+    and (range.keys.high == control.keys.high or any region in regions {
+      region.switching.switch == switch and region.switching.check_hikey is not none
+    })
+}
+
 // What a switch's regions decide between them. Its declared keys may still run backward.
 data Switch {
   key: Midi,
@@ -33,7 +65,14 @@ data Switch {
 
 // Returns the articulations in the order that they're reported. `range` is <control>'s.
 pub fn of(regions: [Region], range: Area) -> List<Articulation> {
-  keys = Set.of(regions.filter_map(region => region.switching.switch)).keys().sorted()
+  claim if succeeds { are_complete(result, regions) }
+  claim if succeeds {
+    every articulation in result {
+      is_declared(articulation.range, articulation.switch, regions, range)
+    }
+  }
+
+  keys = switch_keys(regions)
   switches = keys.map(key => gather(regions, key, range.keys))
   default = regions.filter_map(region => region.switching.default).first()
   for region in regions {
@@ -48,6 +87,12 @@ pub fn of(regions: [Region], range: Area) -> List<Articulation> {
 
   if keys.any(key => key == default) { return switched }
   [Articulation { switch: none, range }] + switched
+}
+
+fn switch_keys(regions: [Region]) -> List<Midi> {
+  claim every key: Midi { result.has(key) == is_switch(regions, key) }
+
+  Set.of(regions.filter_map(region => region.switching.switch)).keys().sorted()
 }
 
 // The first region to give a setting decides it, and `declared` has the ends that none gives.

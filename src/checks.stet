@@ -92,9 +92,7 @@ spec fn is_faulty(
     :wrong_pitch => any region in regions {
       is_triggered(region, articulation, strike) and is_misrooted(region, inventory)
     }
-    :switch_clash => zones.playable.has(strike)
-      and (any region in regions { region.switching.switch == strike.key })
-      and any region in regions { is_heard(region, articulation, strike) }
+    :switch_clash => is_clash(instrument, articulation, strike)
   }
 }
 
@@ -127,6 +125,12 @@ spec fn is_triggered(region: Region, articulation: Articulation, strike: Strike)
   plays_in(region, articulation)
     and zones.playable.has(strike)
     and region.voice.is_triggered(strike)
+}
+
+spec fn is_clash(instrument: Instrument, articulation: Articulation, strike: Strike) -> Bool {
+  zones.playable.has(strike)
+    and articulations.is_switch(instrument.regions, strike.key)
+    and any region in instrument.regions { is_heard(region, articulation, strike) }
 }
 
 spec fn is_note_expected(
@@ -222,9 +226,7 @@ spec fn is_found(
   strike: Strike,
 ) -> Bool {
   any finding in findings {
-    finding.fault == fault
-      and (finding.only_in is none or finding.only_in == articulation)
-      and finding.patch.zone.has(strike)
+    finding.fault == fault and finding.applies_in(articulation) and finding.patch.zone.has(strike)
   }
 }
 
@@ -247,6 +249,10 @@ pub fn find_all(instrument: Instrument, inventory: Inventory) -> List<Finding> {
   var findings = List<Finding>()
   kinds = faults(instrument)
   for at, fault in kinds {
+    invariant every finding in findings {
+      if finding.only_in is some(only) { instrument.articulations.has(only) }
+    }
+
     invariant every articulation in instrument.articulations {
       every kind: Fault {
         every strike: Strike {
@@ -257,31 +263,87 @@ pub fn find_all(instrument: Instrument, inventory: Inventory) -> List<Finding> {
       }
     }
 
-    searches = instrument.articulations.map(articulation => {
-      patches = find(fault, instrument, articulation, inventory)
-      Search { articulation, patches: patches.sorted_by(patch => position(patch.zone)) }
-    })
-
-    findings.append(combine(fault, searches))
+    findings.append(find_in_each(fault, instrument, inventory))
   }
 
   // No range is empty.
   prove if findings.first() is some(first) {
-    any articulation in instrument.articulations {
-      is_found(
-        findings,
-        first.fault,
-        articulation,
-        first.patch.zone.area.lowest_strike(first.patch.zone.takes.first),
-      )
-    }
+    is_found(
+      findings,
+      first.fault,
+      first.only_in else instrument.articulations[0],
+      first.patch.zone.area.lowest_strike(first.patch.zone.takes.first),
+    )
   }
 
   findings
 }
 
+// Looks for one kind of fault in each articulation.
+fn find_in_each(fault: Fault, instrument: Instrument, inventory: Inventory) -> List<Finding> {
+  claim if succeeds {
+    every finding in result {
+      finding.fault == fault
+        and if finding.only_in is some(only) { instrument.articulations.has(only) }
+    }
+  }
+
+  claim if succeeds {
+    every articulation in instrument.articulations {
+      every strike: Strike {
+        is_found(result, fault, articulation, strike)
+          == is_faulty(fault, instrument, articulation, inventory, strike)
+      }
+    }
+  }
+
+  var searches = List<Search>()
+  for at, articulation in instrument.articulations {
+    invariant searches.size == at
+    invariant every done, search in searches {
+      search.articulation == instrument.articulations[done] and every strike: Strike {
+        sweep.covers(search.patches, strike)
+          == is_faulty(fault, instrument, search.articulation, inventory, strike)
+      }
+    }
+
+    patches =
+      find(fault, instrument, articulation, inventory).sorted_by(patch => position(patch.zone))
+    searches.push(Search { articulation, patches })
+  }
+
+  combine(fault, searches)
+}
+
+spec fn Search.has(self, zone: Zone) -> Bool {
+  any patch in @patches { patch.zone == zone }
+}
+
+spec fn Finding.applies_in(self, articulation: Articulation) -> Bool {
+  @only_in is none or @only_in == articulation
+}
+
 // A range that every articulation has comes first, and just once, with the regions blamed in any.
 fn combine(fault: Fault, searches: [Search]) -> List<Finding> {
+  // No range is lost.
+  claim every search in searches {
+    every patch in search.patches {
+      any finding in result {
+        finding.patch.zone == patch.zone and finding.applies_in(search.articulation)
+      }
+    }
+  }
+
+  // None is said to be in an articulation that doesn't have it.
+  claim every finding in result {
+    finding.fault == fault and match finding.only_in {
+      none => every search in searches { search.has(finding.patch.zone) }
+      some(only) => any search in searches {
+        search.articulation == only and search.has(finding.patch.zone)
+      }
+    }
+  }
+
   common = common_zones(searches)
   var blamed = Map<Zone, Set<Size>>(), own = List<Finding>()
   for search in searches {
@@ -299,6 +361,10 @@ fn combine(fault: Fault, searches: [Search]) -> List<Finding> {
 }
 
 fn common_zones(searches: [Search]) -> Set<Zone> {
+  claim every zone: Zone {
+    result.has(zone) == (searches.size > 0 and every search in searches { search.has(zone) })
+  }
+
   found = searches.map(search => Set.of(search.patches.map(patch => patch.zone)))
   first = found.first() else return Set()
   first.filter(zone => found.all(others => others.has(zone)))
@@ -348,11 +414,7 @@ fn find(
     }
     :wrong_pitch =>
       find_regions(instrument, articulation, region => has_wrong_pitch(region, inventory))
-    :switch_clash => {
-      switches = instrument.articulations.filter_map(other => other.switch)
-      clashing = all_voices(instrument, articulation).flat_map(voice => parts_on(switches, voice))
-      sweep.find(:sounding, clashing, zones.playable)
-    }
+    :switch_clash => find_clashes(instrument, articulation)
   }
 }
 
@@ -488,6 +550,22 @@ fn overstretched_parts(region: Region, inventory: Inventory) -> List<Voice> {
   runs.map(span => voice.on_keys(span))
 }
 
+fn find_clashes(instrument: Instrument, articulation: Articulation) -> List<Patch> {
+  claim if succeeds {
+    every strike: Strike {
+      sweep.covers(result, strike) == is_clash(instrument, articulation, strike)
+    }
+  }
+
+  switches = instrument.articulations.filter_map(other => other.switch)
+  prove every key: Midi {
+    switches.has(key) == articulations.is_switch(instrument.regions, key)
+  }
+
+  clashing = all_voices(instrument, articulation).flat_map(voice => parts_on(switches, voice))
+  sweep.find(:sounding, clashing, zones.playable)
+}
+
 // Returns the voice, narrowed to each of these keys that it has.
 fn parts_on(keys: [Midi], voice: Voice) -> List<Voice> {
   claim every strike: Strike {
@@ -585,6 +663,13 @@ pub proof fn a_clean_map_plays_well(
   }
 }
 
+// So that holds of all the map's regions.
+pub proof fn no_region_goes_unchecked(instrument: Instrument) {
+  claim every region in instrument.regions {
+    any articulation in instrument.articulations { plays_in(region, articulation) }
+  }
+}
+
 // Between two strikes that have a layer's release samples, none lacks one, on any take.
 pub proof fn a_clean_map_skips_no_release(
   instrument: Instrument,
@@ -602,4 +687,70 @@ pub proof fn a_clean_map_skips_no_release(
   claim plays_release(instrument, articulation, layer, strike)
 
   prove not is_faulty(:release_hole(layer), instrument, articulation, inventory, strike)
+}
+
+// `chosen` is the switch that was last pressed, or else the map's default, if it has one. This
+// doesn't rely on the list of articulations, so none can have been left out of it.
+pub proof fn a_clean_map_is_never_silent(
+  instrument: Instrument,
+  inventory: Inventory,
+  chosen: Midi?,
+  range: Area,
+  strike: Strike,
+) {
+  require is_clean(instrument, inventory)
+  require articulations.is_switch(instrument.regions, chosen)
+    or every region in instrument.regions {
+      region.switching.default is none or region.switching.default == chosen
+    }
+
+  require articulations.is_declared(range, chosen, instrument.regions, instrument.range),
+    range.has(strike)
+  claim any region in instrument.regions {
+    (region.switching.switch is none or region.switching.switch == chosen)
+      and region.voice.trigger == :attack
+      and region.voice.sounds(strike)
+  }
+
+  spec switch = if articulations.is_switch(instrument.regions, chosen) { chosen } else { none }
+  prove any articulation in instrument.articulations { articulation.switch == switch }
+  prove every articulation in instrument.articulations {
+    if articulation.switch == switch { articulation.range == range }
+  }
+
+  prove every articulation in instrument.articulations {
+    not is_faulty(:hole, instrument, articulation, inventory, strike)
+  }
+}
+
+// Regions of different switches never overlap, and never fill each other's holes.
+pub proof fn switches_are_kept_apart(
+  instrument: Instrument,
+  articulation: Articulation,
+  inventory: Inventory,
+  strike: Strike,
+) {
+  spec regions = instrument.regions
+
+  // If the regions that share a strike all have different switches, there's no overlap.
+  claim if every at, one in regions {
+    every other in regions[..at] {
+      if one.voice.sounds(strike) and other.voice.sounds(strike) {
+        one.switching.switch is some(key)
+          and other.switching.switch is some(theirs)
+          and key != theirs
+      }
+    }
+  } {
+    not is_faulty(:overlap, instrument, articulation, inventory, strike)
+  }
+
+  // A declared strike on which only other switches' regions are heard is a hole.
+  claim if articulation.range.has(strike) and every region in regions {
+    if region.voice.sounds(strike) {
+      region.switching.switch is some(key) and key != articulation.switch
+    }
+  } {
+    is_faulty(:hole, instrument, articulation, inventory, strike)
+  }
 }

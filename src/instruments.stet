@@ -43,6 +43,10 @@ pub type Instrument {
   pub readonly unchecked: Set<Text>,  // The harmless settings that it has, such as pan.
 }
   claim are_well_formed(@regions, @layers)
+  claim articulations.are_complete(@articulations, @regions)
+  claim every listed in @articulations {
+    articulations.is_declared(listed.range, listed.switch, @regions, @range)
+  }
 
 // An instrument that's still being read, so that its articulations aren't known yet.
 type Draft {
