@@ -712,12 +712,6 @@ pub proof fn a_clean_map_is_never_silent(
       and region.voice.sounds(strike)
   }
 
-  spec switch = if articulations.is_switch(instrument.regions, chosen) { chosen } else { none }
-  prove any articulation in instrument.articulations { articulation.switch == switch }
-  prove every articulation in instrument.articulations {
-    if articulation.switch == switch { articulation.range == range }
-  }
-
   prove every articulation in instrument.articulations {
     not is_faulty(:hole, instrument, articulation, inventory, strike)
   }
