@@ -1,6 +1,6 @@
 # mapcheck
 
-Checks sampled instruments for silent notes, accidental doubling, broken loops, overstretched or wrong pitches, and missing recordings. It covers every key, velocity, pedal position and take, and merges neighboring faults into ranges.
+Checks sampled instruments for silent notes, accidental doubling, broken loops, overstretched or wrong pitches, and missing recordings. It covers every key, velocity, pedal position, take and key switch, and merges neighboring faults into ranges.
 
     stet build -o tmp/mapcheck
     tmp/mapcheck -i example/recordings.csv example/piano.sfz
@@ -40,13 +40,35 @@ Maps are SFZ. A `<region>` inherits from its `<group>`, `<master>` and `<global>
 | Rotating takes | `seq_length` `seq_position` |
 | Layers | `check_layer=NAME`, which is `main` by default. Regions in different layers may sound together |
 | Whether a layer's notes must cover the declared range | `check_whole=yes` or `no`. One region that has it decides for its layer. Otherwise only `main` is whole |
+| Key switches | `sw_last` `sw_default` `sw_lokey` `sw_hikey` `sw_label`, and `check_lokey` `check_hikey` on a region with `sw_last` |
 | Crossfades | `xfin_lovel` `xfin_hivel` `xfout_lovel` `xfout_hivel`, and the same for `key` and `cc64` |
 | Release samples | `trigger=release` |
 | Pitch | `pitch_keycenter` `pitch_keytrack` `transpose` `tune` |
 | The stretch allowed | `check_stretch`, in semitones. Otherwise the option `--max-stretch`, or 3 |
 | Loops | `loop_mode` `loop_start` `loop_end`. Frames count from 0, and the end is the last one played. It has to lie from `offset` to `end` |
 
-Settings that can't silence a note or choose a region, such as `pan`, are listed in the report as not checked. src/harmless.stet has them all, with the values that each may have, so `amplitude=50` passes and `amplitude=0` doesn't. A `<curve>`'s number and points aren't checked either. Any other setting gets the map refused, with its line. That includes a misspelled one, and those that choose regions by key switch, at random, by legato or by another controller. So do `#include`, `#define` and `<effect>`.
+Settings that can't silence a note or choose a region, such as `pan`, are listed in the report as not checked. src/harmless.stet has them all, with the values that each may have, so `amplitude=50` passes and `amplitude=0` doesn't. A `<curve>`'s number and points aren't checked either. Any other setting gets the map refused, with its line. That includes a misspelled one, any other `sw_` setting, and those that choose regions at random, by legato or by another controller. So do `#include`, `#define` and `<effect>`.
+
+## Key switches
+Each key that a region's `sw_last` names is a switch, and chooses an articulation. That region plays only there, and a region without `sw_last` plays in all. A switch's label is the first nonempty `sw_label` among its regions. One region's `sw_default` decides where the map loads. Unless that's a switch, the map has one more articulation, *before any switch*.
+
+Every check is made in each articulation separately, and a whole layer that has notes anywhere is asked for in all of them. One region's `check_lokey` or `check_hikey` decides that end of its articulation's declared range, and otherwise `<control>` does. A `switch clash` is a strike on a switch's key on which any region is heard, even outside the declared range. A silent switch inside that range is a hole, so keep switches out of it.
+
+    violin.sfz: 3 regions, checked on keys C4 to D#4 (60-63), velocity 1-127
+      checked with switch C1 (24) Arco: keys C4 to D#4 (60-63)
+      checked with switch C#1 (25) Pizz: keys C4 to D#4 (60-63)
+      hole: key D#4 (63), velocity 1-127
+      hole: key C4 (60), velocity 1-127, switch C1 (24) Arco
+      hole: key D4 (62), velocity 1-127, take 2 of 2, switch C#1 (25) Pizz
+    violin.sfz: 3 faults
+
+A range that's identical in every articulation is printed and counted once, with the lines blamed in any. Any other is printed and counted for each articulation that has it.
+
+A map is refused, with the line of the first region at fault, for:
+- a `sw_last` outside its region's `sw_lokey` to `sw_hikey`, which default to 0 and 127
+- regions that disagree on `sw_default`, or within one articulation on `check_lokey` or `check_hikey`
+- `check_lokey` or `check_hikey` on a region without `sw_last`
+- an articulation whose declared keys run backward
 
 ## Limits
 - **A declared crossfade needn't line up.** A fade-out over 64-127 and a fade-in over 1-64 excuse every strike, though one region is always at full strength. A fade also counts if it has no width, or lies outside its region's range.
@@ -54,15 +76,22 @@ Settings that can't silence a note or choose a region, such as `pan`, are listed
 - **`off_by` is ignored.** If a player lets two layers of one strike cut each other off, that isn't reported.
 - **A linked file counts from its real folder.** If harp/map.sfz is a symbolic link to piano/map.sfz, it's checked against the piano's recordings, though a player might look in harp/. Copy such a map instead.
 - **A piped file needs absolute names.** It counts from the folder in its own name, such as /dev for /dev/stdin.
+- **Regions without `sw_last` are checked again in each articulation.** 135,000 regions take about 2 seconds when they're spread over twelve switches, and about 16 when all twelve share them.
 - **Faults in unequal rotations are listed by combined take, which can be slow or refused.** Losing take 3 of five layers with 5, 7, 11, 13 and 16 takes gives 22,410 ranges, and takes over a minute on a whole piano. A map is refused if one kind of fault on one note depends on rotations that need over a million strikes to repeat together, as when lengths of 97, 98, 99 and 100 each lack a take.
 
 ## What's proved, and what's tested
-The proofs start from the regions and recordings that were read, and hold for any map that isn't refused.
+The proofs start from the regions and recordings that were read, and hold for any map that isn't refused. What they say of strikes, regions heard and the declared range holds in each articulation.
 
 **The verdict**
-- A map ends in "no faults", with code 0, exactly if no strike has a fault of any kind, in any layer. Otherwise its code is 1. Once the inventory is read, every map that's named is checked, one that can't be gets 2, and the highest code is the command's.
+- A map ends in "no faults", with code 0, exactly if no strike has a fault of any kind, in any layer or articulation. Otherwise its code is 1. Once the inventory is read, every map that's named is checked, one that can't be gets 2, and the highest code is the command's.
 - In a map with no faults, a note is heard on every strike in the declared range, and so is every whole layer that has notes. Every region's recording is listed and has frames to play, and every loop lies within its recording and is played to its last frame.
 - For each kind of fault, the ranges that are found hold every strike that has it, and no other, at every pedal position and however long the takes rotate. Each range is counted, and its line is printed.
+
+**Key switches**
+- The articulations that are checked are those of the switches, and the one before any switch unless the default is a switch. Each has the ends that its regions declare, and otherwise `<control>`'s range. Every region is in at least one.
+- In a map with no faults, a note is heard on every declared strike as the map loads, and after any switch.
+- Regions of different switches never overlap, and a declared strike on which only other switches' regions are heard is a hole.
+- A range is only reported for all articulations if every one has it.
 
 **What counts as a fault**
 - A hole is a strike in the declared range on which no note is heard. A region is heard wherever it's started, even inside a fade, except from a fade's quiet end outward.
@@ -70,6 +99,7 @@ The proofs start from the regions and recordings that were read, and hold for an
 - A layer has a release hole where none of its release samples is heard, between the lowest and highest key, velocity and pedal position in the declared range at which one is. That's so whatever else sounds there, and whether or not the layer is whole.
 - Two regions with the same layer and trigger overlap wherever both are heard, unless one fades out and the other in on the same axis, and the strike is inside one of their fades. Two with the same fades always do.
 - Regions in different layers never overlap. Nor do two on a strike where one is getting quieter along an axis and the other louder. Nor do two inside a fade, where one only fades out and the other only fades in on that axis. Nor do two anywhere, if one fades out across the same two or more values as the other fades in, with any second fade on its far side.
+- A switch clash is a strike on a key that some `sw_last` names, on which any region of the articulation is heard, inside the declared range or outside it.
 - A recording is missing exactly if looking it up finds no frames. Otherwise a region has nothing to play exactly if its `offset` is beyond the last of them.
 - Once its backslashes are read as slashes, a name never leads to the same place from two different folders, unless it starts with a slash, or has a colon or `..` in it. Finding the folders is only tested.
 - A loop passes exactly if its points are whole frames, it starts before it ends, it lies within the recording, and its last frame is neither before `offset` nor after `end`. If the recording isn't listed, it passes if a long enough one would hold it.
@@ -79,6 +109,7 @@ The proofs start from the regions and recordings that were read, and hold for an
 - reading the files and inheriting settings
 - that a valid map isn't refused
 - the rest of a crossfade that doesn't line up, where a region has both fades on that axis
+- the switches' labels and lines, and that a range which every articulation has is printed just once
 - that ranges are fully merged and name no strike twice, which lines are blamed, and the words that a range is printed in
 
 **Only tested on drawn studios** of several folders: finding a file's folder, where a name leads, and looking it up in the inventory.
@@ -87,4 +118,4 @@ The proofs start from the regions and recordings that were read, and hold for an
 
 **Neither:** that the settings in src/harmless.stet are harmless, and that a player treats a map as the checker does. Both rest on our reading of SFZ.
 
-A few facts that the report needs, such as that a region which is blamed for a loop has one, are checked as it runs. If one failed, the command would stop with code 101.
+A few facts that the report needs, such as that a region which is blamed for a loop has one, or that backward keys were refused, are checked as it runs. If one failed, the command would stop with code 101.
