@@ -1,7 +1,7 @@
 # Notes
 
 ## Open questions
-None.
+- **Should an `offset_random` that can silence a note be passed?** The ticket on humanized instruments asks for it to be passed as `amp_random` is. But a large one can start a note beyond its recording, its `end` or its loop, and passing that would break rules 1, 8, 10 and 11. So just those regions are reported, as `nothing to play` or `bad loop`. The report still names `offset_random` as not checked, as the ticket asks.
 
 ## Rules that must always hold
 1. Every silent note in the declared range is reported, at any strength, pedal position and take, and a note that sounds is never called a hole.
@@ -16,8 +16,9 @@ None.
 10. A loop passes only if playing reaches its last frame.
 11. In a map with no faults, a note is heard on every declared strike of every articulation, including the one that it loads in.
 12. Regions of different switches never overlap, and never fill each other's holes.
+13. A humanized map has every fault reported that it would have without `pitch_random`, `delay_random` and `offset_random`.
 
-In a map with key switches, these hold in each articulation, on its own declared range.
+In a map with key switches, these hold in each articulation, on its own declared range. They hold wherever `offset_random` starts a note.
 
 ## Other rules
 - All 128 pedal positions are checked. The report calls 0 to 63 "up" and 64 to 127 "down".
@@ -37,10 +38,14 @@ In a map with key switches, these hold in each articulation, on its own declared
 - Links aren't followed in the names of recordings. So an absolute name only matches a relative one if it gives the folder's real path.
 - A built-in sound, such as `sample=*silence`, is a missing recording unless the inventory lists it as it would a file of that map, as in `piano/*silence`.
 - Stretch includes `transpose` and `tune`, and is rounded to the nearest semitone.
+- Pitches and stretch are judged without `pitch_random`.
 - A pitch is wrong if the region's key center, which is C4 by default, isn't the inventory's pitch, unless `transpose` and `tune` make up the difference or `pitch_keytrack` is 0.
 - A loop with no start begins at frame 0, and one with no end runs to `end` or the recording's last frame, whichever comes first. An `end` beyond the recording is no fault. Loop points aren't checked under `no_loop` or `one_shot`.
 - A loop is only said to be unreached if nothing else is wrong with the loop. That's said even if its region also lacks its recording, or has nothing to play.
 - A region with no sample, a backward range, `hivel=0` or a take beyond its rotation gets the map refused, with its line. So does an `end` that isn't after the `offset`, such as `end=-1`, which mutes a region.
+- A region's latest start is `offset` plus `offset_random`. It has nothing to play if that's beyond its recording or isn't before its `end`, and its loop is unreached if that's after the loop's last frame. None of those gets the map refused. If `offset` alone is at fault, the report gives just that.
+- `pitch_random` is from 0 to 50, `delay_random` from 0 to 1, and `offset_random` a whole number from 0 up. Any other value gets the map refused, even where a later one overrides it. `offset_random` is read as `offset` is, so `100.0` is whole, and `1e2` and numbers from 2^63 up are refused.
+- Under `<control>` or `<curve>`, those three are named as not checked, and no region inherits them.
 - A `check_whole` other than `yes` or `no` gets the map refused. So does a layer whose regions say both, with the line of the first region that disagrees.
 - The `sw_` settings, and `check_lokey` and `check_hikey` outside `<control>`, count only where a region has or inherits them. On a region without `sw_last`, `sw_default` counts, but `sw_label`, `sw_lokey` and `sw_hikey` mean nothing.
 - Switches are judged once the entire map has been read, so any other reason to refuse it is given first.
