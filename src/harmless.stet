@@ -27,6 +27,10 @@ pub fn values(name: Str) -> Values? {
     "bend_up" | "bend_down" => :between(-9600.0, 9600.0)
     "xf_keycurve" | "xf_velcurve" | "xf_cccurve" => :one_of(["gain", "power"])
 
+    // Small touches that humanize a note, in cents and in seconds.
+    "pitch_random" => :between(0.0, 50.0)
+    "delay_random" => :between(0.0, 1.0)
+
     // A low-pass filter that stays open.
     "fil_type" => :one_of(["lpf_1p", "lpf_2p", "lpf_4p", "lpf_6p"])
     "cutoff" => :at_least(100.0)

@@ -101,6 +101,8 @@ test "settings that don't choose regions are listed as unchecked" {
 test "a setting that could change the verdict is refused" {
   setting = each(
     "lorand=0.5",
+    "hirand=0.5",
+    "fil_random=100",
     "hicc1=63",
     "sw_down=24",
     "sw_previous=24",
@@ -193,6 +195,30 @@ expect refusal("<group> amplitude=0") == "1: amplitude=0 must be a number from 0
 expect refusal("<group> pan=101") == "1: pan=101 must be a number from -100 to 100"
 expect refusal("<group> xf_velcurve=x") == "1: xf_velcurve=x must be gain or power"
 expect refusal("<effect> directtomain=0") == "1: <effect> isn't supported"
+
+test "a humanizing setting is accepted under any header, at both ends of its range" {
+  (name, value) = each(
+    ("pitch_random", "0"),
+    ("pitch_random", "7.5"),
+    ("pitch_random", "50"),
+    ("delay_random", "0"),
+    ("delay_random", "0.012"),
+    ("delay_random", "1"),
+  )
+  header = each(Header.all).name
+  unchecked = parse_map("<global> sample=a <{header}> {name}={value}").unchecked
+  expect unchecked.keys().filter(listed => listed != "<curve>") == [name]
+}
+
+test "any other value of one is refused, even where it's overridden" {
+  (name, too_far, allowed) = each(
+    ("pitch_random", "50.001", "a number from 0 to 50"),
+    ("delay_random", "1.001", "a number from 0 to 1"),
+  )
+  setting = "{name}={each(too_far, "-1", "-0.001", "", "some", "nan", "inf")}"
+  expect refusal("<{each(Header.all).name}>\n{setting}\n{name}=0 <region> sample=a {name}=0")
+    == "2: {setting} must be {allowed}"
+}
 
 test "the usual settings of a piano are accepted" {
   expect refusal("""

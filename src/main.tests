@@ -590,6 +590,134 @@ test "a note on a switch's key is a clash, inside the declared range or outside 
   })
 }
 
+fn with_strings(scene: fn()) {
+  with_studio(() => {
+    write_file(
+      "inv.csv",
+      """
+        file,frames,pitch
+        c.wav,96000,60
+        d.wav,96000,62
+        e.wav,96000,64
+        snare1.wav,30000,
+        snare2.wav,30000,
+        """,
+    )
+    scene()
+  })
+}
+
+test "a humanized map is checked in each articulation, on its own tuning" with scenarios {
+  with_strings(() => {
+    write_file(
+      "viola.sfz",
+      """
+        <control> check_lokey=60 check_hikey=64
+        <global> sw_default=24 lokey=60 hikey=64
+        <master> sw_last=24 sw_label=Arco pitch_random=50
+        <region> sample=c.wav
+        <master> sw_last=25 sw_label=Pizz delay_random=1 seq_length=2
+        <region> sample=d.wav pitch_keycenter=62 seq_position=1
+        """,
+    )
+    expect run_command("-i inv.csv viola.sfz") == CommandResult {
+      exit_code: 1,
+      stdout: """
+        viola.sfz: 2 regions, checked on keys C4 to E4 (60-64), velocity 1-127
+          checked with switch C1 (24) Arco: keys C4 to E4 (60-64)
+          checked with switch C#1 (25) Pizz: keys C4 to E4 (60-64)
+          hole: keys C4 to E4 (60-64), velocity 1-127, take 2 of 2, switch C#1 (25) Pizz
+          overstretched: key E4 (64), velocity 1-127, switch C1 (24) Arco
+            line 4: c.wav reaches 4 semitones above its C4, and the limit is 3
+          not checked: delay_random, pitch_random
+        viola.sfz: 2 faults
+
+        """,
+    }
+  })
+}
+
+test "too wide a pitch_random is refused, though its region overrides it" with scenarios {
+  with_strings(() => {
+    write_file(
+      "wide.sfz",
+      """
+        <control> check_lokey=60 check_hikey=62
+        <group> lokey=60 hikey=62 pitch_random=50.5
+        <region> sample=c.wav pitch_random=10
+        """,
+    )
+    expect run_command("-i inv.csv wide.sfz") == CommandResult {
+      exit_code: 2,
+      stderr: "mapcheck: wide.sfz:2: pitch_random=50.5 must be a number from 0 to 50\n",
+    }
+  })
+}
+
+test "a delay_random or a pitch_random outside its range is refused" with scenarios {
+  with_strings(() => {
+    write_file(
+      "late.sfz",
+      """
+        <control> check_lokey=60 check_hikey=62
+        <group> lokey=60 hikey=62
+        <region> sample=c.wav delay_random=1.5
+        """,
+    )
+    write_file(
+      "early.sfz",
+      """
+        <control> check_lokey=60 check_hikey=62
+        <group> lokey=60 hikey=62
+        <region> sample=c.wav delay_random=-0.1
+        """,
+    )
+    write_file(
+      "flat.sfz",
+      """
+        <control> check_lokey=60 check_hikey=62
+        <group> lokey=60 hikey=62
+        <region> sample=c.wav pitch_random=-5
+        """,
+    )
+    write_file(
+      "word.sfz",
+      """
+        <control> check_lokey=60 check_hikey=62
+        <group> lokey=60 hikey=62
+        <region> sample=c.wav pitch_random=some
+        """,
+    )
+    expect run_command("-i inv.csv late.sfz early.sfz flat.sfz word.sfz") == CommandResult {
+      exit_code: 2,
+      stderr: """
+        mapcheck: late.sfz:3: delay_random=1.5 must be a number from 0 to 1
+        mapcheck: early.sfz:3: delay_random=-0.1 must be a number from 0 to 1
+        mapcheck: flat.sfz:3: pitch_random=-5 must be a number from 0 to 50
+        mapcheck: word.sfz:3: pitch_random=some must be a number from 0 to 50
+
+        """,
+    }
+  })
+}
+
+test "a humanized map that chooses regions at random is refused" with scenarios {
+  with_strings(() => {
+    write_file(
+      "dice.sfz",
+      """
+        <control> check_lokey=60 check_hikey=62
+        <group> lokey=60 hikey=62 pitch_random=12 delay_random=0.01
+        <region> sample=c.wav lorand=0 hirand=0.5
+        """,
+    )
+    expect run_command("-i inv.csv dice.sfz") == CommandResult {
+      exit_code: 2,
+      stderr: "mapcheck: dice.sfz:3: lorand=0 isn't supported under <region>\n",
+    }
+  })
+}
+
 const example_map: [u8] = embed "../example/piano.sfz"
 const example_inventory: [u8] = embed "../example/recordings.csv"
 const example_report: [u8] = embed "../example/report.txt"

@@ -188,6 +188,13 @@ test "a stretch isn't measured on a key where the region has faded out" {
       """
 }
 
+test "pitch_random neither adds a fault of pitch nor excuses one" {
+  tune = each(0, 49, 50, 51, -50, -51)
+  map = "<region> sample={each("c4.wav", "f4.wav transpose=-5")} check_stretch=2 tune={tune}"
+  expect faults_in("{map} pitch_random=50")
+    == faults_in("{map} pan=0").replace("pan", "pitch_random")
+}
+
 test "noises and fixed pitches aren't overstretched" {
   expect faults_in("<region> sample=a.wav pitch_keycenter=0") == ""
   expect faults_in("<region> sample=f4.wav pitch_keycenter=f4 pitch_keytrack=0") == ""
