@@ -80,8 +80,7 @@ spec fn is_faulty(
       is_triggered(region, articulation, strike) and frames_of(region, inventory) == 0
     }
     :nothing_to_play => any region in regions {
-      is_triggered(region, articulation, strike)
-        and 0 < frames_of(region, inventory) <= region.playback.offset
+      is_triggered(region, articulation, strike) and may_play_nothing(region, inventory)
     }
     :bad_loop => any region in regions {
       is_triggered(region, articulation, strike) and not loops_well(region, inventory)
@@ -189,6 +188,12 @@ spec fn is_within_layer(
 
 spec fn frames_of(region: Region, inventory: Inventory) -> Int {
   if inventory.get(region.place) is some(recording) { recording.frames } else { 0 }
+}
+
+spec fn may_play_nothing(region: Region, inventory: Inventory) -> Bool {
+  frames = frames_of(region, inventory)
+  latest = region.playback.offset + region.playback.offset_random
+  frames > 0 and (latest >= frames or (region.playback.end is some(end) and latest >= end))
 }
 
 spec fn loops_well(region: Region, inventory: Inventory) -> Bool {
@@ -525,7 +530,8 @@ fn is_missing(region: Region, inventory: Inventory) -> Bool {
 
 fn starts_too_late(region: Region, inventory: Inventory) -> Bool {
   recording = inventory.get(region.place) else return false
-  not is_missing(region, inventory) and region.playback.offset >= recording.frames
+  too_late = min(recording.frames, region.playback.end else recording.frames)
+  not is_missing(region, inventory) and region.playback.latest_start() >= too_late
 }
 
 fn has_bad_loop(region: Region, inventory: Inventory) -> Bool {

@@ -122,7 +122,8 @@ fn Draft.finish(take self) -> Instrument {
 fn Draft.inherit(edit self, take parent: Inherited, section: sfz.Section) -> Inherited {
   var settings = parent
   for setting in section.settings {
-    if not settings.apply(setting) { @ignore(setting, section) }
+    // A region inherits offset_random, but the report still names it as not checked.
+    if not settings.apply(setting) or setting.name == "offset_random" { @ignore(setting, section) }
   }
 
   settings
@@ -167,7 +168,11 @@ fn Draft.add_region(edit self, settings: Inherited, folder: Place, default_path:
     switching: settings.switching,
     voice,
     tuning: settings.tuning,
-    playback: Playback { offset: settings.offset, end: settings.end },
+    playback: Playback {
+      offset: settings.offset,
+      offset_random: settings.offset_random,
+      end: settings.end,
+    },
     played_loop: settings.played_loop(),
   })
 }

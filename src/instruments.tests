@@ -116,7 +116,7 @@ test "a setting that could change the verdict is refused" {
     "hikye=60",
     "amplitude_oncc1=100",
     "amp_keytrack=-96",
-    "offset_random=5000",
+    "offset_oncc1=5000",
     "delay=100",
     "count=0",
     "polyphony=0",
@@ -204,6 +204,9 @@ test "a humanizing setting is accepted under any header, at both ends of its ran
     ("delay_random", "0"),
     ("delay_random", "0.012"),
     ("delay_random", "1"),
+    ("offset_random", "0"),
+    ("offset_random", "100.0"),
+    ("offset_random", "{Int.max_value()}"),
   )
   header = each(Header.all).name
   unchecked = parse_map("<global> sample=a <{header}> {name}={value}").unchecked
@@ -211,13 +214,25 @@ test "a humanizing setting is accepted under any header, at both ends of its ran
 }
 
 test "any other value of one is refused, even where it's overridden" {
-  (name, too_far, allowed) = each(
+  (name, near_miss, allowed) = each(
     ("pitch_random", "50.001", "a number from 0 to 50"),
     ("delay_random", "1.001", "a number from 0 to 1"),
+    ("offset_random", "1.5", "a whole frame number from 0 up"),
   )
-  setting = "{name}={each(too_far, "-1", "-0.001", "", "some", "nan", "inf")}"
+  setting = "{name}={each(near_miss, "-1", "-0.001", "", "some", "nan", "inf")}"
   expect refusal("<{each(Header.all).name}>\n{setting}\n{name}=0 <region> sample=a {name}=0")
     == "2: {setting} must be {allowed}"
+}
+
+test "offset_random is inherited as usual, and so not from <control> or <curve>" {
+  instrument = parse_map("""
+    <global> sample=a <control> offset_random=8 <curve> offset_random=9 <region>
+    <global> sample=a offset_random=1 <region>
+    <master> offset_random=2 <region>
+    <group> offset_random=3 <region> offset_random=0 <region>
+    <master> <region>
+    """)
+  expect instrument.regions.map(region => region.playback.offset_random) == [0, 1, 2, 0, 3, 1]
 }
 
 test "the usual settings of a piano are accepted" {

@@ -10,16 +10,20 @@ pub fn parse_point(text: Str) -> Point {
   if is_whole and whole.to_int() is some(frame) { :frame(frame) } else { :not_whole(text) }
 }
 
-// The first and last frames that a region asks to play. Its recording may run out sooner.
-pub data Playback { offset: Frames = 0, end: Frames? = none }
+// The first and last frames that a region asks to play. Its recording may run out sooner. Each
+// note starts up to `offset_random` frames after `offset`.
+pub data Playback { offset: Frames = 0, offset_random: Frames = 0, end: Frames? = none }
+
+pub fn Playback.latest_start(self) -> i128 { i128(@offset) + i128(@offset_random) }
 
 fn Playback.last_frame(self, frames: Int?) -> Int? {
   length = frames else return @end
   if @end is some(end) { min(end, length - 1) } else { length - 1 }
 }
 
+// Whether every note reaches the frame, wherever it starts.
 spec fn Playback.reaches(self, frame: Int) -> Bool {
-  @offset <= frame and not (@end is some(end) and end < frame)
+  @offset + @offset_random <= frame and not (@end is some(end) and end < frame)
 }
 
 // Frames are counted from 0, and `end` is the last one played. With no end, the loop runs to the
@@ -33,6 +37,7 @@ pub type Defect =
   | past_recording(end: Int, last_frame: Int)
   | after_playback(end: Int, last_played: Int)
   | before_playback(end: Int, first_played: Int)
+  | before_latest_start(end: Int, latest_start: i128)
 
 // `frames` is none if the recording is missing. What can be judged without it still is.
 pub fn Loop.defect(self, frames: Int?, playback: Playback) -> Defect? {
@@ -64,6 +69,7 @@ pub fn Loop.defect(self, frames: Int?, playback: Playback) -> Defect? {
   if frames is some(length) and end >= length { return :past_recording(end, length - 1) }
   if playback.end is some(stop) and end > stop { return :after_playback(end, stop) }
   if end < playback.offset { return :before_playback(end, playback.offset) }
+  if end < playback.latest_start() { return :before_latest_start(end, playback.latest_start()) }
   none
 }
 

@@ -59,7 +59,12 @@ test "a map that can't be checked exits with 2, and the rest are still checked" 
 
 test "a map with nothing to play is never called clean" with scenarios {
   with_studio(() => {
-    (setting, exit_code) = each(("offset=5000", u8(1)), ("amplitude=0", u8(2)), ("end=-1.0", u8(2)))
+    (setting, exit_code) = each(
+      ("offset=5000", u8(1)),
+      ("offset_random=5000", u8(1)),
+      ("amplitude=0", u8(2)),
+      ("end=-1.0", u8(2)),
+    )
     write_file(
       "mute.sfz",
       "<control> check_lokey=60 check_hikey=60 <region> sample=a.wav {setting}",
@@ -714,6 +719,134 @@ test "a humanized map that chooses regions at random is refused" with scenarios 
     expect run_command("-i inv.csv dice.sfz") == CommandResult {
       exit_code: 2,
       stderr: "mapcheck: dice.sfz:3: lorand=0 isn't supported under <region>\n",
+    }
+  })
+}
+
+test "a humanized map with no faults is clean" with scenarios {
+  with_strings(() => {
+    write_file(
+      "violin.sfz",
+      """
+        <control> check_lokey=60 check_hikey=62
+        <global> pitch_random=12 offset_random=400 delay_random=0.012 amp_random=1.5
+        <region> sample=c.wav lokey=60 hikey=61 loop_start=20000 loop_end=90000
+        <region> sample=d.wav key=62 loop_start=20000 loop_end=90000
+        """,
+    )
+    expect run_command("-i inv.csv violin.sfz") == CommandResult {
+      stdout: """
+        violin.sfz: 2 regions, checked on keys C4 to D4 (60-62), velocity 1-127
+          not checked: amp_random, delay_random, offset_random, pitch_random
+        violin.sfz: no faults
+
+        """,
+    }
+  })
+}
+
+test "a humanized map has its faults reported" with scenarios {
+  with_strings(() => {
+    write_file(
+      "violin.sfz",
+      """
+        <control> check_lokey=60 check_hikey=64
+        <group> pitch_random=7.5 offset_random=200 pan=-20
+        <region> sample=c.wav lokey=60 hikey=61
+        <region> sample=d.wav lokey=61 hikey=62 pitch_keycenter=62 pitch_random=20
+        <region> sample=lost.wav key=64
+        """,
+    )
+    expect run_command("-i inv.csv violin.sfz") == CommandResult {
+      exit_code: 1,
+      stdout: """
+        violin.sfz: 3 regions, checked on keys C4 to E4 (60-64), velocity 1-127
+          hole: key D#4 (63), velocity 1-127
+          overlap: key C#4 (61), velocity 1-127
+            line 3: c.wav
+            line 4: d.wav
+          missing recording: key E4 (64), velocity 1-127
+            line 5: lost.wav isn't in the inventory
+          not checked: offset_random, pan, pitch_random
+        violin.sfz: 3 faults
+
+        """,
+    }
+  })
+}
+
+test "a humanizing setting is named even if it's 0, and only for the map that has it"
+    with scenarios {
+  with_strings(() => {
+    write_file(
+      "snare.sfz",
+      """
+        <control> check_lokey=38 check_hikey=38
+        <group> key=38 seq_length=2 offset=100 pitch_random=0 delay_random=0 offset_random=0
+        <region> sample=snare1.wav seq_position=1
+        <region> sample=snare2.wav seq_position=2 offset_random=64
+        """,
+    )
+    write_file(
+      "plain.sfz",
+      """
+        <control> check_lokey=60 check_hikey=62
+        <group> lokey=60 hikey=62
+        <region> sample=c.wav
+        """,
+    )
+    expect run_command("-i inv.csv snare.sfz plain.sfz") == CommandResult {
+      stdout: """
+        snare.sfz: 2 regions, checked on key D2 (38), velocity 1-127
+          not checked: delay_random, offset_random, pitch_random
+        snare.sfz: no faults
+        plain.sfz: 1 region, checked on keys C4 to D4 (60-62), velocity 1-127
+        plain.sfz: no faults
+
+        """,
+    }
+  })
+}
+
+test "an offset_random that isn't a whole number from 0 up is refused" with scenarios {
+  with_strings(() => {
+    write_file(
+      "half.sfz",
+      """
+        <control> check_lokey=60 check_hikey=62
+        <group> lokey=60 hikey=62
+        <region> sample=c.wav offset_random=1.5
+        """,
+    )
+    write_file(
+      "back.sfz",
+      """
+        <control> check_lokey=60 check_hikey=62
+        <group> lokey=60 hikey=62
+        <region> sample=c.wav offset_random=-1
+        """,
+    )
+    write_file(
+      "good.sfz",
+      """
+        <control> check_lokey=60 check_hikey=62
+        <group> lokey=60 hikey=62
+        <region> sample=c.wav offset_random=1
+        """,
+    )
+    expect run_command("-i inv.csv half.sfz back.sfz good.sfz") == CommandResult {
+      exit_code: 2,
+      stdout: """
+        good.sfz: 1 region, checked on keys C4 to D4 (60-62), velocity 1-127
+          not checked: offset_random
+        good.sfz: no faults
+
+        """,
+      stderr: """
+        mapcheck: half.sfz:3: offset_random=1.5 must be a whole frame number from 0 up
+        mapcheck: back.sfz:3: offset_random=-1 must be a whole frame number from 0 up
+
+        """,
     }
   })
 }

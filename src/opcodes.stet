@@ -88,6 +88,7 @@ pub data Inherited {
   seq_position: Take = 1,
   tuning: Tuning,
   offset: Frames = 0,
+  offset_random: Frames = 0,
   end: Frames? = none,
   loop_mode: LoopMode? = none,
   loop_start: loops.Point? = none,
@@ -117,6 +118,7 @@ pub fn Inherited.apply(edit self, setting: Setting) -> Bool {
     "seq_length" => @seq_length = number(setting, 1, max_seq_length)
     "seq_position" => @seq_position = number(setting, 1, max_seq_length)
     "offset" => @offset = frame(setting, 0)
+    "offset_random" => @offset_random = frame(setting, 0)
     "end" => @end = frame(setting, 1)  // An end of 0 or -1 is how SFZ mutes a region.
     "loop_mode" | "loopmode" => @loop_mode = loop_mode(setting)
     "loop_start" | "loopstart" => @loop_start = loops.parse_point(setting.value)
@@ -144,7 +146,7 @@ pub fn defines_curve(setting: Setting) -> Bool {
   setting.name == "curve_index" or setting.name.strip_prefix("v")?.to_u64() is not none
 }
 
-// Refuses a setting that nothing has applied, unless it's known to leave the verdict as it is.
+// Refuses a setting that's to be named as not checked, unless it's known to be harmless.
 pub fn check_harmless(setting: Setting, header: Str) {
   values = harmless.values(setting.name) else {
     message = "{setting.name}={setting.value} isn't supported under <{header}>"

@@ -3,7 +3,7 @@ import printf
 import ./articulations { Articulation }
 import ./checks { Fault, Finding }
 import ./instruments { Instrument, Region }
-import ./loops
+import ./loops { Playback }
 import ./midi { Midi }
 import ./recordings { Inventory, Recording }
 import ./zones { Area, Span, Takes, Zone }
@@ -106,7 +106,7 @@ fn explain(fault: Fault, zone: Zone, region: Region, recording: Recording?) -> T
     :missing_recording => "{sample} has no frames"
     :nothing_to_play => {
       frames = recording?.frames else panic("only a listed recording can end too soon")
-      "{sample} starts at frame {region.playback.offset}, but its last frame is {frames - 1}"
+      "{sample} {describe_late_start(region.playback, frames)}"
     }
     :bad_loop => {
       played = region.played_loop else panic("a region with a bad loop has a loop")
@@ -121,6 +121,22 @@ fn explain(fault: Fault, zone: Zone, region: Region, recording: Recording?) -> T
     }
   }
 }
+
+// offset_random is only blamed if the offset alone is no fault.
+fn describe_late_start(playback: Playback, frames: Int) -> Text {
+  if playback.offset >= frames {
+    return "starts at frame {playback.offset}, but its last frame is {frames - 1}"
+  }
+
+  start = describe_latest_start(playback.latest_start())
+  if playback.end is some(end) and end < frames {
+    return "{start}, which isn't before the end at {end}"
+  }
+
+  "{start}, but its last frame is {frames - 1}"
+}
+
+fn describe_latest_start(frame: i128) -> Text { "can start at frame {frame} with offset_random" }
 
 fn pitch_of(recording: Recording?) -> Midi {
   if recording is some(found) and found.pitch is some(pitch) { return pitch }
@@ -146,6 +162,8 @@ fn describe_defect(defect: loops.Defect) -> Text {
     :past_recording(end, last_frame) => "loops to frame {end}, but its last frame is {last_frame}"
     :after_playback(end, last) => "loops to frame {end}, but playing ends at frame {last}"
     :before_playback(end, first) => "loops to frame {end}, but playing starts at frame {first}"
+    :before_latest_start(end, latest) =>
+      "loops to frame {end}, but playing {describe_latest_start(latest)}"
   }
 }
 

@@ -129,6 +129,46 @@ test "a region that starts beyond its recording has nothing to play" {
       """
 }
 
+test "a region has nothing to play if offset_random can start it beyond its recording or its end" {
+  expect faults_in("""
+    <group> sample=a.wav offset=900 offset_random=100
+    <region> key=60 offset_random=99
+    <region> key=61 offset=0 end=101
+    <region> key=62
+    <region> key=63 end=1000
+    <region> key=64 offset=0 end=100
+    <region> key=65 offset=1000
+    <region> key=66 offset_random={Int.max_value()}
+    <region> key=67 sample=empty.wav
+    """)
+    == """
+      missing recording: key G4 (67), velocity 1-127
+        line 9: empty.wav has no frames
+      nothing to play: keys D4 to F#4 (62-66), velocity 1-127
+        line 4: a.wav can start at frame 1000 with offset_random, but its last frame is 999
+        line 5: a.wav can start at frame 1000 with offset_random, but its last frame is 999
+        line 6: a.wav can start at frame 100 with offset_random, which isn't before the end at 100
+        line 7: a.wav starts at frame 1000, but its last frame is 999
+        line 8: a.wav can start at frame 9223372036854776707 with offset_random, but its last frame is 999
+      not checked: offset_random
+      """
+}
+
+test "a loop is bad if offset_random can start a note after it, and not just inside it" {
+  expect faults_in("""
+    <group> sample=a.wav loop_start=10 loop_end=500 offset_random=100
+    <region> lokey=60 hikey=61 offset=400
+    <region> key=62 offset=401
+    <region> key=63 offset=501
+    """)
+    == """
+      bad loop: keys D4 to D#4 (62-63), velocity 1-127
+        line 3: a.wav loops to frame 500, but playing can start at frame 501 with offset_random
+        line 4: a.wav loops to frame 500, but playing starts at frame 501
+      not checked: offset_random
+      """
+}
+
 test "an inherited loop is judged against each region's own recording" {
   expect faults_in("""
     <group> loop_start=10 loop_end=500
