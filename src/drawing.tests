@@ -80,6 +80,23 @@ pub fn draw_switched(seed: u32) -> DrawnMap {
   map
 }
 
+// Adds humanizing settings to some of a map's sections, and keeps its lines where they are.
+pub fn DrawnMap.humanized(self, seed: u32) -> DrawnMap {
+  var map = copy self, rng = random.new(seed ^ 0x5555_5555)
+  map.control.append(draw_humanizing(edit rng))
+  for edit section in map.sections { section.settings.append(draw_humanizing(edit rng)) }
+  map
+}
+
+fn draw_humanizing(edit rng: Rng) -> Settings {
+  match rng.below(6) {
+    0 => one(edit rng, "pitch_random", ["0", "7.5", "50"])
+    1 => one(edit rng, "delay_random", ["0", "0.012", "1"])
+    2 | 3 | 4 => [("offset_random", "{rng.below(11)}")]
+    else => []
+  }
+}
+
 // Gives each switch its own copy of a region that names none, so that articulations are often
 // alike.
 fn copies(section: Section, switches: [Int]) -> List<Section> {

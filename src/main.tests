@@ -874,16 +874,26 @@ test "so does the report of a map with key switches" (seed: u32) with scenarios 
   expect_modeled_report(drawing.draw_switched(seed))
 }
 
+test "so does the report of a humanized map" (seed: u32, has_switches: Bool) with scenarios {
+  map = if has_switches { drawing.draw_switched(seed) } else { drawing.draw(seed) }
+  expect_modeled_report(map.humanized(seed))
+}
+
 fn expect_modeled_report(map: DrawnMap) {
   articulations = model.articulations(map)
   switches = articulations.filter(articulation => articulation.switch is not none)
+  unchecked = model.unchecked(map)
   with_studio(() => {
     write_file("drawn.sfz", map.text())
     write_file("drawn.csv", map.inventory())
     run = run_command("-i drawn.csv drawn.sfz")
     expect run.stderr == ""
 
-    lines = run.stdout.lines()
+    var lines = run.stdout.lines()
+    if not unchecked.is_empty() {
+      expect lines.remove(lines.size - 2) == "  not checked: {unchecked.join(", ")}"
+    }
+
     expect lines[1..1 + switches.size].map(reading.switch)
       == switches.map(switch => (switch.name, switch.range[0]))
     ranges = reading.ranges(lines[1 + switches.size..lines.size - 1])

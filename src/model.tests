@@ -119,6 +119,13 @@ pub fn articulations(map: DrawnMap) -> List<Articulation> {
   found
 }
 
+// Every humanizing setting that's written anywhere in the map, in alphabetical order.
+pub fn unchecked(map: DrawnMap) -> List<Text> {
+  written = map.control + map.sections.flat_map(section => section.settings)
+  names: List<Text> = ["delay_random", "offset_random", "pitch_random"]
+  names.filter(name => written.any(setting => setting.0 == name))
+}
+
 fn is_between(value: Int, span: (Int, Int)) -> Bool { span.0 <= value <= span.1 }
 
 fn Region.is_started(self, blow: Blow) -> Bool {
@@ -291,6 +298,12 @@ fn Region.blame(self, edit faults: Faults, title: Str, why: Str, severity: Int =
   faults.get_or_insert(title, []).push(blame)
 }
 
+// Every frame at which one of its notes might start.
+fn Region.starts(self) -> List<Int> {
+  offset = number(@settings, "offset", 0)
+  List.filled_by(number(@settings, "offset_random", 0) + 1, further => offset + further)
+}
+
 // The faults that a region has wherever it's started, and why.
 fn Region.defects(self) -> List<(Text, Text)> {
   var found = List<(Text, Text)>()
@@ -302,6 +315,8 @@ fn Region.defects(self) -> List<(Text, Text)> {
       found.push(
         ("nothing to play", " starts at frame {offset}, but its last frame is {frames - 1}")
       )
+    } else if @starts().any(start => start >= frames or start >= number(@settings, "end", 1000)) {
+      found.push(("nothing to play", " can start at frame "))
     }
   }
 
@@ -331,6 +346,10 @@ fn Region.loop_defect(self) -> Text? {
 
   if offset > end {
     return " loops to frame {end}, but playing starts at frame {offset}"
+  }
+
+  if @starts().any(frame => F64(frame) > end) {
+    return " loops to frame {end}, but playing can start at frame "
   }
 
   none
@@ -400,4 +419,19 @@ test "the maps with switches have clashes, and some with several articulations h
   }
 
   expect seen.has("switch clash") and seen.has("none") and seen.size == 13
+}
+
+test "humanizing keeps a drawn map's faults, and adds only late starts and unreached loops" {
+  var added = Set<Text>()
+  for seed in u32(0)..100 {
+    map = drawing.draw(seed)
+    humanized = check(map.humanized(seed))
+    for at, (_, faults) in check(map) {
+      (before, after) = (Set.of(faults.keys()), Set.of(humanized[at].1.keys()))
+      expect after.has_all(before)
+      added.add_all(after.difference(before))
+    }
+  }
+
+  expect added.keys().sorted() == ["bad loop", "nothing to play"]
 }
