@@ -594,6 +594,15 @@ spec fn comes_around(played: Loop, playback: Playback) -> Bool {
     and not (played.end is some(:frame(last)) and last < playback.offset)
 }
 
+spec fn always_starts_in_time(region: Region, frames: Int) -> Bool {
+  every further in 0..=region.playback.offset_random {
+    start = region.playback.offset + further
+    start < frames
+      and (if region.playback.end is some(end) { start < end })
+      and if region.played_loop?.end is some(:frame(last)) { start <= last }
+  }
+}
+
 // What an engineer relies on in each articulation of a map that's called clean, said without the
 // kinds of fault.
 pub proof fn a_clean_map_plays_well(
@@ -628,11 +637,13 @@ pub proof fn a_clean_map_plays_well(
   }
 
   // Every region has frames to play and a loop that stays inside them, wherever it's mapped.
-  // Playing neither stops before the loop has come around, nor starts after it.
+  // Playing neither stops before the loop has come around, nor starts after it. That's so wherever
+  // offset_random starts a note.
   claim every region in instrument.regions {
     not plays_in(region, articulation)
       or (inventory.get(region.place) is some(recording)
         and region.playback.offset < recording.frames
+        and always_starts_in_time(region, recording.frames)
         and if region.played_loop is some(played) {
           played.fits(recording.frames, region.playback) and comes_around(played, region.playback)
         })
@@ -752,5 +763,25 @@ pub proof fn switches_are_kept_apart(
     }
   } {
     is_faulty(:hole, instrument, articulation, inventory, strike)
+  }
+}
+
+// Of the three humanizing settings, a region only keeps offset_random.
+spec fn without_humanizing(region: Region) -> Region {
+  Region { ..region, playback: Playback { ..region.playback, offset_random: 0 } }
+}
+
+pub proof fn humanizing_hides_no_fault(
+  plain: Instrument,
+  humanized: Instrument,
+  fault: Fault,
+  articulation: Articulation,
+  inventory: Inventory,
+  strike: Strike,
+) {
+  require plain.layers == humanized.layers
+  require plain.regions == humanized.regions.map(region => without_humanizing(region))
+  claim if is_faulty(fault, plain, articulation, inventory, strike) {
+    is_faulty(fault, humanized, articulation, inventory, strike)
   }
 }
