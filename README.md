@@ -36,6 +36,7 @@ Maps are SFZ. A `<region>` inherits from its `<group>`, `<master>` and `<global>
 | The range that must sound, under `<control>` | `check_lokey` `check_hikey` `check_lovel` `check_hivel`. All of MIDI by default |
 | The recording | `sample`, and `default_path` under `<control>` |
 | The part that's played | `offset` `end`. A region whose `offset` is beyond its recording is reported as having nothing to play |
+| Humanizing | `pitch_random` from 0 to 50 cents, `delay_random` from 0 to 1 second, and `offset_random` from 0 frames up |
 | Keys, strength and pedal | `key` `lokey` `hikey` `lovel` `hivel` `locc64` `hicc64` |
 | Rotating takes | `seq_length` `seq_position` |
 | Layers | `check_layer=NAME`, which is `main` by default. Regions in different layers may sound together |
@@ -48,6 +49,14 @@ Maps are SFZ. A `<region>` inherits from its `<group>`, `<master>` and `<global>
 | Loops | `loop_mode` `loop_start` `loop_end`. Frames count from 0, and the end is the last one played. It has to lie from `offset` to `end` |
 
 Settings that can't silence a note or choose a region, such as `pan`, are listed in the report as not checked. src/harmless.stet has them all, with the values that each may have, so `amplitude=50` passes and `amplitude=0` doesn't. A `<curve>`'s number and points aren't checked either. Any other setting gets the map refused, with its line. That includes a misspelled one, any other `sw_` setting, and those that choose regions at random, by legato or by another controller. So do `#include`, `#define` and `<effect>`.
+
+## Humanizing
+`pitch_random`, `delay_random` and `offset_random` are accepted wherever `amp_random` is, and are listed as not checked, even at 0. Pitches and stretch are judged without `pitch_random`. `lorand` and `hirand` choose between regions, and are refused.
+
+One thing is checked all the same, since a large `offset_random` can silence a note. A region's *latest start* is `offset` plus `offset_random`. It has nothing to play if that's beyond its recording or isn't before its `end`, and a bad loop if that's after the loop's last frame.
+
+      nothing to play: key D2 (38), velocity 1-127
+        line 2: snare.wav can start at frame 40000 with offset_random, but its last frame is 29999
 
 ## Key switches
 Each key that a region's `sw_last` names is a switch, and chooses an articulation. That region plays only there, and a region without `sw_last` plays in all. A switch's label is the first nonempty `sw_label` among its regions. One region's `sw_default` decides where the map loads. Unless that's a switch, the map has one more articulation, *before any switch*.
@@ -84,7 +93,7 @@ The proofs start from the regions and recordings that were read, and hold for an
 
 **The verdict**
 - A map ends in "no faults", with code 0, exactly if no strike has a fault of any kind, in any layer or articulation. Otherwise its code is 1. Once the inventory is read, every map that's named is checked, one that can't be gets 2, and the highest code is the command's.
-- In a map with no faults, a note is heard on every strike in the declared range, and so is every whole layer that has notes. Every region's recording is listed and has frames to play, and every loop lies within its recording and is played to its last frame.
+- In a map with no faults, a note is heard on every strike in the declared range, and so is every whole layer that has notes. Every region's recording is listed and has frames to play, and every loop lies within its recording and is played to its last frame, wherever `offset_random` starts a note.
 - For each kind of fault, the ranges that are found hold every strike that has it, and no other, at every pedal position and however long the takes rotate. Each range is counted, and its line is printed.
 
 **Key switches**
@@ -93,6 +102,9 @@ The proofs start from the regions and recordings that were read, and hold for an
 - Regions of different switches never overlap, and a declared strike on which only other switches' regions are heard is a hole.
 - A range is only reported for all articulations if every one has it.
 
+**Humanizing**
+- A strike that has a fault with no `offset_random` has that fault with any. That `pitch_random` and `delay_random` leave the regions as they are is only tested.
+
 **What counts as a fault**
 - A hole is a strike in the declared range on which no note is heard. A region is heard wherever it's started, even inside a fade, except from a fade's quiet end outward.
 - A layer has a hole where only other layers' notes are heard. For a whole layer that's anywhere in the declared range, and for any other it's between the lowest and highest key, velocity and pedal position at which its own are. A release sample isn't a note, and a layer that has only those is never asked for notes.
@@ -100,9 +112,9 @@ The proofs start from the regions and recordings that were read, and hold for an
 - Two regions with the same layer and trigger overlap wherever both are heard, unless one fades out and the other in on the same axis, and the strike is inside one of their fades. Two with the same fades always do.
 - Regions in different layers never overlap. Nor do two on a strike where one is getting quieter along an axis and the other louder. Nor do two inside a fade, where one only fades out and the other only fades in on that axis. Nor do two anywhere, if one fades out across the same two or more values as the other fades in, with any second fade on its far side.
 - A switch clash is a strike on a key that some `sw_last` names, on which any region of the articulation is heard, inside the declared range or outside it.
-- A recording is missing exactly if looking it up finds no frames. Otherwise a region has nothing to play exactly if its `offset` is beyond the last of them.
+- A recording is missing exactly if looking it up finds no frames. Otherwise a region has nothing to play exactly if its latest start is beyond the last of them, or isn't before its `end`.
 - Once its backslashes are read as slashes, a name never leads to the same place from two different folders, unless it starts with a slash, or has a colon or `..` in it. Finding the folders is only tested.
-- A loop passes exactly if its points are whole frames, it starts before it ends, it lies within the recording, and its last frame is neither before `offset` nor after `end`. If the recording isn't listed, it passes if a long enough one would hold it.
+- A loop passes exactly if its points are whole frames, it starts before it ends, it lies within the recording, and its last frame is neither before the latest start nor after `end`. If the recording isn't listed, it passes if a long enough one would hold it.
 - With any tuning, a key is overstretched exactly if it moves the recording more than half a semitone beyond the limit. A pitch is wrong exactly if the key center isn't the recorded pitch and plays out of tune, unless `pitch_keytrack` is 0.
 
 **Only tested,** by running the command on drawn maps and comparing what it prints with a model that tries every strike:
