@@ -44,6 +44,7 @@ In a map with key switches, these hold in each articulation, on its own declared
 - A loop is only said to be unreached if nothing else is wrong with the loop. That's said even if its region also lacks its recording, or has nothing to play.
 - A region with no sample, a backward range, `hivel=0` or a take beyond its rotation gets the map refused, with its line. So does an `end` that isn't after the `offset`, such as `end=-1`, which mutes a region.
 - A region's latest start is `offset` plus `offset_random`. It has nothing to play if that's beyond its recording or isn't before its `end`, and its loop is unreached if that's after the loop's last frame. None of those gets the map refused. If `offset` alone is at fault, the report gives just that.
+- Those faults count toward README.md's limit on unequal rotations, as any others do. A map that they take over it is refused, and there rule 1 outranks rule 13.
 - `pitch_random` is from 0 to 50, `delay_random` from 0 to 1, and `offset_random` a whole number from 0 up. Any other value gets the map refused, even where a later one overrides it. `offset_random` is read as `offset` is, so `100.0` is whole, and `1e2` and numbers from 2^63 up are refused.
 - Under `<control>` or `<curve>`, those three are named as not checked, and no region inherits them.
 - A `check_whole` other than `yes` or `no` gets the map refused. So does a layer whose regions say both, with the line of the first region that disagrees.
