@@ -89,40 +89,48 @@ A map is refused, with the line of the first region at fault, for:
 - **Faults in unequal rotations are listed by combined take, which can be slow or refused.** Losing take 3 of five layers with 5, 7, 11, 13 and 16 takes gives 22,410 ranges, and takes over a minute on a whole piano. A map is refused if one kind of fault on one note depends on rotations that need over a million strikes to repeat together, as when lengths of 97, 98, 99 and 100 each lack a take.
 
 ## What's proved, and what's tested
-The proofs start from the regions and recordings that were read, and hold for any map that isn't refused. What they say of strikes, regions heard and the declared range holds in each articulation.
+The proofs start from the regions, the declared range and the inventory as they were read, and hold for any map that isn't refused, in each of its articulations. A *strike* is one key, velocity, pedal position and take. A *note* is any region but a release sample. A *loop* is one that the map sets, since any loop that's stored in the audio is never read.
 
 **The verdict**
-- A map ends in "no faults", with code 0, exactly if no strike has a fault of any kind, in any layer or articulation. Otherwise its code is 1. Once the inventory is read, every map that's named is checked, one that can't be gets 2, and the highest code is the command's.
+- A map ends in "no faults", with code 0, exactly if no strike has any of the faults below. Otherwise its code is 1.
+- Once the inventory is read, every map that's named is tried. One that can't be checked gets code 2, and the command exits with the highest code.
 - In a map with no faults, a note is heard on every strike in the declared range, and so is every whole layer that has notes. Every region's recording is listed and has frames to play, and every loop lies within its recording and is played to its last frame, wherever `offset_random` starts a note.
 - For each kind of fault, the ranges that are found hold every strike that has it, and no other, at every pedal position and however long the takes rotate. Each range is counted, and its line is printed.
 
 **Key switches**
-- The articulations that are checked are those of the switches, and the one before any switch unless the default is a switch. Each has the ends that its regions declare, and otherwise `<control>`'s range. Every region is in at least one.
-- In a map with no faults, a note is heard on every declared strike as the map loads, and after any switch.
+- Every switch's articulation is checked. So is the one before any switch, unless the map loads in a switch. Each is checked on the keys that its regions declare, or else on `<control>`'s. No region is left out.
+- In a map with no faults, a note is heard on every declared strike as the map loads, and after any switch. Only a key that a region's `sw_last` names counts as a switch, whatever `sw_lokey` and `sw_hikey` say.
 - Regions of different switches never overlap, and a declared strike on which only other switches' regions are heard is a hole.
 - A range is only reported for all articulations if every one has it.
 
 **Humanizing**
-- A strike that has a fault with no `offset_random` has that fault with any. That `pitch_random` and `delay_random` leave the regions as they are is only tested.
+- Adding `offset_random` hides no fault, unless the faults that it adds get the map refused, under the limit on unequal rotations. That `pitch_random` and `delay_random` hide none is only tested.
 
 **What counts as a fault**
-- A hole is a strike in the declared range on which no note is heard. A region is heard wherever it's started, even inside a fade, except from a fade's quiet end outward.
-- A layer has a hole where only other layers' notes are heard. For a whole layer that's anywhere in the declared range, and for any other it's between the lowest and highest key, velocity and pedal position at which its own are. A release sample isn't a note, and a layer that has only those is never asked for notes.
-- A layer has a release hole where none of its release samples is heard, between the lowest and highest key, velocity and pedal position in the declared range at which one is. That's so whatever else sounds there, and whether or not the layer is whole.
-- Two regions with the same layer and trigger overlap wherever both are heard, unless one fades out and the other in on the same axis, and the strike is inside one of their fades. Two with the same fades always do.
-- Regions in different layers never overlap. Nor do two on a strike where one is getting quieter along an axis and the other louder. Nor do two inside a fade, where one only fades out and the other only fades in on that axis. Nor do two anywhere, if one fades out across the same two or more values as the other fades in, with any second fade on its far side.
-- A switch clash is a strike on a key that some `sw_last` names, on which any region of the articulation is heard, inside the declared range or outside it.
-- A recording is missing exactly if looking it up finds no frames. Otherwise a region has nothing to play exactly if its latest start is beyond the last of them, or isn't before its `end`.
-- Once its backslashes are read as slashes, a name never leads to the same place from two different folders, unless it starts with a slash, or has a colon or `..` in it. Finding the folders is only tested.
+
+Holes, overlaps and stretch are only looked for inside the declared range. The other faults count anywhere.
+- A hole is a strike on which no note is heard. A region is heard wherever it's started, even inside a fade, but not at a fade's silent end or beyond it.
+- A layer has a hole where only other layers' notes are heard. A whole layer has to cover the declared range. Any other only has to cover its own span: from the lowest to the highest key, velocity and pedal position at which its notes are heard in that range. A layer that has only release samples is never asked for notes.
+- A layer has a release hole where none of its release samples is heard, within their own span. That's so whatever else sounds there, and whether or not the layer is whole.
+- Two notes of one layer overlap wherever both are heard, and so do two of its release samples. Only a crossfade can excuse them: one has to fade out and the other in on the same axis (key, velocity or pedal), and the strike has to be inside one of their fades. Two regions with identical fades are never excused.
+- Regions in different layers never overlap. Nor do two that crossfade along an axis in one of these ways:
+  - On that strike, one is getting quieter and the other louder.
+  - One only fades out, the other only fades in, and the strike is inside either fade.
+  - One fades out over just the values that the other fades in over, and there are at least two. The first may also fade in earlier, and the second fade out later. Such a pair overlaps on no strike.
+- A switch clash is a strike on a key that some `sw_last` names, on which any region of the articulation is heard.
+- A recording is missing exactly if it isn't found in the inventory, or has 0 frames. Otherwise a region has nothing to play exactly if its latest start is beyond the recording's last frame, or isn't before its `end`.
+- One name in two different folders never means the same recording, unless it starts with a slash or a backslash, or has a colon or `..` in it. Finding the folders is only tested.
 - A loop passes exactly if its points are whole frames, it starts before it ends, it lies within the recording, and its last frame is neither before the latest start nor after `end`. If the recording isn't listed, it passes if a long enough one would hold it.
-- With any tuning, a key is overstretched exactly if it moves the recording more than half a semitone beyond the limit. A pitch is wrong exactly if the key center isn't the recorded pitch and plays out of tune, unless `pitch_keytrack` is 0.
+- Stretch and pitch are only checked if the inventory gives the recording a pitch, and with `tune` rounded to whole cents.
+  - A key is overstretched exactly if a region that's heard on it moves its recording more than half a semitone beyond the limit.
+  - A pitch is wrong exactly if the key center isn't the recorded pitch, and `transpose` and `tune` don't make up the difference to the nearest semitone. It's never wrong if `pitch_keytrack` is 0.
 
 **Only tested,** by running the command on drawn maps and comparing what it prints with a model that tries every strike:
 - reading the files and inheriting settings
 - that a valid map isn't refused
-- the rest of a crossfade that doesn't line up, where a region has both fades on that axis
+- crossfades other than the three above, in which a region fades both in and out on one axis
 - the switches' labels and lines, and that a range which every articulation has is printed just once
-- that ranges are fully merged and name no strike twice, which lines are blamed, and the words that a range is printed in
+- that ranges are fully merged and name no strike twice, which lines are blamed, and the words and numbers that a range is printed in
 
 **Only tested on drawn studios** of several folders: finding a file's folder, where a name leads, and looking it up in the inventory.
 
