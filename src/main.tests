@@ -606,6 +606,7 @@ fn with_strings(scene: fn()) {
         e.wav,96000,64
         snare1.wav,30000,
         snare2.wav,30000,
+        noise.wav,30000,
         """,
     )
     scene()
@@ -847,6 +848,106 @@ test "an offset_random that isn't a whole number from 0 up is refused" with scen
         mapcheck: back.sfz:3: offset_random=-1 must be a whole frame number from 0 up
 
         """,
+    }
+  })
+}
+
+test "a switch that has lost all its regions is listed, with its hole" with scenarios {
+  with_strings(() => {
+    write_file(
+      "violin.sfz",
+      """
+        <control> check_lokey=60 check_hikey=62
+        <global> sw_default=24 lokey=60 hikey=62
+        <group> sw_last=24 sw_label=Arco
+        <region> sample=c.wav
+        <group> sw_last=25 sw_label=Pizz
+        <group> sw_last=26 sw_label=Trem
+        <region> sample=d.wav pitch_keycenter=62
+        """,
+    )
+    expect run_command("-i inv.csv violin.sfz") == CommandResult {
+      exit_code: 1,
+      stdout: """
+        violin.sfz: 2 regions, checked on keys C4 to D4 (60-62), velocity 1-127
+          checked with switch C1 (24) Arco: keys C4 to D4 (60-62)
+          checked with switch C#1 (25) Pizz: keys C4 to D4 (60-62)
+          checked with switch D1 (26) Trem: keys C4 to D4 (60-62)
+          hole: keys C4 to D4 (60-62), velocity 1-127, switch C#1 (25) Pizz
+        violin.sfz: 1 fault
+
+        """,
+    }
+  })
+}
+
+test "a header with no region declares its switch's keys, and adds no layer" with scenarios {
+  with_strings(() => {
+    write_file(
+      "cut.sfz",
+      """
+        <control> check_lokey=60 check_hikey=62
+        <global> sw_default=24 lokey=60 hikey=62
+        <group> check_layer=bow
+        <region> sample=noise.wav hikey=61
+        <master> sw_last=24 sw_label=Arco
+        <region> sample=c.wav
+        <master> sw_last=27 sw_label=Harmonics check_lokey=61
+        <group> check_layer=room check_whole=yes
+        """,
+    )
+    expect run_command("-i inv.csv cut.sfz") == CommandResult {
+      exit_code: 1,
+      stdout: """
+        cut.sfz: 2 regions, checked on keys C4 to D4 (60-62), velocity 1-127
+          checked with switch C1 (24) Arco: keys C4 to D4 (60-62)
+          checked with switch D#1 (27) Harmonics: keys C#4 to D4 (61-62)
+          hole: key D4 (62), velocity 1-127, switch D#1 (27) Harmonics
+          hole in layer main: key C#4 (61), velocity 1-127, switch D#1 (27) Harmonics
+        cut.sfz: 2 faults
+
+        """,
+    }
+  })
+}
+
+test "a header with no region gives a default and a label, and is refused by its own line"
+    with scenarios {
+  with_strings(() => {
+    write_file(
+      "plain.sfz",
+      """
+        <control> check_lokey=60 check_hikey=62
+        <global> lokey=60 hikey=62
+        <region> sample=c.wav
+        <group> sw_last=24 sw_default=24 sw_label=Plain
+        <group> sw_last=25 sw_label=Buzz
+        <group> sw_last=25 check_layer=buzz
+        <region> sample=noise.wav
+        <group> sw_last=26
+        <region> sample=noise.wav sw_last=25 check_layer=pick
+        """,
+    )
+    write_file(
+      "outside.sfz",
+      """
+        <control> check_lokey=60 check_hikey=62
+        <global> sw_default=24 sw_lokey=24 sw_hikey=25 lokey=60 hikey=62
+        <group> sw_last=24
+        <region> sample=c.wav
+        <group> sw_last=26
+        """,
+    )
+    expect run_command("-i inv.csv plain.sfz outside.sfz") == CommandResult {
+      exit_code: 2,
+      stdout: """
+        plain.sfz: 3 regions, checked on keys C4 to D4 (60-62), velocity 1-127
+          checked with switch C1 (24) Plain: keys C4 to D4 (60-62)
+          checked with switch C#1 (25) Buzz: keys C4 to D4 (60-62)
+        plain.sfz: no faults
+
+        """,
+      stderr: "mapcheck: outside.sfz:5: sw_last=26 is outside sw_lokey=24 to sw_hikey=25\n",
     }
   })
 }
