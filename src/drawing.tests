@@ -77,6 +77,13 @@ pub fn draw_switched(seed: u32) -> DrawnMap {
     map.sections = map.sections.flat_map(section => copies(section, map.switches[..2]))
   }
 
+  // Only a header that has no regions can declare keys without handing them on to another switch.
+  if rng.chance(0.3) {
+    at = rng.below(3)
+    settings: Settings = [("sw_last", "{map.switches[at]}")]
+    map.sections.push(Section { header: Header.all[rng.below(3)], settings: settings + ranges[at] })
+  }
+
   map
 }
 

@@ -36,12 +36,21 @@ data Region {
 }
 
 // Going back from a section, each wider header than any so far is an ancestor.
-fn inherited(map: DrawnMap, at: Size) -> Settings {
-  var settings = Settings(), widest = Header.all.size
-  for section in reverse map.sections[..at + 1] {
+fn lineage(map: DrawnMap, at: Size) -> List<Size> {
+  var found = List<Size>(), widest = Header.all.size
+  for earlier, section in reverse map.sections[..at + 1] {
     if Int(section.header) >= widest { continue }
     widest = Int(section.header)
-    for (name, value) in reverse section.settings {
+    found.push(earlier)
+  }
+
+  found
+}
+
+fn inherited(map: DrawnMap, at: Size) -> Settings {
+  var settings = Settings()
+  for ancestor in lineage(map, at) {
+    for (name, value) in reverse map.sections[ancestor].settings {
       meant: List<Text> = if name == "key" { ["lokey", "hikey", "pitch_keycenter"] } else { [name] }
       for each_name in meant {
         if not settings.has(each_name) { settings[each_name] = value }
@@ -87,29 +96,44 @@ fn regions_of(map: DrawnMap) -> List<Region> {
   regions
 }
 
-fn Region.key_of(self, name: Str) -> Int? { (try @settings.get(name)).to_int() }
+fn key_of(settings: Settings, name: Str) -> Int? { (try settings.get(name)).to_int() }
+
+// The settings of each region, and of each header that gives sw_last and is no region's ancestor.
+fn switch_settings(map: DrawnMap) -> List<Settings> {
+  var ancestors = Set<Size>(), found = List<Settings>()
+  for at, section in map.sections {
+    if section.header == :region { ancestors.extend(lineage(map, at)) }
+  }
+
+  for at, section in map.sections {
+    is_lost = not ancestors.has(at) and section.settings.any(((name, _)) => name == "sw_last")
+    if section.header == :region or is_lost { found.push(inherited(map, at)) }
+  }
+
+  found
+}
 
 // Returns them in the order that they're reported.
 pub fn articulations(map: DrawnMap) -> List<Articulation> {
-  regions = regions_of(map)
+  given = switch_settings(map)
   control = Map.of_pairs(map.control)
   range = axis_names.map(name => ends(control, "check_", name, 0, 127))
   var found = List<Articulation>(), starts_switched = false
   for key in 0..=127 {
-    own = regions.filter(region => region.key_of("sw_last") == key)
+    own = given.filter(settings => key_of(settings, "sw_last") == key)
     if own.is_empty() { continue }
     var articulation = Articulation { name: "({key})", switch: key, range }
-    for region in reverse own {
-      if region.settings.get("sw_label") is some(label) and label != "" {
+    for settings in reverse own {
+      if settings.get("sw_label") is some(label) and label != "" {
         articulation.name = "({key}) {label}"
       }
 
       (low, high) = articulation.range[0]
-      articulation.range[0] = ends(region.settings, "check_", "key", low, high)
+      articulation.range[0] = ends(settings, "check_", "key", low, high)
     }
 
     found.push(articulation)
-    if regions.any(region => region.key_of("sw_default") == key) { starts_switched = true }
+    if given.any(settings => key_of(settings, "sw_default") == key) { starts_switched = true }
   }
 
   if not starts_switched {
@@ -202,8 +226,9 @@ pub fn check(map: DrawnMap) -> List<(Blow, Faults)> {
 
 fn check_articulation(map: DrawnMap, articulation: Articulation) -> List<(Blow, Faults)> {
   entire_map = regions_of(map)
-  switches = entire_map.filter_map(region => region.key_of("sw_last"))
-  regions = entire_map.filter(region => [none, articulation.switch].has(region.key_of("sw_last")))
+  switches = switch_settings(map).filter_map(settings => key_of(settings, "sw_last"))
+  regions =
+    entire_map.filter(region => [none, articulation.switch].has(key_of(region.settings, "sw_last")))
   range = articulation.range
   blows = every_blow(map, articulation.name)
   declared = blows.filter(blow => is_inside(blow, range))

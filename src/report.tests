@@ -389,6 +389,20 @@ test "a switch inside the declared range is a hole where it's silent, and a clas
       """
 }
 
+test "a switch that loses its regions is a hole, wherever it stands among the others" {
+  header = each("global", "master", "group")
+  lost = each(24, 25, 26)
+  left_behind = each("", "<control>", "<group> pan=0")
+  var map = ""
+  for key in 24..=26 {
+    rest = if key == lost { left_behind } else { "<region> sample=a.wav lokey=60" }
+    map.add("<{header}> sw_default=24 sw_last={key} {rest}\n")
+  }
+
+  expect switched_faults_in(map).cut('\n').0
+    == "hole: keys C4 to D4 (60-62), velocity 1-127, switch {midi.key_name(lost)} ({lost})"
+}
+
 type Length = Int where 2 <= it <= 100
 
 type Mishap =
