@@ -14,7 +14,7 @@
 8. In a map with no faults, every whole layer that has notes is heard on every strike in the declared range.
 9. A recording in one folder never stands in for one in another.
 10. A loop passes only if playing reaches its last frame.
-11. In a map with no faults, a note is heard on every declared strike of every articulation, including the one that it loads in.
+11. In a map with no faults, a note is heard on every declared strike of every articulation, including the one that it loads in, and one that has lost its regions.
 12. Regions of different switches never overlap, and never fill each other's holes.
 13. A humanized map has every fault reported that it would have without `pitch_random`, `delay_random` and `offset_random`.
 
@@ -48,7 +48,7 @@ In a map with key switches, these hold in each articulation, on its own declared
 - `pitch_random` is from 0 to 50, `delay_random` from 0 to 1, and `offset_random` a whole number from 0 up. Any other value gets the map refused, even where a later one overrides it. `offset_random` is read as `offset` is, so `100.0` is whole, and `1e2` and numbers from 2^63 up are refused.
 - Under `<control>` or `<curve>`, those three are named as not checked, and no region inherits them.
 - A `check_whole` other than `yes` or `no` gets the map refused. So does a layer whose regions say both, with the line of the first region that disagrees.
-- The `sw_` settings, and `check_lokey` and `check_hikey` outside `<control>`, count only where a region has or inherits them. On a region without `sw_last`, `sw_default` counts, but `sw_label`, `sw_lokey` and `sw_hikey` mean nothing.
+- The `sw_` settings, and `check_lokey` and `check_hikey` outside `<control>`, count only where a region has or inherits them, or a header that gives `sw_last` and has no regions does. Such a header takes nothing from the headers below it, and its key can have a switch clash. On a region without `sw_last`, `sw_default` counts, but `sw_label`, `sw_lokey` and `sw_hikey` mean nothing.
 - Switches are judged once the entire map has been read, so any other reason to refuse it is given first.
 - If an articulation's keys run backward, the region at fault is the first that gives an end. If regions give both ends, it's the one that gives the second.
 - A map is refused if one setting, such as `volume` or `amplitude`, turns a region down by more than about 80 dB, even where a later one overrides it. `ampeg_sustain=0` is refused even after a long decay.

@@ -61,6 +61,8 @@ One thing is checked all the same, since a large `offset_random` can silence a n
 ## Key switches
 Each key that a region's `sw_last` names is a switch, and chooses an articulation. That region plays only there, and a region without `sw_last` plays in all. A switch's label is the first nonempty `sw_label` among its regions. One region's `sw_default` decides where the map loads. Unless that's a switch, the map has one more articulation, *before any switch*.
 
+A `<global>`, `<master>` or `<group>` that itself gives `sw_last`, and has no region under it, counts as a region there would for switches, labels, `sw_default`, declared keys and the refusals below, with its own line. So a switch that has lost its regions is still checked. Such a header plays nothing, belongs to no layer, and isn't counted among the regions.
+
 Every check is made in each articulation separately, and a whole layer that has notes anywhere is asked for in all of them. One region's `check_lokey` or `check_hikey` decides that end of its articulation's declared range, and otherwise `<control>` does. A `switch clash` is a strike on a switch's key on which any region is heard, even outside the declared range. A silent switch inside that range is a hole, so keep switches out of it.
 
     violin.sfz: 3 regions, checked on keys C4 to D#4 (60-63), velocity 1-127
@@ -89,7 +91,7 @@ A map is refused, with the line of the first region at fault, for:
 - **Faults in unequal rotations are listed by combined take, which can be slow or refused.** Losing take 3 of five layers with 5, 7, 11, 13 and 16 takes gives 22,410 ranges, and takes over a minute on a whole piano. A map is refused if one kind of fault on one note depends on rotations that need over a million strikes to repeat together, as when lengths of 97, 98, 99 and 100 each lack a take.
 
 ## What's proved, and what's tested
-The proofs start from the regions, the declared range and the inventory as they were read, and hold for any map that isn't refused, in each of its articulations. A *strike* is one key, velocity, pedal position and take. A *note* is any region but a release sample. A *loop* is one that the map sets, since any loop that's stored in the audio is never read.
+The proofs start from the regions, the headers that have lost theirs, the declared range and the inventory as they were read, and hold for any map that isn't refused, in each of its articulations. A *strike* is one key, velocity, pedal position and take. A *note* is any region but a release sample. A *loop* is one that the map sets, since any loop that's stored in the audio is never read.
 
 **The verdict**
 - A map ends in "no faults", with code 0, exactly if no strike has any of the faults below. Otherwise its code is 1.
@@ -98,8 +100,8 @@ The proofs start from the regions, the declared range and the inventory as they 
 - For each kind of fault, the ranges that are found hold every strike that has it, and no other, at every pedal position and however long the takes rotate. Each range is counted, and its line is printed.
 
 **Key switches**
-- Every switch's articulation is checked. So is the one before any switch, unless the map loads in a switch. Each is checked on the keys that its regions declare, or else on `<control>`'s. No region is left out.
-- In a map with no faults, a note is heard on every declared strike as the map loads, and after any switch. Only a key that a region's `sw_last` names counts as a switch, whatever `sw_lokey` and `sw_hikey` say.
+- Every switch's articulation is checked. So is the one before any switch, unless the map loads in a switch. Each is checked on the keys that its regions, or a header without any, declare, or else on `<control>`'s. No region is left out.
+- In a map with no faults, a note is heard on every declared strike as the map loads, and after any switch, even one that has lost its regions. Only a key that the `sw_last` of a region or of such a header names counts as a switch, whatever `sw_lokey` and `sw_hikey` say. Finding those headers is only tested.
 - Regions of different switches never overlap, and a declared strike on which only other switches' regions are heard is a hole.
 - A range is only reported for all articulations if every one has it.
 
@@ -117,7 +119,7 @@ Holes, overlaps and stretch are only looked for inside the declared range. The o
   - On that strike, one is getting quieter and the other louder.
   - One only fades out, the other only fades in, and the strike is inside either fade.
   - One fades out over just the values that the other fades in over, and there are at least two. The first may also fade in earlier, and the second fade out later. Such a pair overlaps on no strike.
-- A switch clash is a strike on a key that some `sw_last` names, on which any region of the articulation is heard.
+- A switch clash is a strike on a switch's key, on which any region of the articulation is heard.
 - A recording is missing exactly if it isn't found in the inventory, or has 0 frames. Otherwise a region has nothing to play exactly if its latest start is beyond the recording's last frame, or isn't before its `end`.
 - One name in two different folders never means the same recording, unless it starts with a slash or a backslash, or has a colon or `..` in it. Finding the folders is only tested.
 - A loop passes exactly if its points are whole frames, it starts before it ends, it lies within the recording, and its last frame is neither before the latest start nor after `end`. If the recording isn't listed, it passes if a long enough one would hold it.
@@ -126,7 +128,7 @@ Holes, overlaps and stretch are only looked for inside the declared range. The o
   - A pitch is wrong exactly if the key center isn't the recorded pitch, and `transpose` and `tune` don't make up the difference to the nearest semitone. It's never wrong if `pitch_keytrack` is 0.
 
 **Only tested,** by running the command on drawn maps and comparing what it prints with a model that tries every strike:
-- reading the files and inheriting settings
+- reading the files, inheriting settings, and finding the headers that have lost their regions
 - that a valid map isn't refused
 - crossfades other than the three above, in which a region fades both in and out on one axis
 - the switches' labels and lines, and that a range which every articulation has is printed just once

@@ -4,7 +4,7 @@ import ./instruments { Region }
 import ./midi { Midi }
 import ./zones { Area, Span }
 
-// What a region says about key switches.
+// The settings for key switches.
 pub data Switching {
   switch: Midi? = none,  // A region that names no switch plays in every articulation.
   default: Midi? = none,
@@ -15,6 +15,9 @@ pub data Switching {
   check_hikey: Midi? = none,
 }
 
+// What a region says about key switches, or a header that gives sw_last and has no region under it.
+pub data Declaration { line: Int, switching: Switching }
+
 // `switch` is none before any switch is pressed, and in a map that has no switches.
 pub data Articulation { switch: Midi?, label: Text = "", range: Area }
 
@@ -22,61 +25,66 @@ pub fn Articulation.has(self, region: Region) -> Bool {
   region.switching.switch is none or region.switching.switch == @switch
 }
 
-pub spec fn is_switch(regions: [Region], key: Midi?) -> Bool {
-  key is not none and any region in regions { region.switching.switch == key }
+pub spec fn is_switch(declarations: [Declaration], key: Midi?) -> Bool {
+  key is not none and any given in declarations { given.switching.switch == key }
 }
 
 // Each switch has an articulation. There's one more unless the map's default is a switch.
-pub spec fn are_complete(listed: [Articulation], regions: [Region]) -> Bool {
+pub spec fn are_complete(listed: [Articulation], declarations: [Declaration]) -> Bool {
   (every key: Midi {
-    (any articulation in listed { articulation.switch == key }) == is_switch(regions, key)
+    (any articulation in listed { articulation.switch == key }) == is_switch(declarations, key)
   })
     and (any articulation in listed { articulation.switch is none })
-      == every region in regions { not is_switch(regions, region.switching.default) }
+      == every given in declarations { not is_switch(declarations, given.switching.default) }
 }
 
-// The range has the ends that the switch's regions give, and is otherwise <control>'s.
-pub spec fn is_declared(range: Area, switch: Midi?, regions: [Region], control: Area) -> Bool {
+// The range has the ends that the switch's declarations give, and is otherwise <control>'s.
+pub spec fn is_declared(
+  range: Area,
+  switch: Midi?,
+  declarations: [Declaration],
+  control: Area,
+) -> Bool {
   if switch is none { return range == control }
   range == (Area { ..control, keys: range.keys })
-    and (every region in regions {
-      if region.switching.switch == switch {
-        (region.switching.check_lokey is none or region.switching.check_lokey == range.keys.low)
-          and (region.switching.check_hikey is none
-            or region.switching.check_hikey == range.keys.high)
+    and (every given in declarations {
+      if given.switching.switch == switch {
+        (given.switching.check_lokey is none or given.switching.check_lokey == range.keys.low)
+          and (given.switching.check_hikey is none
+            or given.switching.check_hikey == range.keys.high)
       }
     })
-    and (range.keys.low == control.keys.low or any region in regions {
-      region.switching.switch == switch and region.switching.check_lokey is not none
+    and (range.keys.low == control.keys.low or any given in declarations {
+      given.switching.switch == switch and given.switching.check_lokey is not none
     })
-    and (range.keys.high == control.keys.high or any region in regions {
-      region.switching.switch == switch and region.switching.check_hikey is not none
+    and (range.keys.high == control.keys.high or any given in declarations {
+      given.switching.switch == switch and given.switching.check_hikey is not none
     })
 }
 
-// What a switch's regions decide between them. Its declared keys may still run backward.
+// What a switch's declarations decide between them. Its declared keys may still run backward.
 data Switch {
   key: Midi,
   label: Text,
   low_key: Midi,
   high_key: Midi,
-  settled_on: Int,  // The line by which regions have decided all that they will of those keys.
+  settled_on: Int,  // The line by which declarations have decided all that they will of those keys.
 }
 
 // Returns the articulations in the order that they're reported. `range` is <control>'s.
-pub fn of(regions: [Region], range: Area) -> List<Articulation> {
-  claim if succeeds { are_complete(result, regions) }
+pub fn of(declarations: [Declaration], range: Area) -> List<Articulation> {
+  claim if succeeds { are_complete(result, declarations) }
   claim if succeeds {
     every articulation in result {
-      is_declared(articulation.range, articulation.switch, regions, range)
+      is_declared(articulation.range, articulation.switch, declarations, range)
     }
   }
 
-  keys = switch_keys(regions)
-  switches = keys.map(key => gather(regions, key, range.keys))
-  default = regions.filter_map(region => region.switching.default).first()
-  for region in regions {
-    check_region(region.switching, region.line, switches, default)
+  keys = switch_keys(declarations)
+  switches = keys.map(key => gather(declarations, key, range.keys))
+  default = declarations.filter_map(given => given.switching.default).first()
+  for given in declarations {
+    check_declaration(given.switching, given.line, switches, default)
   }
 
   switched = switches.map(switch => Articulation {
@@ -89,31 +97,35 @@ pub fn of(regions: [Region], range: Area) -> List<Articulation> {
   [Articulation { switch: none, range }] + switched
 }
 
-fn switch_keys(regions: [Region]) -> List<Midi> {
-  claim every key: Midi { result.has(key) == is_switch(regions, key) }
+fn switch_keys(declarations: [Declaration]) -> List<Midi> {
+  claim every key: Midi { result.has(key) == is_switch(declarations, key) }
 
-  Set.of(regions.filter_map(region => region.switching.switch)).keys().sorted()
+  Set.of(declarations.filter_map(given => given.switching.switch)).keys().sorted()
 }
 
-// The first region to give a setting decides it, and `declared` has the ends that none gives.
-fn gather(regions: [Region], key: Midi, declared: Span) -> Switch {
-  labeled = first_to_give(regions, key, own => not own.label.is_empty())
-  low = first_to_give(regions, key, own => own.check_lokey is not none)
-  high = first_to_give(regions, key, own => own.check_hikey is not none)
+// The first to give a setting decides it, and `control` has the ends that none gives.
+fn gather(declarations: [Declaration], key: Midi, control: Span) -> Switch {
+  labeled = first_to_give(declarations, key, own => not own.label.is_empty())
+  low = first_to_give(declarations, key, own => own.check_lokey is not none)
+  high = first_to_give(declarations, key, own => own.check_hikey is not none)
   Switch {
     key,
     label: labeled?.switching.label else "",
-    low_key: low?.switching.check_lokey else declared.low,
-    high_key: high?.switching.check_hikey else declared.high,
+    low_key: low?.switching.check_lokey else control.low,
+    high_key: high?.switching.check_hikey else control.high,
     settled_on: max(low?.line else 0, high?.line else 0),
   }
 }
 
-fn first_to_give(regions: [Region], key: Midi, gives: fn(Switching) -> Bool) -> read Region? {
-  regions.first_where(region => region.switching.switch == key and gives(region.switching))
+fn first_to_give(
+  declarations: [Declaration],
+  key: Midi,
+  gives: fn(Switching) -> Bool,
+) -> read Declaration? {
+  declarations.first_where(given => given.switching.switch == key and gives(given.switching))
 }
 
-fn check_region(own: Switching, line: Int, switches: [Switch], default: Midi?) {
+fn check_declaration(own: Switching, line: Int, switches: [Switch], default: Midi?) {
   check_agrees("sw_default", own.default, default, line)
   switch = switches.first_where(switch => switch.key == own.switch) else {
     if own.check_lokey is none and own.check_hikey is none { return }

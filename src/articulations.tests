@@ -12,7 +12,23 @@ fn refusal(map: Str) -> Text {
 }
 
 test "a map without switches has one articulation" {
-  expect switches_of(each("", "<region>", "<region> sw_default=24", "<group> sw_last=24")) == [none]
+  expect switches_of(each("", "<region>", "<region> sw_default=24")) == [none]
+}
+
+test "a header that gives sw_last is a switch if no region is under it" {
+  expect switches_of(each("sw_last=24", "<master> sw_last=24", "<group> sw_last=24")) == [none, 24]
+  expect switches_of("<master> sw_last=24 <group> sw_last=25 <master> <region>") == [none, 24, 25]
+  expect switches_of("<master> sw_last=24 <group> <group> sw_last=25 <region>") == [none, 25]
+  expect switches_of("<group> sw_last=24 <control> <curve> <region> sw_last=25") == [none, 25]
+}
+
+test "such a header is refused as a region in its place would be, but only over its switch" {
+  setting = each("sw_default=25", "check_lokey=61", "check_hikey=59", "sw_lokey=25")
+  start = "<region> sw_default=24 sw_last=24 check_lokey=60\n"
+  lost = "sw_last=24 {setting}\n<group> <region> sw_default=26"
+  expect refusal("{start}<group> {lost}").starts_with("2: ")
+  expect refusal("{start}<group> {lost}") == refusal("{start}<region> {lost}")
+  expect refusal("<global> sw_last=24 hivel=0 lokey=61 hikey=60 seq_position=2") == "accepted"
 }
 
 test "switches are inherited, and listed once from the lowest" {

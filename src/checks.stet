@@ -128,7 +128,7 @@ spec fn is_triggered(region: Region, articulation: Articulation, strike: Strike)
 
 spec fn is_clash(instrument: Instrument, articulation: Articulation, strike: Strike) -> Bool {
   zones.playable.has(strike)
-    and articulations.is_switch(instrument.regions, strike.key)
+    and articulations.is_switch(instrument.declarations, strike.key)
     and any region in instrument.regions { is_heard(region, articulation, strike) }
 }
 
@@ -565,7 +565,7 @@ fn find_clashes(instrument: Instrument, articulation: Articulation) -> List<Patc
 
   switches = instrument.articulations.filter_map(other => other.switch)
   prove every key: Midi {
-    switches.has(key) == articulations.is_switch(instrument.regions, key)
+    switches.has(key) == articulations.is_switch(instrument.declarations, key)
   }
 
   clashing = all_voices(instrument, articulation).flat_map(voice => parts_on(switches, voice))
@@ -706,8 +706,9 @@ pub proof fn a_clean_map_skips_no_release(
   prove not is_faulty(:release_hole(layer), instrument, articulation, inventory, strike)
 }
 
-// `chosen` is the switch that was last pressed, or else the map's default, if it has one. This
-// doesn't rely on the list of articulations, so none can have been left out of it.
+// `chosen` is the switch that was last pressed, even one that has no regions, or else the map's
+// default, if it has one. This doesn't rely on the list of articulations, so none can have been
+// left out of it.
 pub proof fn a_clean_map_is_never_silent(
   instrument: Instrument,
   inventory: Inventory,
@@ -716,12 +717,12 @@ pub proof fn a_clean_map_is_never_silent(
   strike: Strike,
 ) {
   require is_clean(instrument, inventory)
-  require articulations.is_switch(instrument.regions, chosen)
-    or every region in instrument.regions {
-      region.switching.default is none or region.switching.default == chosen
+  require articulations.is_switch(instrument.declarations, chosen)
+    or every given in instrument.declarations {
+      given.switching.default is none or given.switching.default == chosen
     }
 
-  require articulations.is_declared(range, chosen, instrument.regions, instrument.range),
+  require articulations.is_declared(range, chosen, instrument.declarations, instrument.range),
     range.has(strike)
   claim any region in instrument.regions {
     (region.switching.switch is none or region.switching.switch == chosen)
@@ -779,7 +780,7 @@ pub proof fn humanizing_hides_no_fault(
   inventory: Inventory,
   strike: Strike,
 ) {
-  require plain.layers == humanized.layers
+  require plain.layers == humanized.layers, plain.declarations == humanized.declarations
   require plain.regions == humanized.regions.map(region => without_humanizing(region))
   claim if is_faulty(fault, plain, articulation, inventory, strike) {
     is_faulty(fault, humanized, articulation, inventory, strike)

@@ -1,5 +1,5 @@
 // Reads a map into regions that each have all of their inherited settings.
-import ./articulations { Articulation, Switching }
+import ./articulations { Articulation, Declaration, Switching }
 import ./input { Mistake }
 import ./loops { Loop, Playback }
 import ./midi { Midi }
@@ -39,13 +39,15 @@ pub type Instrument {
   pub readonly range: Area,  // As <control> declares it.
   pub readonly regions: List<Region>,
   pub readonly layers: List<Layer>,
+  pub readonly declarations: List<Declaration>,
   pub readonly articulations: List<Articulation>,
   pub readonly unchecked: Set<Text>,  // The harmless settings that it has, such as pan.
 }
   claim are_well_formed(@regions, @layers)
-  claim articulations.are_complete(@articulations, @regions)
+  claim are_declared(@regions, @declarations)
+  claim articulations.are_complete(@articulations, @declarations)
   claim every listed in @articulations {
-    articulations.is_declared(listed.range, listed.switch, @regions, @range)
+    articulations.is_declared(listed.range, listed.switch, @declarations, @range)
   }
 
 // An instrument that's still being read, so that its articulations aren't known yet.
@@ -53,9 +55,11 @@ type Draft {
   range: Area = zones.playable,
   regions: List<Region> = [],
   layers: List<Layer> = [],
+  declarations: List<Declaration> = [],
   unchecked: Set<Text> = Set(),
 }
   claim are_well_formed(@regions, @layers)
+  claim are_declared(@regions, @declarations)
 
 // No two regions can be taken for one, and no layer goes unlisted. Every region can be struck, so a
 // fault in it has a range to be reported on.
@@ -64,6 +68,13 @@ spec fn are_well_formed(regions: [Region], layers: [Layer]) -> Bool {
     region.voice.region == at
       and region.voice.layer < layers.size
       and region.voice.velocities.span.high >= 1
+  }
+}
+
+// Every region has its say on the switches.
+spec fn are_declared(regions: [Region], declarations: [Declaration]) -> Bool {
+  every region in regions {
+    any given in declarations { given.switching == region.switching }
   }
 }
 
@@ -76,7 +87,8 @@ pub fn parse(
   defaults = Inherited { tuning: Tuning { max_stretch } }
   var control = Control {}, global = defaults, master = defaults, group = defaults
   var draft = Draft {}
-  for section in sfz.parse(text) {
+  sections = sfz.parse(text)
+  for at, section in sections {
     match section.header {
       "control" => {
         for setting in section.settings {
@@ -108,15 +120,32 @@ pub fn parse(
       }
       else => fail Mistake { line: section.line, message: "<{section.header}> isn't supported" }
     }
+
+    // After any of the three headers, `group` has what a region there would inherit.
+    if has_lost_its_regions(section, sections[at + 1..]) {
+      draft.declarations.push(Declaration { line: section.line, switching: group.switching })
+    }
   }
 
   draft.finish()
 }
 
+// The headers that regions inherit from, from the widest.
+const scopes: List<Text> = ["global", "master", "group"]
+
+// Whether a header gives sw_last, but has no region before the next header that's at least as wide.
+fn has_lost_its_regions(section: sfz.Section, later: [sfz.Section]) -> Bool {
+  depth = scopes.find(section.header) else return false
+  if not section.settings.any(setting => setting.name == "sw_last") { return false }
+  next =
+    later.first_where(other => other.header == "region" or scopes[..depth + 1].has(other.header))
+  next?.header != "region"
+}
+
 fn Draft.finish(take self) -> Instrument {
-  found = articulations.of(@regions, @range)
-  Draft { range, regions, layers, unchecked } = take self
-  Instrument { range, regions, layers, articulations: found, unchecked }
+  found = articulations.of(@declarations, @range)
+  Draft { range, regions, layers, declarations, unchecked } = take self
+  Instrument { range, regions, layers, declarations, articulations: found, unchecked }
 }
 
 fn Draft.inherit(edit self, take parent: Inherited, section: sfz.Section) -> Inherited {
@@ -161,6 +190,7 @@ fn Draft.add_region(edit self, settings: Inherited, folder: Place, default_path:
   }
 
   sample = default_path + settings.sample
+  @declarations.push(Declaration { line, switching: settings.switching })
   @regions.push(Region {
     line,
     sample,
