@@ -952,6 +952,101 @@ test "a header with no region gives a default and a label, and is refused by its
   })
 }
 
+test "a setting that has lost its = doesn't make a new layer" with scenarios {
+  with_strings(() => {
+    write_file(
+      "typo.sfz",
+      """
+        <control> check_lokey=60 check_hikey=62
+        <group> lokey=60 hikey=62
+        <region> sample=c.wav
+        <region> sample=noise.wav check_layer=main hivel 60
+        """,
+    )
+    expect run_command("-i inv.csv typo.sfz") == CommandResult {
+      exit_code: 2,
+      stderr: "mapcheck: typo.sfz:4: check_layer=main hivel 60 must be a name with no = or white space\n",
+    }
+  })
+}
+
+test "a layer's name or a label that may have swallowed a setting is refused" with scenarios {
+  with_strings(() => {
+    write_file(
+      "pasted.sfz",
+      """
+        <control> check_lokey=60 check_hikey=62
+        <group> lokey=60 hikey=62 group_label=soft\u{A0}hivel=60
+        <region> sample=c.wav
+        """,
+    )
+    write_file(
+      "unseen.sfz",
+      """
+        <control> check_lokey=60 check_hikey=62
+        <group> lokey=60 hikey=62
+        <region> sample=c.wav
+        <region> sample=noise.wav check_layer=main\u{A0}
+        """,
+    )
+    write_file(
+      "comma.sfz",
+      """
+        <control> check_lokey=60 check_hikey=62
+        <group> lokey=60 hikey=62
+        <region> sample=c.wav
+        <region> sample=noise.wav check_layer=main,hivel=60
+        """,
+    )
+    write_file(
+      "words.sfz",
+      """
+        <control> check_lokey=60 check_hikey=62
+        <group> lokey=60 hikey=62
+        <region> sample=c.wav
+        <group> lokey=60 hikey=62 check_layer=close mic
+        <region> sample=noise.wav check_layer=room
+        """,
+    )
+    write_file(
+      "switch.sfz",
+      """
+        <control> check_lokey=60 check_hikey=62
+        <group> lokey=60 hikey=62 sw_default=24 sw_last=24 sw_label=Arco,hivel=60
+        <region> sample=c.wav
+        """,
+    )
+    write_file(
+      "good.sfz",
+      """
+        <control> check_lokey=60 check_hikey=62
+        <group> lokey=60 hikey=62
+        <region> sample=c.wav
+        <group> lokey=60 hikey=62 group_label=Close mic, full volume check_layer=close_mic
+        <region> sample=noise.wav
+        """,
+    )
+    expect run_command("-i inv.csv pasted.sfz unseen.sfz comma.sfz words.sfz switch.sfz good.sfz")
+      == CommandResult {
+        exit_code: 2,
+        stdout: """
+          good.sfz: 2 regions, checked on keys C4 to D4 (60-62), velocity 1-127
+            not checked: group_label
+          good.sfz: no faults
+
+          """,
+        stderr: """
+          mapcheck: pasted.sfz:2: group_label=soft\u{A0}hivel=60 must be a label with no =
+          mapcheck: unseen.sfz:4: check_layer=main\u{A0} must be a name with no = or white space
+          mapcheck: comma.sfz:4: check_layer=main,hivel=60 must be a name with no = or white space
+          mapcheck: words.sfz:4: check_layer=close mic must be a name with no = or white space
+          mapcheck: switch.sfz:2: sw_label=Arco,hivel=60 must be a label with no =
+
+          """,
+      }
+  })
+}
+
 const example_map: [u8] = embed "../example/piano.sfz"
 const example_inventory: [u8] = embed "../example/recordings.csv"
 const example_report: [u8] = embed "../example/report.txt"
