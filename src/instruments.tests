@@ -167,6 +167,55 @@ test "under any header, a setting that matters either takes effect or is refused
     != (plain.range, plain.regions, plain.layers)
 }
 
+const labels: List<Text> = [
+  "sw_label",
+  "global_label",
+  "master_label",
+  "group_label",
+  "region_label",
+  "label_cc64",
+  "label_key60",
+]
+
+// Unicode's white space, other than the two that end a line.
+const spaces = "\t\u{B}\u{C} \u{85}\u{A0}\u{1680}\u{2000}\u{2001}\u{2002}\u{2003}\u{2004}\u{2005}"
+  + "\u{2006}\u{2007}\u{2008}\u{2009}\u{200A}\u{2028}\u{2029}\u{202F}\u{205F}\u{3000}"
+
+test "whatever parts a setting from a name or a label, it takes effect or is refused" (
+  other: Char,
+) {
+  for name in labels + ["check_layer"] {
+    for gap in "{spaces},;{other}".chars {
+      for value in ["soft", "very soft"] {
+        instrument = parse_map("<region> sample=a {name}={value}{gap}hivel=60") catch _ { continue }
+        expect instrument.regions[0].voice.velocities.span.high == 60
+      }
+    }
+  }
+}
+
+test "a layer's name is one word, even where it's overridden" {
+  gap = each(spaces.char_list())
+  setting = "check_layer=main{gap}{each("mic", "hivel{gap}60")}"
+  expect refusal(
+    "<{each("global", "master", "group", "region")}>\n{setting}\ncheck_layer=b sample=a"
+  ) == "2: {setting} must be a name with no = or white space"
+}
+
+test "a stray = is refused with its setting's line and name, even where that's overridden" {
+  name = each(labels + ["check_layer"])
+  value = each("=", "a=b", "a = b", "a b\u{A0}hivel=60", "a b,hivel=60")
+  message = refusal("<{each(Header.all).name}>\n{name}={value}\n{name}=b sample=a")
+  expect message.starts_with("2: ") and message.contains("{name}=")
+}
+
+test "a label may have any space, and a layer's name any letter" {
+  expect refusal("<region> sample=a=b {each(labels)}=Close{each(spaces.char_list())}mic, full")
+    == "accepted"
+  expect refusal("<region> sample=a check_layer={each("close_mic", "Bühne-2", "à", "近")}")
+    == "accepted"
+}
+
 test "a setting that's otherwise harmless is refused where it could silence a note" {
   setting = each(
     "amplitude=0",
