@@ -47,6 +47,7 @@ In a map with key switches, these hold in each articulation, on its own declared
 - Those faults count toward README.md's limit on unequal rotations, as any others do. A map that they take over it is refused, and there rule 1 outranks rule 13.
 - `pitch_random` is from 0 to 50, `delay_random` from 0 to 1, and `offset_random` a whole number from 0 up. Any other value gets the map refused, even where a later one overrides it. `offset_random` is read as `offset` is, so `100.0` is whole, and `1e2` and numbers from 2^63 up are refused.
 - Under `<control>` or `<curve>`, those three are named as not checked, and no region inherits them.
+- The labels are `sw_label`, `global_label`, `master_label`, `group_label`, `region_label`, `label_ccN` and `label_keyN`. White space in a layer's name is whatever Unicode calls so, which leaves out the zero-width space.
 - A `check_whole` other than `yes` or `no` gets the map refused. So does a layer whose regions say both, with the line of the first region that disagrees.
 - The `sw_` settings, and `check_lokey` and `check_hikey` outside `<control>`, count only where a region has or inherits them, or a header that gives `sw_last` and has no regions does. Such a header takes nothing from the headers below it, and its key can have a switch clash. On a region without `sw_last`, `sw_default` counts, but `sw_label`, `sw_lokey` and `sw_hikey` mean nothing.
 - Switches are judged once the entire map has been read, so any other reason to refuse it is given first.

@@ -39,7 +39,7 @@ Maps are SFZ. A `<region>` inherits from its `<group>`, `<master>` and `<global>
 | Humanizing | `pitch_random` from 0 to 50 cents, `delay_random` from 0 to 1 second, and `offset_random` from 0 frames up |
 | Keys, strength and pedal | `key` `lokey` `hikey` `lovel` `hivel` `locc64` `hicc64` |
 | Rotating takes | `seq_length` `seq_position` |
-| Layers | `check_layer=NAME`, which is `main` by default. Regions in different layers may sound together |
+| Layers | `check_layer=NAME`, which is `main` by default, and can't hold `=` or white space. Regions in different layers may sound together |
 | Whether a layer's notes must cover the declared range | `check_whole=yes` or `no`. One region that has it decides for its layer. Otherwise only `main` is whole |
 | Key switches | `sw_last` `sw_default` `sw_lokey` `sw_hikey` `sw_label`, and `check_lokey` `check_hikey` on a region with `sw_last` |
 | Crossfades | `xfin_lovel` `xfin_hivel` `xfout_lovel` `xfout_hivel`, and the same for `key` and `cc64` |
@@ -49,6 +49,8 @@ Maps are SFZ. A `<region>` inherits from its `<group>`, `<master>` and `<global>
 | Loops | `loop_mode` `loop_start` `loop_end`. Frames count from 0, and the end is the last one played. It has to lie from `offset` to `end` |
 
 Settings that can't silence a note or choose a region, such as `pan`, are listed in the report as not checked. src/harmless.stet has them all, with the values that each may have, so `amplitude=50` passes and `amplitude=0` doesn't. A `<curve>`'s number and points aren't checked either. Any other setting gets the map refused, with its line. That includes a misspelled one, any other `sw_` setting, and those that choose regions at random, by legato or by another controller. So do `#include`, `#define` and `<effect>`.
+
+A mistyped setting can run into the value before it. So a map is refused if a layer's name holds `=` or any white space, as in `check_layer=main hivel 60` or `check_layer=close mic`, or if any label holds `=`. That's so even where a later setting overrides it. Labels may have spaces.
 
 ## Humanizing
 `pitch_random`, `delay_random` and `offset_random` are accepted wherever `amp_random` is, and are listed as not checked, even at 0. Pitches and stretch are judged without `pitch_random`. `lorand` and `hirand` choose between regions, and are refused.
@@ -82,6 +84,7 @@ A map is refused, with the line of the first region at fault, for:
 - an articulation whose declared keys run backward
 
 ## Limits
+- **A misspelled layer's name is still a new layer.** So `check_layer=mian` hides an overlap with `main`. And since labels may have spaces, `group_label=soft hivel 60` is just a label.
 - **A declared crossfade needn't line up.** A fade-out over 64-127 and a fade-in over 1-64 excuse every strike, though one region is always at full strength. A fade also counts if it has no width, or lies outside its region's range.
 - **Quiet settings aren't added together.** Each is judged alone, so `volume=-80 group_volume=-80` passes, and so does `fil_type=lpf_6p cutoff=100` on the top keys.
 - **`off_by` is ignored.** If a player lets two layers of one strike cut each other off, that isn't reported.

@@ -3,7 +3,7 @@
 // Whatever isn't listed here gets a map refused, so a setting that nobody thought of can't pass.
 import ./loops
 
-pub type Values = any_text | one_of(List<Text>) | at_least(F64) | between(F64, F64) | whole_frames
+pub type Values = label | one_of(List<Text>) | at_least(F64) | between(F64, F64) | whole_frames
 
 // Returns the values at which a setting is harmless, or none if it isn't known to be at any.
 pub fn values(name: Str) -> Values? {
@@ -43,7 +43,7 @@ pub fn values(name: Str) -> Values? {
     // These cut off what an earlier strike started.
     "group" | "off_by" | "off_time" => :at_least(0.0)
     "off_mode" => :one_of(["fast", "normal", "time"])
-    "global_label" | "master_label" | "group_label" | "region_label" => :any_text
+    "global_label" | "master_label" | "group_label" | "region_label" => :label
     else => numbered_values(name)
   }
 }
@@ -51,7 +51,7 @@ pub fn values(name: Str) -> Values? {
 fn numbered_values(name: Str) -> Values? {
   if is_numbered(name, "amp_velcurve_") { return :between(0.0001, 1.0) }
   if is_numbered(name, "set_cc") { return :between(0.0, 127.0) }
-  if is_numbered(name, "label_cc") or is_numbered(name, "label_key") { return :any_text }
+  if is_numbered(name, "label_cc") or is_numbered(name, "label_key") { return :label }
   none
 }
 
@@ -64,7 +64,7 @@ fn is_numbered(name: Str, stem: Str) -> Bool {
 
 pub fn Values.has(self, value: Str) -> Bool {
   match self {
-    :any_text => true
+    :label => not value.has('=')  // Otherwise it may have swallowed a setting.
     :one_of(words) => words.any(word => word == value)
     :at_least(low) => value.to_float() is some(number) and low <= number
     :between(low, high) => value.to_float() is some(number) and low <= number <= high
@@ -74,7 +74,7 @@ pub fn Values.has(self, value: Str) -> Bool {
 
 pub fn Values.describe(self) -> Text {
   match self {
-    :any_text => "any text"
+    :label => "a label with no ="
     :one_of(words) => words.join(" or ")
     :at_least(low) => "a number from {low} up"
     :between(low, high) => "a number from {low} to {high}"

@@ -1,6 +1,6 @@
 // What SFZ's settings, which it calls opcodes, mean to the checker.
 import ./articulations { Switching }
-import ./harmless
+import ./harmless { Values }
 import ./input { Mistake }
 import ./loops { Loop }
 import ./midi { Midi }
@@ -105,13 +105,16 @@ pub fn Inherited.played_loop(self) -> Loop? {
 pub fn Inherited.apply(edit self, setting: Setting) -> Bool {
   match setting.name {
     "sample" => @sample = name(setting)
-    "check_layer" => @layer = name(setting)
+    "check_layer" => @layer = layer_name(setting)
     "check_whole" => @check_whole = yes_or_no(setting)
     "sw_last" => @switching.switch = key(setting)
     "sw_default" => @switching.default = key(setting)
     "sw_lokey" => @switching.lowest_switch = key(setting)
     "sw_hikey" => @switching.highest_switch = key(setting)
-    "sw_label" => @switching.label = setting.value
+    "sw_label" => {
+      check_value(setting, :label)
+      @switching.label = setting.value
+    }
     "check_lokey" => @switching.check_lokey = key(setting)
     "check_hikey" => @switching.check_hikey = key(setting)
     "trigger" => @trigger = trigger(setting)
@@ -153,7 +156,15 @@ pub fn check_harmless(setting: Setting, header: Str) {
     fail Mistake { line: setting.line, message }
   }
 
+  check_value(setting, values)
+}
+
+fn check_value(setting: Setting, values: Values) {
   if not values.has(setting.value) { fail must_be(setting, values.describe()) }
+}
+
+pub fn is_layer_or_label(setting: Setting) -> Bool {
+  setting.name is "check_layer" | "sw_label" or harmless.values(setting.name) is some(:label)
 }
 
 fn must_be(setting: Setting, expected: Str) -> Mistake {
@@ -187,6 +198,15 @@ fn key(setting: Setting) -> Midi {
 fn name(setting: Setting) -> Text {
   if setting.value.is_empty() { fail must_be(setting, "given a name") }
   setting.value
+}
+
+// Anything more than one word may be a mistyped setting, which would make a new layer.
+fn layer_name(setting: Setting) -> Text {
+  if setting.value.chars.any(letter => letter == '=' or letter.is_space()) {
+    fail must_be(setting, "a name with no = or white space")
+  }
+
+  name(setting)
 }
 
 fn yes_or_no(setting: Setting) -> Bool {

@@ -1,5 +1,6 @@
 // Splits SFZ text into its sections and their settings, without knowing what any of them mean.
 import ./input { Mistake }
+import ./opcodes
 
 pub data Setting { line: Int, name: Text, value: Text }
 
@@ -55,9 +56,17 @@ fn add_line(edit sections: List<Section>, text: Str, line: Int) {
       section.settings.push(Setting { line, name, value: beyond.first_bytes(size).trim() })
       rest = beyond.last_bytes(beyond.size - size).trim_start()
     } else {
-      fail Mistake { line, message: "expected <header> or name=value, but found {rest}" }
+      message = "expected <header> or name=value, but found {rest}{cut_short(sections, line)}"
+      fail Mistake { line, message }
     }
   }
+}
+
+// A later word with a stray = cuts a layer's name or a label short, so its refusal names that too.
+fn cut_short(sections: [Section], line: Int) -> Text {
+  last = sections.last()?.settings.last() else return ""
+  if last.line != line or not opcodes.is_layer_or_label(last) { return "" }
+  " after {last.name}={last.value}"
 }
 
 fn starts_directive(text: [u8]) -> Bool {
