@@ -1,5 +1,6 @@
 // These tests run the real main on a simulated machine.
-import server/scenarios { CommandResult, run_command, write_file }
+import file_details
+import server/scenarios { CommandResult, main_host, run_command, write_file }
 import ./drawing { DrawnMap }
 import ./model { Blame }
 import ./reading { Range }
@@ -291,6 +292,40 @@ test "a recording is found exactly if its own place is listed, however it's name
     refused = run_command(arguments)
     expect refused.exit_code == 2 and refused.stderr.ends_with(" is listed twice\n")
     expect refused.stderr.starts_with("mapcheck: {studio.path}:{studio.rows.size + 2}: ")
+  })
+}
+
+fn make_link(at: Str, target: Str) {
+  write_file("{at}.txt", "")  // This makes the link's folder.
+  main_host().edit_disk(disk => {
+    with Fs, Disk, FileInfo, FileControl = edit disk {
+      file_details.make_symlink(system.any_path(target), system.any_path(at))
+    }
+  })
+}
+
+// Returns the lines that blame a region.
+fn blames(run: CommandResult) -> List<Text> {
+  run.stdout.lines().filter_map(line => line.strip_prefix("    ")).map(line => Text(line))
+}
+
+test "an instrument in a linked folder has its recordings" with scenarios {
+  with_studio(() => {
+    write_file("/drive/piano/map.sfz", "<region> sample=a.wav")
+    write_file("studio/inv.csv", "file,frames,pitch\npiano/a.wav,1000,\n")
+    make_link("studio/piano", "/drive/piano")
+    expect run_command("-i studio/inv.csv studio/piano/map.sfz").exit_code == 0
+  })
+}
+
+test ".. steps up from where a link leads" with scenarios {
+  with_studio(() => {
+    write_file("/drive/samples/b.wav", "")
+    write_file("piano/map.sfz", "<region> sample=samples/../a.wav")
+    write_file("studio.csv", "file,frames,pitch\npiano/a.wav,1000,\n")
+    make_link("piano/samples", "/drive/samples")
+    expect blames(run_command("-i studio.csv piano/map.sfz"))
+      == ["line 1: samples/../a.wav isn't in the inventory"]
   })
 }
 
