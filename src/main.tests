@@ -4,7 +4,7 @@ import server/scenarios { CommandResult, main_host, run_command, write_file }
 import ./drawing { DrawnMap }
 import ./model { Blame }
 import ./reading { Range }
-import ./studios
+import ./studios { Studio }
 
 fn with_studio(scene: fn()) {
   scenarios.run(main, autostart: false, () => {
@@ -278,17 +278,26 @@ test "two rows that lead to one place are refused" with scenarios {
 test "a recording is found exactly if its own place is listed, however it's named" (seed: u32)
     with scenarios {
   studio = studios.draw(seed)
+  expect_found(studio, studio.repeated_row)
+}
+
+test "so it is whatever links lie between" (seed: u32) with scenarios {
+  studio = studios.draw(seed, link_count: 5)
+  expect_found(studio, studio.repeated_row.replace(",1000,", ",999,"))
+}
+
+fn expect_found(studio: Studio, refused_row: Str) {
   arguments = "-i {studio.path} {studio.maps.map(map => map.path).join(" ")}"
   inventory = "file,frames,pitch\n{studio.rows.join("")}"
   with_studio(() => {
+    for link in studio.links { make_link(link.at.join("/"), link.target) }
     for map in studio.maps { write_file(map.file, map.text) }
     write_file(studio.file, inventory)
     run = run_command(arguments)
     expect run.stderr == ""
-    expect run.stdout.lines().filter_map(line => line.strip_prefix("    ")).join("\n")
-      == studio.maps.flat_map(map => map.missing).join("\n")
+    expect blames(run) == studio.maps.flat_map(map => map.missing)
 
-    write_file(studio.file, inventory + studio.repeated_row)
+    write_file(studio.file, inventory + refused_row)
     refused = run_command(arguments)
     expect refused.exit_code == 2 and refused.stderr.ends_with(" is listed twice\n")
     expect refused.stderr.starts_with("mapcheck: {studio.path}:{studio.rows.size + 2}: ")
