@@ -1,6 +1,7 @@
 # Notes
 
 ## Open questions
+- **Is a link to a folder that's missing followed?** The ticket takes a folder that doesn't exist as written. If that meant such a link too, `samples/../a.wav` would pass on the wrong folder's row whenever the drive was unplugged, against rule 9. So the link is followed, and it's the missing folder that's taken as written.
 - **Should an `offset_random` that can silence a note be passed?** The ticket on humanized instruments asks for it to be passed as `amp_random` is. But a large one can start a note beyond its recording, its `end` or its loop, and passing that would break rules 1, 8, 10 and 11. So just those regions are reported, as `nothing to play` or `bad loop`. The report still names `offset_random` as not checked, as the ticket asks.
 
 ## Rules that must always hold
@@ -12,7 +13,7 @@
 6. Merging faults into ranges never hides a fault, and never blames a healthy note.
 7. A map that the checker can't understand is never called clean.
 8. In a map with no faults, every whole layer that has notes is heard on every strike in the declared range.
-9. A recording in one folder never stands in for one in another.
+9. A recording in one folder never stands in for one in another, whatever links lie between.
 10. A loop passes only if playing reaches its last frame.
 11. In a map with no faults, a note is heard on every declared strike of every articulation, including the one that it loads in, and one that has lost its regions.
 12. Regions of different switches never overlap, and never fill each other's holes.
@@ -35,7 +36,8 @@ In a map with key switches, these hold in each articulation, on its own declared
 - A recording of 0 frames counts as missing. Neither a missing recording nor a region with nothing to play is also reported as a hole.
 - File names and drive letters match in their own case only. A backslash counts as a slash, `./` and doubled slashes are ignored, and `..` at the root or the top of a drive stays there. In a map, `//` starts a comment even inside a name.
 - A name is absolute if it starts with a slash, or with a letter, a colon and a slash. `default_path` is put before `sample` first, even before an absolute one.
-- Links aren't followed in the names of recordings. So an absolute name only matches a relative one if it gives the folder's real path.
+- A link that leads around in a loop, or through more than 40 links, is taken as written. `..` after a folder that's taken as written steps back out of it, and later links are still followed.
+- Two rows that lead to one place, and would even if no link in their names were followed, are listed twice whether or not they agree.
 - A built-in sound, such as `sample=*silence`, is a missing recording unless the inventory lists it as it would a file of that map, as in `piano/*silence`.
 - Stretch includes `transpose` and `tune`, and is rounded to the nearest semitone.
 - Pitches and stretch are judged without `pitch_random`.
@@ -53,6 +55,6 @@ In a map with key switches, these hold in each articulation, on its own declared
 - Switches are judged once the entire map has been read, so any other reason to refuse it is given first.
 - If an articulation's keys run backward, the region at fault is the first that gives an end. If regions give both ends, it's the one that gives the second.
 - A map is refused if one setting, such as `volume` or `amplitude`, turns a region down by more than about 80 dB, even where a later one overrides it. `ampeg_sustain=0` is refused even after a long decay.
-- An inventory that lists a file twice, or has a row of empty cells, is refused. If `-i` is given twice, only the last is read.
+- An inventory that has a row of empty cells is refused. If `-i` is given twice, only the last is read.
 - A map or an inventory that isn't UTF-8 is refused, even if only a comment is at fault.
 - If a map declares its range twice, the later setting holds for the whole map. A second `<control>` keeps the `default_path` of the first, unless it gives its own.

@@ -21,12 +21,14 @@ prints
         line 6: piano/A4 soft.wav reaches 4 semitones below its A4, and the limit is 3
     example/piano.sfz: 6 faults
 
-Name as many maps as you like. The exit code is 0 if there are no faults, 1 if there are, 2 if something couldn't be checked, and 101 if the report couldn't be written. It reads only the files that you name, and never the audio.
+Name as many maps as you like. The exit code is 0 if there are no faults, 1 if there are, 2 if something couldn't be checked, and 101 if the report couldn't be written. It opens only the files that you name, and never the audio, though it may look at any folder to see where it leads.
 
 ## The inventory
 A CSV file with the columns `file`, `frames` and `pitch`. `pitch` is a key, such as 60 or C4, or blank for a noise.
 
-`file` counts from the inventory's folder, and a map's `default_path` plus `sample` from the map's. Absolute names, such as `/library/C4.wav` or `D:\Library\C4.wav`, count from no folder, and `..` steps up one. Names match when they lead to the same place, and two rows that do are refused. The working folder makes no difference, and the recordings' folders needn't exist.
+`file` counts from the inventory's folder, and a map's `default_path` plus `sample` from the map's. Absolute names, such as `/library/C4.wav` or `D:\Library\C4.wav`, count from no folder, and `..` steps up one. Names match when they lead to the same place, and two rows that do are refused as listed twice. The working folder makes no difference, and the recordings' folders needn't exist.
+
+Links among a name's folders are followed, in maps and inventories alike, and `..` steps up from where a link leads, even if that drive is unplugged. A folder that doesn't exist or can't be looked into is taken as written, and so is a name with a drive letter. A recording that's itself a link isn't followed. Two rows that meet only through a link count as one if their frames and pitches agree.
 
 ## The maps
 Maps are SFZ. A `<region>` inherits from its `<group>`, `<master>` and `<global>`. The `check_` settings are mapcheck's own.
@@ -102,6 +104,9 @@ The proofs start from the regions, the headers that have lost theirs, the declar
 - In a map with no faults, a note is heard on every strike in the declared range, and so is every whole layer that has notes. Every region's recording is listed and has frames to play, and every loop lies within its recording and is played to its last frame, wherever `offset_random` starts a note.
 - For each kind of fault, the ranges that are found hold every strike that has it, and no other, at every pedal position and however long the takes rotate. Each range is counted, and its line is printed.
 
+**Files**
+- Only the files on the command line are read, and none is changed.
+
 **Key switches**
 - Every switch's articulation is checked. So is the one before any switch, unless the map loads in a switch. Each is checked on the keys that its regions, or a header without any, declare, or else on `<control>`'s. No region is left out.
 - In a map with no faults, a note is heard on every declared strike as the map loads, and after any switch, even one that has lost its regions. Only a key that the `sw_last` of a region or of such a header names counts as a switch, whatever `sw_lokey` and `sw_hikey` say. Finding those headers is only tested.
@@ -124,7 +129,7 @@ Holes, overlaps and stretch are only looked for inside the declared range. The o
   - One fades out over just the values that the other fades in over, and there are at least two. The first may also fade in earlier, and the second fade out later. Such a pair overlaps on no strike.
 - A switch clash is a strike on a switch's key, on which any region of the articulation is heard.
 - A recording is missing exactly if it isn't found in the inventory, or has 0 frames. Otherwise a region has nothing to play exactly if its latest start is beyond the recording's last frame, or isn't before its `end`.
-- One name in two different folders never means the same recording, unless it starts with a slash or a backslash, or has a colon or `..` in it. Finding the folders is only tested.
+- Once their folders are found, recordings in two different folders are never taken for one. Finding the folder that a name leads to, through any links, is only tested.
 - A loop passes exactly if its points are whole frames, it starts before it ends, it lies within the recording, and its last frame is neither before the latest start nor after `end`. If the recording isn't listed, it passes if a long enough one would hold it.
 - Stretch and pitch are only checked if the inventory gives the recording a pitch, and with `tune` rounded to whole cents.
   - A key is overstretched exactly if a region that's heard on it moves its recording more than half a semitone beyond the limit.
@@ -137,9 +142,9 @@ Holes, overlaps and stretch are only looked for inside the declared range. The o
 - the switches' labels and lines, and that a range which every articulation has is printed just once
 - that ranges are fully merged and name no strike twice, which lines are blamed, and the words and numbers that a range is printed in
 
-**Only tested on drawn studios** of several folders: finding a file's folder, where a name leads, and looking it up in the inventory.
+**Only tested on drawn studios** of several folders, with links and without: finding a file's folder, where a name leads, and looking it up in the inventory.
 
-**Only tested by examples:** that a map or an inventory that can't be understood is refused, that the working folder makes no difference, and the command line.
+**Only tested by examples:** that a map or an inventory that can't be understood is refused, that the working folder makes no difference, rows that meet through a link and agree, folders that can't be looked into, and the command line.
 
 **Neither:** that the settings in src/harmless.stet are harmless, and that a player treats a map as the checker does. Both rest on our reading of SFZ.
 

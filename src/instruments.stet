@@ -1,6 +1,7 @@
 // Reads a map into regions that each have all of their inherited settings.
 import ./articulations { Articulation, Declaration, Switching }
 import ./input { Mistake }
+import ./links { Finder }
 import ./loops { Loop, Playback }
 import ./midi { Midi }
 import ./opcodes { Bounds, Control, Inherited }
@@ -86,7 +87,7 @@ pub fn parse(
 ) -> Instrument {
   defaults = Inherited { tuning: Tuning { max_stretch } }
   var control = Control {}, global = defaults, master = defaults, group = defaults
-  var draft = Draft {}
+  var draft = Draft {}, finder = Finder.new(folder)
   sections = sfz.parse(text)
   for at, section in sections {
     match section.header {
@@ -109,7 +110,7 @@ pub fn parse(
       "group" => group = draft.inherit(master, section)
       "region" => {
         settings = draft.inherit(group, section)
-        draft.add_region(settings, folder, control.default_path, section.line)
+        draft.add_region(settings, edit finder, control.default_path, section.line)
       }
       "curve" => {
         // The settings that would use a curve are all refused, so its shape doesn't matter.
@@ -163,7 +164,13 @@ fn Draft.ignore(edit self, setting: sfz.Setting, section: sfz.Section) {
   @unchecked.add(setting.name)
 }
 
-fn Draft.add_region(edit self, settings: Inherited, folder: Place, default_path: Str, line: Int) {
+fn Draft.add_region(
+  edit self,
+  settings: Inherited,
+  edit finder: Finder,
+  default_path: Str,
+  line: Int,
+) {
   if settings.sample.is_empty() { fail Mistake { line, message: "the region has no sample" } }
   if settings.velocities.high == 0 { fail Mistake { line, message: "hivel=0 can't be struck" } }
   (position, cycle) = (settings.seq_position, settings.seq_length)
@@ -194,7 +201,7 @@ fn Draft.add_region(edit self, settings: Inherited, folder: Place, default_path:
   @regions.push(Region {
     line,
     sample,
-    place: folder.follow(sample),
+    place: finder.follow(sample),
     switching: settings.switching,
     voice,
     tuning: settings.tuning,

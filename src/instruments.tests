@@ -1,3 +1,7 @@
+import system { FakeDisk }
+
+with Fs, Disk, FileInfo, FileControl = FakeDisk.new()
+
 fn between(low: Midi, high: Midi) -> Span { Span { low, high } }
 
 fn parse_map(text: Str) -> Instrument { parse(text, places.folder_of("/studio/map.sfz")) }

@@ -1,5 +1,6 @@
 // The mapcheck command: reads the files, prints a report for each map and chooses the exit code.
 import cli
+import file_details
 import io
 import system
 import ./checks
@@ -29,6 +30,19 @@ const exit_faulty: u8 = 1
 const exit_unchecked: u8 = 2
 
 fn main() -> u8 {
+  // Only the files on the command line are read. Of any other, it only asks where it leads.
+  claim never uses files except [
+    io.read_text,
+    io.real_path,
+    io.stat_no_follow,
+    file_details.link_target,
+  ]
+  claim before io.read_text(path, _) {
+    any cli.read<Options>(_, _, _, _, _) returned options {
+      path == options.inventory.path() or any map in options.maps { path == map.path() }
+    }
+  }
+
   // Once the inventory is read, each map that's named is checked, and the highest code wins.
   claim recordings.parse returned _ or result == 2 or cli.report called
   claim not recordings.parse returned _ or any cli.read<Options>(_, _, _, _, _) returned options {

@@ -1,8 +1,15 @@
-// Where a name in a map or an inventory leads. Nothing here looks at the disk.
+// Where a name in a map or an inventory leads as it's written. Nothing here looks at the disk.
 
 // A folder or a file, in its one spelling: any drive, such as D:, and then a slash before each
 // name.
 pub type Place { path: Text }
+
+pub const disk_root = Place { path: "" }
+
+// Returns none for the root, and for a place that has a drive.
+pub fn Place.on_disk(self) -> Str? {
+  if @path.starts_with("/") { @path } else { none }
+}
 
 // `file` is an absolute path with no `.` or `..`, in which a backslash is just a character.
 pub fn folder_of(file: Str) -> Place { Place { path: file.cut_last('/').0 } }
@@ -10,7 +17,7 @@ pub fn folder_of(file: Str) -> Place { Place { path: file.cut_last('/').0 } }
 // Maps that are written on Windows have backslashes. Case is kept, since it matters on Linux.
 fn with_slashes(name: Str) -> Text { name.replace("\\", "/") }
 
-fn steps(path: Str) -> List<Str> { path.split('/').filter(step => step != "" and step != ".") }
+pub fn steps(path: Str) -> List<Str> { path.split('/').filter(step => step != "" and step != ".") }
 
 // Leaves out the parts of a name that lead nowhere, such as `./`.
 pub fn tidy(name: Str) -> Text {
@@ -23,18 +30,25 @@ fn is_absolute(path: Str) -> Bool {
   path.starts_with("/") or (path.bytes is [drive, ':', '/', ..] and drive.is_letter())
 }
 
-// Returns where a name leads from this folder.
-pub fn Place.follow(self, name: Str) -> Place {
+// Returns the folder that a name starts in, which is this one unless it's absolute, and the way on
+// from there.
+pub fn Place.route(self, name: Str) -> (Place, Text) {
   path = with_slashes(name)
   if is_absolute(path) and path.cut('/') is (drive, some(rest)) {
-    return Place { path: drive }.walk(steps(rest))
+    return (Place { path: drive }, rest)
   }
 
-  @walk(steps(path))
+  (self, path)
+}
+
+// Returns where a name would lead from this folder if there were no links.
+pub fn Place.follow(self, name: Str) -> Place {
+  (start, way) = @route(name)
+  start.walk(steps(way))
 }
 
 // As on a disk, `..` at the top stays there.
-fn Place.walk(self, way: [Str]) -> Place {
+pub fn Place.walk(self, way: [Str]) -> Place {
   claim if not way.has("..") { result.path.bytes == @path.bytes + way_down(way) }
 
   var path = @path
@@ -51,11 +65,17 @@ fn Place.walk(self, way: [Str]) -> Place {
 
 spec fn way_down(way: [Str]) -> [u8] { way.flat_map(step => "/".bytes + step.bytes) }
 
-// Maps in two folders that give one name mean two recordings, unless it can lead out of the folder.
+// As it's written, one name in two folders means two recordings, unless it can lead out of them.
 pub proof fn folders_keep_names_apart(one: Place, other: Place, name: Str) {
   require one != other
   claim if with_slashes(name) returns path
       and not (path.starts_with("/") or path.has(':') or path.contains("..")) {
     one.follow(name) != other.follow(name)
   }
+}
+
+// This is a name's last step, once links have been followed to its folder.
+pub proof fn no_recording_stands_in(one: Place, file: Str, other: Place, other_file: Str) {
+  require file != "..", other_file != "..", not file.has('/'), not other_file.has('/')
+  claim if one.walk([file]) == other.walk([other_file]) { one == other and file == other_file }
 }

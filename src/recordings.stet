@@ -1,6 +1,7 @@
 // The studio's inventory of recordings.
 import csv
 import ./input { Mistake }
+import ./links { Finder }
 import ./midi { Midi }
 import ./places { Place }
 
@@ -29,20 +30,28 @@ fn parse_rows(text: Str, folder: Place) -> Inventory {
   (file_at, frames_at, pitch_at) =
     (column(rows, "file"), column(rows, "frames"), column(rows, "pitch"))
 
-  var by_place = Map<Place, Recording>()
+  var by_place = Map<Place, Recording>(), finder = Finder.new(folder)
+  var spellings = Set<(Place, Place)>()  // Where each row leads, with links and without.
   while rows.next() {
     line = rows.line
     file = rows.row[file_at].trim()
-    (name, place) = (places.tidy(file), folder.follow(file))
+    (name, place) = (places.tidy(file), finder.follow(file))
     if name.is_empty() { fail Mistake { line, message: "the file has no name" } }
-    if by_place.has(place) { fail Mistake { line, message: "{name} is listed twice" } }
-    by_place[place] = Recording {
+    if not spellings.add((place, folder.follow(file))) { fail listed_twice(name, line) }
+    recording = Recording {
       frames: parse_frames(rows.row[frames_at].trim(), line),
       pitch: parse_pitch(rows.row[pitch_at].trim(), line),
     }
+
+    // Two rows that only meet through a link count as one if they agree.
+    if by_place.get_or_insert(place, recording) != recording { fail listed_twice(name, line) }
   }
 
   Inventory { by_place }
+}
+
+fn listed_twice(name: Str, line: Int) -> Mistake {
+  Mistake { line, message: "{name} is listed twice" }
 }
 
 fn column(rows: csv.Reader, name: Str) -> Size {

@@ -1,3 +1,9 @@
+import file_details
+import io
+import system { FakeDisk }
+
+with Fs, Disk, FileInfo, FileControl = FakeDisk.new()
+
 const studio = places.folder_of("/studio/list.csv")
 
 fn refusal(text: Str) -> Text {
@@ -32,4 +38,30 @@ test "a damaged inventory is refused" {
   expect refusal(head + "b,{each("1.5", "-1", "")},60").starts_with("3: frames must be")
   expect refusal(head + "b,1,440").starts_with("3: pitch must be")
   expect refusal(head + "\"b,1,60") == "3: a quote isn't closed"
+}
+
+// Takes the rows after one for piano/a.wav, where piano is a link to /drive/piano.
+fn linked_refusal(rows: Str) -> Text {
+  io.make_folders("/studio")
+  io.make_folders("/drive/piano")
+  file_details.make_symlink("/drive/piano", "/studio/piano")
+  refusal("file,frames,pitch\npiano/a.wav,10,60\n{rows}")
+}
+
+test "two rows that only meet through a link count as one if they agree" {
+  expect linked_refusal("/drive/piano/a.wav,10,C4") == "accepted"
+}
+
+test "otherwise they're listed twice" {
+  expect linked_refusal("/drive/piano/a.wav,{each("11,60", "10,61", "10,")}")
+    == "3: /drive/piano/a.wav is listed twice"
+}
+
+test "rows that would meet without the link are listed twice, even if they agree" {
+  name = each("/studio/piano/a.wav", "../drive/piano/a.wav")
+  expect linked_refusal("/drive/piano/a.wav,10,60\n{name},10,60") == "4: {name} is listed twice"
+}
+
+test "rows that a link keeps apart are two recordings" {
+  expect linked_refusal("piano/../b.wav,10,60\nb.wav,20,61") == "accepted"
 }
