@@ -397,6 +397,7 @@ test "a loop that playing never reaches is a bad loop" with scenarios {
             line 7: a.wav loops from frame 500, which isn't before the end at 100
           bad loop: key F#4 (66), velocity 1-127
             line 9: a.wav loops to frame 1000, but its last frame is 999
+          not checked: stored loop points
         pad.sfz: 4 faults
 
         """,
@@ -1088,6 +1089,58 @@ test "a layer's name or a label that may have swallowed a setting is refused" wi
 
           """,
       }
+  })
+}
+
+test "a loop that lacks a point is named as not checked, after the settings" with scenarios {
+  with_strings(() => {
+    write_file(
+      "pad.sfz",
+      """
+        <control> check_lokey=60 check_hikey=62
+        <group> lokey=60 hikey=62 volume=-3 pan=10 loop_mode=loop_continuous
+        <region> sample=c.wav
+        """,
+    )
+    write_file(
+      "half.sfz",
+      """
+        <control> check_lokey=60 check_hikey=62
+        <group> lokey=60 hikey=62
+        <region> sample=c.wav loop_start=20000
+        """,
+    )
+    write_file(
+      "both.sfz",
+      """
+        <control> check_lokey=60 check_hikey=62
+        <group> lokey=60 hikey=62 loop_mode=loop_sustain loop_start=20000
+        <region> sample=c.wav loop_end=90000
+        """,
+    )
+    write_file(
+      "shot.sfz",
+      """
+        <control> check_lokey=60 check_hikey=62
+        <group> lokey=60 hikey=62 loop_mode=loop_continuous loop_start=20000
+        <region> sample=c.wav loop_mode=one_shot
+        """,
+    )
+    expect run_command("-i inv.csv pad.sfz half.sfz both.sfz shot.sfz") == CommandResult {
+      stdout: """
+        pad.sfz: 1 region, checked on keys C4 to D4 (60-62), velocity 1-127
+          not checked: pan, volume, stored loop points
+        pad.sfz: no faults
+        half.sfz: 1 region, checked on keys C4 to D4 (60-62), velocity 1-127
+          not checked: stored loop points
+        half.sfz: no faults
+        both.sfz: 1 region, checked on keys C4 to D4 (60-62), velocity 1-127
+        both.sfz: no faults
+        shot.sfz: 1 region, checked on keys C4 to D4 (60-62), velocity 1-127
+        shot.sfz: no faults
+
+        """,
+    }
   })
 }
 
