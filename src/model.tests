@@ -143,11 +143,20 @@ pub fn articulations(map: DrawnMap) -> List<Articulation> {
   found
 }
 
-// Every humanizing setting that's written anywhere in the map, in alphabetical order.
+// Every humanizing setting that's written anywhere in the map, in alphabetical order, and then any
+// loop points that are left to the audio.
 pub fn unchecked(map: DrawnMap) -> List<Text> {
   written = map.control + map.sections.flat_map(section => section.settings)
   names: List<Text> = ["delay_random", "offset_random", "pitch_random"]
-  names.filter(name => written.any(setting => setting.0 == name))
+  var found = names.filter(name => written.any(setting => setting.0 == name))
+  loops = regions_of(map).filter(region => region.is_looped())
+  if not loops.all(
+    region => region.settings.has("loop_start") and region.settings.has("loop_end")
+  ) {
+    found.push("stored loop points")
+  }
+
+  found
 }
 
 fn is_between(value: Int, span: (Int, Int)) -> Bool { span.0 <= value <= span.1 }
@@ -350,13 +359,15 @@ fn Region.defects(self) -> List<(Text, Text)> {
   found
 }
 
-fn Region.loop_defect(self) -> Text? {
-  is_looped = match @settings.get("loop_mode") {
+fn Region.is_looped(self) -> Bool {
+  match @settings.get("loop_mode") {
     some(mode) => mode.starts_with("loop_")
     none => @settings.has("loop_start") or @settings.has("loop_end")
   }
+}
 
-  if not is_looped { return none }
+fn Region.loop_defect(self) -> Text? {
+  if not @is_looped() { return none }
 
   // A recording that isn't listed could be longer than any loop.
   last_frame = F64(@recording?.frames else 1000) - 1.0
