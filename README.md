@@ -54,6 +54,10 @@ Settings that can't silence a note or choose a region, such as `pan`, are listed
 
 A mistyped setting can run into the value before it. So a map is refused if a layer's name holds `=` or any white space, as in `check_layer=main hivel 60` or `check_layer=close mic`, or if any label holds `=`. That's so even where a later setting overrides it. Labels may have spaces.
 
+A player takes any loop point that a map leaves out from the audio, which is never read. So if any region loops, by its mode or by giving a point, and lacks `loop_start` or `loop_end`, the report says so. That's no fault, and regions under `no_loop` or `one_shot` don't count.
+
+      not checked: pan, volume, stored loop points
+
 ## Humanizing
 `pitch_random`, `delay_random` and `offset_random` are accepted wherever `amp_random` is, and are listed as not checked, even at 0. Pitches and stretch are judged without `pitch_random`. `lorand` and `hirand` choose between regions, and are refused.
 
@@ -138,6 +142,7 @@ Holes, overlaps and stretch are only looked for inside the declared range. The o
 **Only tested,** by running the command on drawn maps and comparing what it prints with a model that tries every strike:
 - reading the files, inheriting settings, and finding the headers that have lost their regions
 - that a valid map isn't refused
+- that stored loop points are named as not checked
 - crossfades other than the three above, in which a region fades both in and out on one axis
 - the switches' labels and lines, and that a range which every articulation has is printed just once
 - that ranges are fully merged and name no strike twice, which lines are blamed, and the words and numbers that a range is printed in

@@ -20,6 +20,7 @@ pub data Region {
   tuning: Tuning,
   playback: Playback,
   played_loop: Loop?,
+  uses_stored_loop: Bool,
 }
 
 // `check_whole` is none if none of the layer's regions has that setting.
@@ -211,6 +212,7 @@ fn Draft.add_region(
       end: settings.end,
     },
     played_loop: settings.played_loop(),
+    uses_stored_loop: settings.uses_stored_loop(),
   })
 }
 

@@ -101,6 +101,11 @@ pub fn Inherited.played_loop(self) -> Loop? {
   if is_looped { Loop { start: @loop_start else :frame(0), end: @loop_end } } else { none }
 }
 
+// A player takes any point that a loop lacks from the audio.
+pub fn Inherited.uses_stored_loop(self) -> Bool {
+  @played_loop() is not none and (@loop_start is none or @loop_end is none)
+}
+
 // Returns false for a setting that it doesn't know.
 pub fn Inherited.apply(edit self, setting: Setting) -> Bool {
   match setting.name {

@@ -40,12 +40,17 @@ pub fn of(name: Str, instrument: Instrument, inventory: Inventory) -> Report {
     report.add_finding(finding, instrument, inventory)
   }
 
-  if not instrument.unchecked.is_empty() {
-    report.add_line("  not checked: {instrument.unchecked.keys().sorted().join(", ")}")
-  }
+  unchecked = list_unchecked(instrument)
+  if not unchecked.is_empty() { report.add_line("  not checked: {unchecked.join(", ")}") }
 
   report.lines.push(verdict(printf.replace_control_chars(name), report.fault_count))
   report
+}
+
+fn list_unchecked(instrument: Instrument) -> List<Text> {
+  var names = instrument.unchecked.keys().sorted()
+  if instrument.regions.any(region => region.uses_stored_loop) { names.push("stored loop points") }
+  names
 }
 
 fn verdict(name: Str, count: Int) -> Text {

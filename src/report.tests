@@ -189,9 +189,9 @@ test "an inherited loop is judged against each region's own recording" {
 }
 
 test "a loop with no start begins at frame 0" {
-  expect faults_in("<region> sample=a.wav loop_end=1") == ""
+  expect faults_in("<region> sample=a.wav loop_end=1") == "not checked: stored loop points"
   expect faults_in("<region> sample=a.wav loop_end=0")
-    .ends_with("from frame 0, which isn't before the end at 0")
+    .ends_with("from frame 0, which isn't before the end at 0\nnot checked: stored loop points")
 }
 
 test "a loop that's never reached is reported even if its recording is missing or too short" {
@@ -200,7 +200,7 @@ test "a loop that's never reached is reported even if its recording is missing o
     ("lost.wav end=100 loop_start=500", "loops from frame 500, which isn't before the end at 100"),
     ("a.wav offset=1000 loop_start=10", "loops to frame 999, but playing starts at frame 1000"),
   )
-  expect faults_in("<region> sample={region}").ends_with(why)
+  expect faults_in("<region> sample={region}").ends_with("{why}\nnot checked: stored loop points")
 }
 
 test "overstretched keys merge across regions, within the declared range" {
