@@ -1144,6 +1144,47 @@ test "a loop that lacks a point is named as not checked, after the settings" wit
   })
 }
 
+test "a recording that's listed with its accents encoded differently is missing, and says why"
+    with scenarios {
+  with_studio(() => {
+    write_file(
+      "inv.csv",
+      """
+        file,frames,pitch
+        Flu\u{308}gel.wav,96000,
+        B\u{FC}hne/d.wav,96000,
+        """,
+    )
+    write_file(
+      "piano.sfz",
+      """
+        <control> check_lokey=60 check_hikey=60
+        <region> key=60 sample=Fl\u{FC}gel.wav
+        <region> key=62 sample=Bu\u{308}hne/d.wav
+        <region> key=64 sample=Flugel.wav
+        <region> key=66 sample=room/Fl\u{FC}gel.wav
+        <region> key=68 sample=Flu\u{308}gel.wav
+        """,
+    )
+    expect run_command("-i inv.csv piano.sfz") == CommandResult {
+      exit_code: 1,
+      stdout: """
+        piano.sfz: 5 regions, checked on key C4 (60), velocity 1-127
+          missing recording: key C4 (60), velocity 1-127
+            line 2: Fl\u{FC}gel.wav isn't in the inventory, which has it with its accents encoded differently
+          missing recording: key D4 (62), velocity 1-127
+            line 3: Bu\u{308}hne/d.wav isn't in the inventory, which has it with its accents encoded differently
+          missing recording: key E4 (64), velocity 1-127
+            line 4: Flugel.wav isn't in the inventory
+          missing recording: key F#4 (66), velocity 1-127
+            line 5: room/Fl\u{FC}gel.wav isn't in the inventory
+        piano.sfz: 4 faults
+
+        """,
+    }
+  })
+}
+
 const example_map: [u8] = embed "../example/piano.sfz"
 const example_inventory: [u8] = embed "../example/recordings.csv"
 const example_report: [u8] = embed "../example/report.txt"
