@@ -38,6 +38,7 @@ In a map with key switches, these hold in each articulation, on its own declared
 - A name is absolute if it starts with a slash, or with a letter, a colon and a slash. `default_path` is put before `sample` first, even before an absolute one.
 - A link that leads around in a loop, or through more than 40 links, is taken as written. `..` after a folder that's taken as written steps back out of it, and later links are still followed.
 - Two rows that lead to one place, and would even if no link in their names were followed, are listed twice whether or not they agree.
+- Two rows that differ only in how their accents are encoded are two recordings.
 - A built-in sound, such as `sample=*silence`, is a missing recording unless the inventory lists it as it would a file of that map, as in `piano/*silence`.
 - Stretch includes `transpose` and `tune`, and is rounded to the nearest semitone.
 - Pitches and stretch are judged without `pitch_random`.

@@ -30,6 +30,10 @@ A CSV file with the columns `file`, `frames` and `pitch`. `pitch` is a key, such
 
 Links among a name's folders are followed, in maps and inventories alike, and `..` steps up from where a link leads, even if that drive is unplugged. A folder that doesn't exist or can't be looked into is taken as written, and so is a name with a drive letter. A recording that's itself a link isn't followed. Two rows that meet only through a link count as one if their frames and pitches agree.
 
+An accented letter can be encoded as one character, or as two, as in a listing from a Mac. Some systems won't load the one for the other, so such a recording is missing. If a row would match with both names and their folders in Unicode's composed form, the report says so:
+
+    line 2: Flügel.wav isn't in the inventory, which has it with its accents encoded differently
+
 ## The maps
 Maps are SFZ. A `<region>` inherits from its `<group>`, `<master>` and `<global>`. The `check_` settings are mapcheck's own.
 
@@ -147,7 +151,7 @@ Holes, overlaps and stretch are only looked for inside the declared range. The o
 - the switches' labels and lines, and that a range which every articulation has is printed just once
 - that ranges are fully merged and name no strike twice, which lines are blamed, and the words and numbers that a range is printed in
 
-**Only tested on drawn studios** of several folders, with links and without: finding a file's folder, where a name leads, and looking it up in the inventory.
+**Only tested on drawn studios** of several folders, with links and without: finding a file's folder, where a name leads, looking it up in the inventory, and whether accents are to blame.
 
 **Only tested by examples:** that a map or an inventory that can't be understood is refused, that the working folder makes no difference, rows that meet through a link and agree, folders that can't be looked into, and the command line.
 

@@ -13,8 +13,9 @@ import ./zones { Area, Span, Takes }
 
 pub data Region {
   line: Int,
-  sample: Text,  // The recording's name, as the map gives it.
-  place: Place,  // Where that leads.
+  sample: Text,                  // The recording's name, as the map gives it.
+  place: Place,                  // Where that leads.
+  composed_places: List<Place>,  // These only explain why it's missing.
   switching: Switching,
   voice: Voice,
   tuning: Tuning,
@@ -198,11 +199,13 @@ fn Draft.add_region(
   }
 
   sample = default_path + settings.sample
+  place = finder.follow(sample)
   @declarations.push(Declaration { line, switching: settings.switching })
   @regions.push(Region {
     line,
     sample,
-    place: finder.follow(sample),
+    place,
+    composed_places: finder.composed_places(sample, place),
     switching: settings.switching,
     voice,
     tuning: settings.tuning,

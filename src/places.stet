@@ -1,4 +1,5 @@
 // Where a name in a map or an inventory leads as it's written. Nothing here looks at the disk.
+import unicode
 
 // A folder or a file, in its one spelling: any drive, such as D:, and then a slash before each
 // name.
@@ -10,6 +11,9 @@ pub const disk_root = Place { path: "" }
 pub fn Place.on_disk(self) -> Str? {
   if @path.starts_with("/") { @path } else { none }
 }
+
+// Spells each accent in Unicode's composed form. On most disks, that makes it another place.
+pub fn Place.composed(self) -> Place { Place { path: unicode.nfc(@path) } }
 
 // `file` is an absolute path with no `.` or `..`, in which a backslash is just a character.
 pub fn folder_of(file: Str) -> Place { Place { path: file.cut_last('/').0 } }

@@ -10,11 +10,18 @@ pub type Frames = Int where it >= 0
 // A noise or a drum has no pitch.
 pub data Recording { frames: Frames, pitch: Midi? }
 
-pub type Inventory { by_place: Map<Place, Recording> }
+pub type Inventory {
+  by_place: Map<Place, Recording>,
+  composed: Set<Place>,  // The rows' composed places, where those aren't their own.
+}
 
 pub fn Inventory.get(self, file: Place) -> Recording? { @by_place.get(file) }
 
 pub fn Inventory.pitch(self, file: Place) -> Midi? { (try @get(file)).pitch }
+
+pub fn Inventory.has_composed(self, file: Place) -> Bool {
+  @by_place.has(file) or @composed.has(file)
+}
 
 // Reads CSV that has the columns file, frames and pitch, and perhaps others. Its files count from
 // `folder`.
@@ -30,7 +37,7 @@ fn parse_rows(text: Str, folder: Place) -> Inventory {
   (file_at, frames_at, pitch_at) =
     (column(rows, "file"), column(rows, "frames"), column(rows, "pitch"))
 
-  var by_place = Map<Place, Recording>(), finder = Finder.new(folder)
+  var by_place = Map<Place, Recording>(), composed = Set<Place>(), finder = Finder.new(folder)
   var spellings = Set<(Place, Place)>()  // Where each row leads, with links and without.
   while rows.next() {
     line = rows.line
@@ -45,9 +52,10 @@ fn parse_rows(text: Str, folder: Place) -> Inventory {
 
     // Two rows that only meet through a link count as one if they agree.
     if by_place.get_or_insert(place, recording) != recording { fail listed_twice(name, line) }
+    composed.extend(finder.composed_places(file, place).filter(other => other != place))
   }
 
-  Inventory { by_place }
+  Inventory { by_place, composed }
 }
 
 fn listed_twice(name: Str, line: Int) -> Mistake {

@@ -79,9 +79,7 @@ fn Report.add_finding(edit self, finding: Finding, instrument: Instrument, inven
   @lines.push(heading(finding, instrument))
   for index in patch.regions.keys().sorted() {
     region = instrument.regions[index]
-    @add_line(
-      "    line {region.line}: {explain(fault, patch.zone, region, inventory.get(region.place))}"
-    )
+    @add_line("    line {region.line}: {explain(fault, patch.zone, region, inventory)}")
   }
 }
 
@@ -103,12 +101,14 @@ fn title(fault: Fault, instrument: Instrument) -> Text {
   }
 }
 
-fn explain(fault: Fault, zone: Zone, region: Region, recording: Recording?) -> Text {
-  sample = region.sample
+fn explain(fault: Fault, zone: Zone, region: Region, inventory: Inventory) -> Text {
+  (sample, recording) = (region.sample, inventory.get(region.place))
   match fault {
     :hole | :hole_in_layer(_) | :release_hole(_) | :overlap | :switch_clash => sample
-    :missing_recording if recording is none => "{sample} isn't in the inventory"
-    :missing_recording => "{sample} has no frames"
+    :missing_recording if recording is not none => "{sample} has no frames"
+    :missing_recording if region.composed_places.any(place => inventory.has_composed(place)) =>
+      "{sample} isn't in the inventory, which has it with its accents encoded differently"
+    :missing_recording => "{sample} isn't in the inventory"
     :nothing_to_play => {
       frames = recording?.frames else panic("only a listed recording can end too soon")
       "{sample} {describe_late_start(region.playback, frames)}"
