@@ -2,7 +2,7 @@
 
 ## Open questions
 - **Is a link to a folder that's missing followed?** The ticket takes a folder that doesn't exist as written. If that meant such a link too, `samples/../a.wav` would pass on the wrong folder's row whenever the drive was unplugged, against rule 9. So the link is followed, and it's the missing folder that's taken as written.
-- **Should an `offset_random` that can silence a note be passed?** The ticket on humanized instruments asks for it to be passed as `amp_random` is. But a large one can start a note beyond its recording, its `end` or its loop, and passing that would break rules 1, 8, 10 and 11. So just those regions are reported, as `nothing to play` or `bad loop`. The report still names `offset_random` as not checked, as the ticket asks.
+- **Should other values that swallow a typo be refused too?** The ticket refuses just layers' names and labels. So `loop_end=900 hivel 60` still passes under `no_loop` or `one_shot`, where loop points aren't checked, and so does such a loop point, `sample` or `default_path` that no region ends up using.
 
 ## Rules that must always hold
 1. Every silent note in the declared range is reported, at any strength, pedal position and take, and a note that sounds is never called a hole.
