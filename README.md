@@ -28,7 +28,7 @@ A CSV file with the columns `file`, `frames` and `pitch`. `pitch` is a key, such
 
 `file` counts from the inventory's folder, and a map's `default_path` plus `sample` from the map's. Absolute names, such as `/library/C4.wav` or `D:\Library\C4.wav`, count from no folder, and `..` steps up one. Names match when they lead to the same place, and two rows that do are refused as listed twice. The working folder makes no difference, and the recordings' folders needn't exist.
 
-Links among a name's folders are followed, in maps and inventories alike, and `..` steps up from where a link leads, even if that drive is unplugged. A folder that doesn't exist or can't be looked into is taken as written, and so is a name with a drive letter. A recording that's itself a link isn't followed. Two rows that meet only through a link count as one if their frames and pitches agree.
+Links among a name's folders are followed, in maps and inventories alike, and `..` steps up from where a link leads, even if that drive is unplugged. A folder that doesn't exist or can't be looked into is taken as written, and so is a name with a drive letter. A recording that's itself a link isn't followed. Two rows that meet only through a link count as one if their frames and pitches agree. Rows that would meet even if no link were followed are listed twice, whether or not they agree.
 
 An accented letter can be encoded as one character, or as two, as in a listing from a Mac. Some systems won't load the one for the other, so such a recording is missing. If a row would match with both names and their folders in Unicode's composed form, the report says so:
 
@@ -75,7 +75,7 @@ Each key that a region's `sw_last` names is a switch, and chooses an articulatio
 
 A `<global>`, `<master>` or `<group>` that itself gives `sw_last`, and has no region under it, counts as a region there would for switches, labels, `sw_default`, declared keys and the refusals below, with its own line. So a switch that has lost its regions is still checked. Such a header plays nothing, belongs to no layer, and isn't counted among the regions.
 
-Every check is made in each articulation separately, and a whole layer that has notes anywhere is asked for in all of them. One region's `check_lokey` or `check_hikey` decides that end of its articulation's declared range, and otherwise `<control>` does. A `switch clash` is a strike on a switch's key on which any region is heard, even outside the declared range. A silent switch inside that range is a hole, so keep switches out of it.
+Every check is made in each articulation separately, and a whole layer that has notes anywhere, even outside the declared range, is asked for in all of them. One region's `check_lokey` or `check_hikey` decides that end of its articulation's declared range, and otherwise `<control>` does. A `switch clash` is a strike on a switch's key on which any region is heard, even outside the declared range. A silent switch inside that range is a hole, so keep switches out of it.
 
     violin.sfz: 3 regions, checked on keys C4 to D#4 (60-63), velocity 1-127
       checked with switch C1 (24) Arco: keys C4 to D#4 (60-63)
@@ -95,6 +95,7 @@ A map is refused, with the line of the first region at fault, for:
 
 ## Limits
 - **A misspelled layer's name is still a new layer.** So `check_layer=mian` hides an overlap with `main`. And since labels may have spaces, `group_label=soft hivel 60` is just a label.
+- **Only layers' names and labels are refused for a swallowed typo.** So `loop_end=900 hivel 60` passes under `no_loop` or `one_shot`, where loop points aren't checked. So does such a typo in a loop point, `sample` or `default_path` that no region ends up using.
 - **A declared crossfade needn't line up.** A fade-out over 64-127 and a fade-in over 1-64 excuse every strike, though one region is always at full strength. A fade also counts if it has no width, or lies outside its region's range.
 - **Quiet settings aren't added together.** Each is judged alone, so `volume=-80 group_volume=-80` passes, and so does `fil_type=lpf_6p cutoff=100` on the top keys.
 - **`off_by` is ignored.** If a player lets two layers of one strike cut each other off, that isn't reported.
@@ -128,7 +129,7 @@ The proofs start from the regions, the headers that have lost theirs, the declar
 
 Holes, overlaps and stretch are only looked for inside the declared range. The other faults count anywhere.
 - A hole is a strike on which no note is heard. A region is heard wherever it's started, even inside a fade, but not at a fade's silent end or beyond it.
-- A layer has a hole where only other layers' notes are heard. A whole layer has to cover the declared range. Any other only has to cover its own span: from the lowest to the highest key, velocity and pedal position at which its notes are heard in that range. A layer that has only release samples is never asked for notes.
+- A layer has a hole where only other layers' notes are heard. A whole layer has to cover the declared range. Any other only has to cover its own span: from the lowest to the highest key, velocity and pedal position at which its notes are heard in that range. So give the parts of a deliberately sparse layer different names. A layer that has only release samples is never asked for notes.
 - A layer has a release hole where none of its release samples is heard, within their own span. That's so whatever else sounds there, and whether or not the layer is whole.
 - Two notes of one layer overlap wherever both are heard, and so do two of its release samples. Only a crossfade can excuse them: one has to fade out and the other in on the same axis (key, velocity or pedal), and the strike has to be inside one of their fades. Two regions with identical fades are never excused.
 - Regions in different layers never overlap. Nor do two that crossfade along an axis in one of these ways:
