@@ -6,10 +6,21 @@ import ./model { Blame }
 import ./reading { Range }
 import ./studios { Studio }
 
+const studio_inventory = """
+  file,frames,pitch
+  a.wav,1000,C4
+  c.wav,96000,60
+  d.wav,96000,62
+  e.wav,96000,64
+  snare1.wav,30000,
+  snare2.wav,30000,
+  noise.wav,1000,
+  """
+
 fn with_studio(scene: fn()) {
   scenarios.run(main, autostart: false, () => {
+    write_file("studio.csv", studio_inventory)
     write_file("good.sfz", "<control> check_lokey=60 check_hikey=60 <region> sample=a.wav")
-    write_file("studio.csv", "file,frames,pitch\na.wav,1000,C4\nnoise.wav,1000,\n")
     write_file("empty.sfz", "")
     scene()
   })
@@ -640,26 +651,8 @@ test "a note on a switch's key is a clash, inside the declared range or outside 
   })
 }
 
-fn with_strings(scene: fn()) {
-  with_studio(() => {
-    write_file(
-      "inv.csv",
-      """
-        file,frames,pitch
-        c.wav,96000,60
-        d.wav,96000,62
-        e.wav,96000,64
-        snare1.wav,30000,
-        snare2.wav,30000,
-        noise.wav,30000,
-        """,
-    )
-    scene()
-  })
-}
-
 test "a humanized map is checked in each articulation, on its own tuning" with scenarios {
-  with_strings(() => {
+  with_studio(() => {
     write_file(
       "viola.sfz",
       """
@@ -671,7 +664,7 @@ test "a humanized map is checked in each articulation, on its own tuning" with s
         <region> sample=d.wav pitch_keycenter=62 seq_position=1
         """,
     )
-    expect run_command("-i inv.csv viola.sfz") == CommandResult {
+    expect run_command("-i studio.csv viola.sfz") == CommandResult {
       exit_code: 1,
       stdout: """
         viola.sfz: 2 regions, checked on keys C4 to E4 (60-64), velocity 1-127
@@ -689,7 +682,7 @@ test "a humanized map is checked in each articulation, on its own tuning" with s
 }
 
 test "too wide a pitch_random is refused, though its region overrides it" with scenarios {
-  with_strings(() => {
+  with_studio(() => {
     write_file(
       "wide.sfz",
       """
@@ -698,7 +691,7 @@ test "too wide a pitch_random is refused, though its region overrides it" with s
         <region> sample=c.wav pitch_random=10
         """,
     )
-    expect run_command("-i inv.csv wide.sfz") == CommandResult {
+    expect run_command("-i studio.csv wide.sfz") == CommandResult {
       exit_code: 2,
       stderr: "mapcheck: wide.sfz:2: pitch_random=50.5 must be a number from 0 to 50\n",
     }
@@ -706,7 +699,7 @@ test "too wide a pitch_random is refused, though its region overrides it" with s
 }
 
 test "a delay_random or a pitch_random outside its range is refused" with scenarios {
-  with_strings(() => {
+  with_studio(() => {
     write_file(
       "late.sfz",
       """
@@ -739,7 +732,7 @@ test "a delay_random or a pitch_random outside its range is refused" with scenar
         <region> sample=c.wav pitch_random=some
         """,
     )
-    expect run_command("-i inv.csv late.sfz early.sfz flat.sfz word.sfz") == CommandResult {
+    expect run_command("-i studio.csv late.sfz early.sfz flat.sfz word.sfz") == CommandResult {
       exit_code: 2,
       stderr: """
         mapcheck: late.sfz:3: delay_random=1.5 must be a number from 0 to 1
@@ -753,7 +746,7 @@ test "a delay_random or a pitch_random outside its range is refused" with scenar
 }
 
 test "a humanized map that chooses regions at random is refused" with scenarios {
-  with_strings(() => {
+  with_studio(() => {
     write_file(
       "dice.sfz",
       """
@@ -762,7 +755,7 @@ test "a humanized map that chooses regions at random is refused" with scenarios 
         <region> sample=c.wav lorand=0 hirand=0.5
         """,
     )
-    expect run_command("-i inv.csv dice.sfz") == CommandResult {
+    expect run_command("-i studio.csv dice.sfz") == CommandResult {
       exit_code: 2,
       stderr: "mapcheck: dice.sfz:3: lorand=0 isn't supported under <region>\n",
     }
@@ -770,7 +763,7 @@ test "a humanized map that chooses regions at random is refused" with scenarios 
 }
 
 test "a humanized map with no faults is clean" with scenarios {
-  with_strings(() => {
+  with_studio(() => {
     write_file(
       "violin.sfz",
       """
@@ -780,7 +773,7 @@ test "a humanized map with no faults is clean" with scenarios {
         <region> sample=d.wav key=62 loop_start=20000 loop_end=90000
         """,
     )
-    expect run_command("-i inv.csv violin.sfz") == CommandResult {
+    expect run_command("-i studio.csv violin.sfz") == CommandResult {
       stdout: """
         violin.sfz: 2 regions, checked on keys C4 to D4 (60-62), velocity 1-127
           not checked: amp_random, delay_random, offset_random, pitch_random
@@ -792,7 +785,7 @@ test "a humanized map with no faults is clean" with scenarios {
 }
 
 test "a humanized map has its faults reported" with scenarios {
-  with_strings(() => {
+  with_studio(() => {
     write_file(
       "violin.sfz",
       """
@@ -803,7 +796,7 @@ test "a humanized map has its faults reported" with scenarios {
         <region> sample=lost.wav key=64
         """,
     )
-    expect run_command("-i inv.csv violin.sfz") == CommandResult {
+    expect run_command("-i studio.csv violin.sfz") == CommandResult {
       exit_code: 1,
       stdout: """
         violin.sfz: 3 regions, checked on keys C4 to E4 (60-64), velocity 1-127
@@ -823,7 +816,7 @@ test "a humanized map has its faults reported" with scenarios {
 
 test "a humanizing setting is named even if it's 0, and only for the map that has it"
     with scenarios {
-  with_strings(() => {
+  with_studio(() => {
     write_file(
       "snare.sfz",
       """
@@ -841,7 +834,7 @@ test "a humanizing setting is named even if it's 0, and only for the map that ha
         <region> sample=c.wav
         """,
     )
-    expect run_command("-i inv.csv snare.sfz plain.sfz") == CommandResult {
+    expect run_command("-i studio.csv snare.sfz plain.sfz") == CommandResult {
       stdout: """
         snare.sfz: 2 regions, checked on key D2 (38), velocity 1-127
           not checked: delay_random, offset_random, pitch_random
@@ -855,7 +848,7 @@ test "a humanizing setting is named even if it's 0, and only for the map that ha
 }
 
 test "an offset_random that isn't a whole number from 0 up is refused" with scenarios {
-  with_strings(() => {
+  with_studio(() => {
     write_file(
       "half.sfz",
       """
@@ -880,7 +873,7 @@ test "an offset_random that isn't a whole number from 0 up is refused" with scen
         <region> sample=c.wav offset_random=1
         """,
     )
-    expect run_command("-i inv.csv half.sfz back.sfz good.sfz") == CommandResult {
+    expect run_command("-i studio.csv half.sfz back.sfz good.sfz") == CommandResult {
       exit_code: 2,
       stdout: """
         good.sfz: 1 region, checked on keys C4 to D4 (60-62), velocity 1-127
@@ -898,7 +891,7 @@ test "an offset_random that isn't a whole number from 0 up is refused" with scen
 }
 
 test "a switch that has lost all its regions is listed, with its hole" with scenarios {
-  with_strings(() => {
+  with_studio(() => {
     write_file(
       "violin.sfz",
       """
@@ -911,7 +904,7 @@ test "a switch that has lost all its regions is listed, with its hole" with scen
         <region> sample=d.wav pitch_keycenter=62
         """,
     )
-    expect run_command("-i inv.csv violin.sfz") == CommandResult {
+    expect run_command("-i studio.csv violin.sfz") == CommandResult {
       exit_code: 1,
       stdout: """
         violin.sfz: 2 regions, checked on keys C4 to D4 (60-62), velocity 1-127
@@ -927,7 +920,7 @@ test "a switch that has lost all its regions is listed, with its hole" with scen
 }
 
 test "a header with no region declares its switch's keys, and adds no layer" with scenarios {
-  with_strings(() => {
+  with_studio(() => {
     write_file(
       "cut.sfz",
       """
@@ -941,7 +934,7 @@ test "a header with no region declares its switch's keys, and adds no layer" wit
         <group> check_layer=room check_whole=yes
         """,
     )
-    expect run_command("-i inv.csv cut.sfz") == CommandResult {
+    expect run_command("-i studio.csv cut.sfz") == CommandResult {
       exit_code: 1,
       stdout: """
         cut.sfz: 2 regions, checked on keys C4 to D4 (60-62), velocity 1-127
@@ -958,7 +951,7 @@ test "a header with no region declares its switch's keys, and adds no layer" wit
 
 test "a header with no region gives a default and a label, and is refused by its own line"
     with scenarios {
-  with_strings(() => {
+  with_studio(() => {
     write_file(
       "plain.sfz",
       """
@@ -983,7 +976,7 @@ test "a header with no region gives a default and a label, and is refused by its
         <group> sw_last=26
         """,
     )
-    expect run_command("-i inv.csv plain.sfz outside.sfz") == CommandResult {
+    expect run_command("-i studio.csv plain.sfz outside.sfz") == CommandResult {
       exit_code: 2,
       stdout: """
         plain.sfz: 3 regions, checked on keys C4 to D4 (60-62), velocity 1-127
@@ -998,7 +991,7 @@ test "a header with no region gives a default and a label, and is refused by its
 }
 
 test "a setting that has lost its = doesn't make a new layer" with scenarios {
-  with_strings(() => {
+  with_studio(() => {
     write_file(
       "typo.sfz",
       """
@@ -1008,7 +1001,7 @@ test "a setting that has lost its = doesn't make a new layer" with scenarios {
         <region> sample=noise.wav check_layer=main hivel 60
         """,
     )
-    expect run_command("-i inv.csv typo.sfz") == CommandResult {
+    expect run_command("-i studio.csv typo.sfz") == CommandResult {
       exit_code: 2,
       stderr: "mapcheck: typo.sfz:4: check_layer=main hivel 60 must be a name with no = or white space\n",
     }
@@ -1016,7 +1009,7 @@ test "a setting that has lost its = doesn't make a new layer" with scenarios {
 }
 
 test "a layer's name or a label that may have swallowed a setting is refused" with scenarios {
-  with_strings(() => {
+  with_studio(() => {
     write_file(
       "pasted.sfz",
       """
@@ -1071,7 +1064,9 @@ test "a layer's name or a label that may have swallowed a setting is refused" wi
         <region> sample=noise.wav
         """,
     )
-    expect run_command("-i inv.csv pasted.sfz unseen.sfz comma.sfz words.sfz switch.sfz good.sfz")
+    expect run_command(
+      "-i studio.csv pasted.sfz unseen.sfz comma.sfz words.sfz switch.sfz good.sfz"
+    )
       == CommandResult {
         exit_code: 2,
         stdout: """
@@ -1093,7 +1088,7 @@ test "a layer's name or a label that may have swallowed a setting is refused" wi
 }
 
 test "a loop that lacks a point is named as not checked, after the settings" with scenarios {
-  with_strings(() => {
+  with_studio(() => {
     write_file(
       "pad.sfz",
       """
@@ -1126,7 +1121,7 @@ test "a loop that lacks a point is named as not checked, after the settings" wit
         <region> sample=c.wav loop_mode=one_shot
         """,
     )
-    expect run_command("-i inv.csv pad.sfz half.sfz both.sfz shot.sfz") == CommandResult {
+    expect run_command("-i studio.csv pad.sfz half.sfz both.sfz shot.sfz") == CommandResult {
       stdout: """
         pad.sfz: 1 region, checked on keys C4 to D4 (60-62), velocity 1-127
           not checked: pan, volume, stored loop points
