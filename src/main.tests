@@ -26,6 +26,17 @@ fn with_studio(scene: fn()) {
   })
 }
 
+// Writes a map whose first line declares `keys`, so that `rest` begins on line 2.
+fn write_map(name: Str, keys: (Int, Int), rest: Str) {
+  write_file(name, "<control> check_lokey={keys.0} check_hikey={keys.1}\n{rest}")
+}
+
+// Writes a map of the keys C4 to D4. Line 2 is a <group> on those keys that also has `settings`,
+// and `rest` begins on line 3.
+fn write_group(name: Str, settings: Str, rest: Str) {
+  write_map(name, (60, 62), "<group> lokey=60 hikey=62 {settings}\n{rest}")
+}
+
 const good_report =
   "good.sfz: 1 region, checked on key C4 (60), velocity 1-127\ngood.sfz: no faults\n"
 
@@ -131,14 +142,10 @@ test "--max-stretch sets the limit where the map doesn't" with scenarios {
 
 test "hammer noise doesn't hide that the strings stop short" with scenarios {
   with_studio(() => {
-    write_file(
-      "piano.sfz",
-      """
-        <control> check_lokey=60 check_hikey=63
-        <region> sample=a.wav lokey=60 hikey=61 hivel=120
-        <region> sample=noise.wav check_layer=hammer lokey=60 hikey=62
-        """,
-    )
+    write_map("piano.sfz", (60, 63), """
+      <region> sample=a.wav lokey=60 hikey=61 hivel=120
+      <region> sample=noise.wav check_layer=hammer lokey=60 hikey=62
+      """)
     expect run_command("-i studio.csv piano.sfz") == CommandResult {
       exit_code: 1,
       stdout: """
@@ -155,26 +162,18 @@ test "hammer noise doesn't hide that the strings stop short" with scenarios {
 
 test "check_whole chooses the layers that must cover the range" with scenarios {
   with_studio(() => {
-    write_file(
-      "piano.sfz",
-      """
-        <control> check_lokey=60 check_hikey=62
-        <region> sample=noise.wav trigger=release
-        <group> check_layer=strings check_whole=yes
-        <region> sample=a.wav hicc64=63
-        <group> check_layer=resonance
-        <region> sample=noise.wav locc64=64
-        """,
-    )
-    write_file(
-      "split.sfz",
-      """
-        <control> check_lokey=60 check_hikey=62
-        <region> sample=a.wav lokey=60 hikey=60
-        <region> sample=a.wav lokey=61 hikey=61 check_whole=no
-        <region> sample=a.wav lokey=62 hikey=62 check_layer=lead
-        """,
-    )
+    write_map("piano.sfz", (60, 62), """
+      <region> sample=noise.wav trigger=release
+      <group> check_layer=strings check_whole=yes
+      <region> sample=a.wav hicc64=63
+      <group> check_layer=resonance
+      <region> sample=noise.wav locc64=64
+      """)
+    write_map("split.sfz", (60, 62), """
+      <region> sample=a.wav lokey=60 hikey=60
+      <region> sample=a.wav lokey=61 hikey=61 check_whole=no
+      <region> sample=a.wav lokey=62 hikey=62 check_layer=lead
+      """)
     expect run_command("-i studio.csv piano.sfz split.sfz") == CommandResult {
       exit_code: 1,
       stdout: """
@@ -191,15 +190,11 @@ test "check_whole chooses the layers that must cover the range" with scenarios {
 
 test "a layer that's both whole and not is refused" with scenarios {
   with_studio(() => {
-    write_file(
-      "piano.sfz",
-      """
-        <control> check_lokey=60 check_hikey=61
-        <group> check_layer=strings check_whole=yes
-        <region> sample=a.wav lokey=60 hikey=60
-        <region> sample=a.wav lokey=61 hikey=61 check_whole=no
-        """,
-    )
+    write_map("piano.sfz", (60, 61), """
+      <group> check_layer=strings check_whole=yes
+      <region> sample=a.wav lokey=60 hikey=60
+      <region> sample=a.wav lokey=61 hikey=61 check_whole=no
+      """)
     expect run_command("-i studio.csv piano.sfz") == CommandResult {
       exit_code: 2,
       stderr: "mapcheck: piano.sfz:4: layer strings has both check_whole=yes and check_whole=no\n",
@@ -210,20 +205,8 @@ test "a layer that's both whole and not is refused" with scenarios {
 test "the piano's recording doesn't stand in for the harp's" with scenarios {
   with_studio(() => {
     write_file("studio.csv", "file,frames,pitch\nC4.wav,1000,C4\npiano/C4.wav,1000,C4\n")
-    write_file(
-      "piano/map.sfz",
-      """
-        <control> check_lokey=60 check_hikey=60
-        <region> sample=C4.wav key=60
-        """,
-    )
-    write_file(
-      "harp/map.sfz",
-      """
-        <control> check_lokey=60 check_hikey=60
-        <region> sample=C4.wav key=60
-        """,
-    )
+    write_map("piano/map.sfz", (60, 60), "<region> sample=C4.wav key=60")
+    write_map("harp/map.sfz", (60, 60), "<region> sample=C4.wav key=60")
     expect run_command("-i studio.csv piano/map.sfz harp/map.sfz") == CommandResult {
       exit_code: 1,
       stdout: """
@@ -245,17 +228,13 @@ test "names may step up a folder, or be absolute" with scenarios {
       "grand/samples/list.csv",
       "file,frames,pitch\nclose/C4.wav,1000,C4\n../../common/D4.wav,1000,D4\nD:/Library/Ds4.wav,1000,D#4\n",
     )
-    write_file(
-      "grand/maps/piano.sfz",
-      """
-        <control> check_lokey=60 check_hikey=63
-        <region> sample=D:\\Library\\Ds4.wav key=63
-        <control> default_path=../samples/
-        <region> sample=close\\C4.wav key=60
-        <region> sample=close/Cs4.wav key=61
-        <region> sample=../../common/D4.wav key=62
-        """,
-    )
+    write_map("grand/maps/piano.sfz", (60, 63), """
+      <region> sample=D:\\Library\\Ds4.wav key=63
+      <control> default_path=../samples/
+      <region> sample=close\\C4.wav key=60
+      <region> sample=close/Cs4.wav key=61
+      <region> sample=../../common/D4.wav key=62
+      """)
     expect run_command("-i grand/samples/list.csv grand/maps/piano.sfz") == CommandResult {
       exit_code: 1,
       stdout: """
@@ -272,13 +251,7 @@ test "names may step up a folder, or be absolute" with scenarios {
 test "two rows that lead to one place are refused" with scenarios {
   with_studio(() => {
     write_file("studio.csv", "file,frames,pitch\nC4.wav,1000,C4\nold/../C4.wav,500,C4\n")
-    write_file(
-      "piano.sfz",
-      """
-        <control> check_lokey=60 check_hikey=60
-        <region> sample=C4.wav key=60
-        """,
-    )
+    write_map("piano.sfz", (60, 60), "<region> sample=C4.wav key=60")
     expect run_command("-i studio.csv piano.sfz") == CommandResult {
       exit_code: 2,
       stderr: "mapcheck: studio.csv:3: old/../C4.wav is listed twice\n",
@@ -351,17 +324,13 @@ test ".. steps up from where a link leads" with scenarios {
 
 test "a key that has lost its release sample is reported" with scenarios {
   with_studio(() => {
-    write_file(
-      "piano.sfz",
-      """
-        <control> check_lokey=60 check_hikey=63
-        <region> sample=a.wav
-        <region> sample=a.wav lokey=60 hikey=60 lovel=127
-        <group> trigger=release sample=noise.wav
-        <region> key=60
-        <region> key=62 seq_length=2 seq_position=1
-        """,
-    )
+    write_map("piano.sfz", (60, 63), """
+      <region> sample=a.wav
+      <region> sample=a.wav lokey=60 hikey=60 lovel=127
+      <group> trigger=release sample=noise.wav
+      <region> key=60
+      <region> key=62 seq_length=2 seq_position=1
+      """)
     expect run_command("-i studio.csv piano.sfz") == CommandResult {
       exit_code: 1,
       stdout: """
@@ -381,21 +350,17 @@ test "a key that has lost its release sample is reported" with scenarios {
 test "a loop that playing never reaches is a bad loop" with scenarios {
   with_studio(() => {
     write_file("studio.csv", "file,frames,pitch\na.wav,1000,\n")
-    write_file(
-      "pad.sfz",
-      """
-        <control> check_lokey=60 check_hikey=67
-        <group> sample=a.wav loop_mode=loop_continuous
-        <region> key=60 end=899 loop_start=500 loop_end=900
-        <region> key=61 end=900 loop_start=500 loop_end=900
-        <region> key=62 offset=901 loop_start=10 loop_end=900
-        <region> key=63 offset=900 end=5000 loop_start=10 loop_end=900
-        <region> key=64 end=100 loop_start=500
-        <region> key=65 end=100
-        <region> key=66 end=100 loop_end=1000
-        <region> key=67 end=5000
-        """,
-    )
+    write_map("pad.sfz", (60, 67), """
+      <group> sample=a.wav loop_mode=loop_continuous
+      <region> key=60 end=899 loop_start=500 loop_end=900
+      <region> key=61 end=900 loop_start=500 loop_end=900
+      <region> key=62 offset=901 loop_start=10 loop_end=900
+      <region> key=63 offset=900 end=5000 loop_start=10 loop_end=900
+      <region> key=64 end=100 loop_start=500
+      <region> key=65 end=100
+      <region> key=66 end=100 loop_end=1000
+      <region> key=67 end=5000
+      """)
     expect run_command("-i studio.csv pad.sfz") == CommandResult {
       exit_code: 1,
       stdout: """
@@ -418,22 +383,12 @@ test "a loop that playing never reaches is a bad loop" with scenarios {
 
 test "a map with no switch for its default is checked before any switch" with scenarios {
   with_studio(() => {
-    write_file(
-      "flute.sfz",
-      """
-        <control> check_lokey=60 check_hikey=62
-        <region> sample=a.wav sw_last=24 lokey=60 hikey=61
-        """,
-    )
-    write_file(
-      "oboe.sfz",
-      """
-        <control> check_lokey=60 check_hikey=62
-        <global> sw_default=25 lokey=60 hikey=62
-        <region> sample=a.wav sw_last=24
-        <region> sample=noise.wav check_layer=breath
-        """,
-    )
+    write_map("flute.sfz", (60, 62), "<region> sample=a.wav sw_last=24 lokey=60 hikey=61")
+    write_map("oboe.sfz", (60, 62), """
+      <global> sw_default=25 lokey=60 hikey=62
+      <region> sample=a.wav sw_last=24
+      <region> sample=noise.wav check_layer=breath
+      """)
     expect run_command("-i studio.csv flute.sfz oboe.sfz") == CommandResult {
       exit_code: 1,
       stdout: """
@@ -455,25 +410,21 @@ test "a map with no switch for its default is checked before any switch" with sc
 test "whole layers are asked for in every articulation, and the bounds of others are its own"
     with scenarios {
   with_studio(() => {
-    write_file(
-      "guitar.sfz",
-      """
-        <control> check_lokey=60 check_hikey=62
-        <global> sw_default=24 lokey=60 hikey=62 sample=noise.wav
-        <region> check_layer=pick
-        <group> sw_last=24
-        <region> sample=a.wav
-        <region> trigger=release key=60
-        <region> trigger=release key=62
-        <region> check_layer=buzz key=60
-        <group> sw_last=25
-        <region> sample=a.wav
-        <region> trigger=release key=61
-        <region> check_layer=buzz key=62
-        <group> sw_last=26
-        <region> trigger=release
-        """,
-    )
+    write_map("guitar.sfz", (60, 62), """
+      <global> sw_default=24 lokey=60 hikey=62 sample=noise.wav
+      <region> check_layer=pick
+      <group> sw_last=24
+      <region> sample=a.wav
+      <region> trigger=release key=60
+      <region> trigger=release key=62
+      <region> check_layer=buzz key=60
+      <group> sw_last=25
+      <region> sample=a.wav
+      <region> trigger=release key=61
+      <region> check_layer=buzz key=62
+      <group> sw_last=26
+      <region> trigger=release
+      """)
     expect run_command("-i studio.csv guitar.sfz") == CommandResult {
       exit_code: 1,
       stdout: """
@@ -493,18 +444,14 @@ test "whole layers are asked for in every articulation, and the bounds of others
 test "a range that every articulation has is reported once, with the lines blamed in any"
     with scenarios {
   with_studio(() => {
-    write_file(
-      "violin.sfz",
-      """
-        <control> check_lokey=60 check_hikey=61
-        <global> sw_default=24 lokey=60 hikey=61
-        <region> sample=a.wav sw_last=24
-        <region> sample=a.wav sw_last=25 hivel=100
-        <region> sample=a.wav lovel=101
-        <region> sample=gone.wav key=60 sw_last=25 check_layer=bow
-        <region> sample=lost.wav key=60 sw_last=24 check_layer=bow
-        """,
-    )
+    write_map("violin.sfz", (60, 61), """
+      <global> sw_default=24 lokey=60 hikey=61
+      <region> sample=a.wav sw_last=24
+      <region> sample=a.wav sw_last=25 hivel=100
+      <region> sample=a.wav lovel=101
+      <region> sample=gone.wav key=60 sw_last=25 check_layer=bow
+      <region> sample=lost.wav key=60 sw_last=24 check_layer=bow
+      """)
     expect run_command("-i studio.csv violin.sfz") == CommandResult {
       exit_code: 1,
       stdout: """
@@ -526,18 +473,14 @@ test "a range that every articulation has is reported once, with the lines blame
 
 test "one articulation's lost take is reported under its label" with scenarios {
   with_studio(() => {
-    write_file(
-      "violin.sfz",
-      """
-        <control> check_lokey=60 check_hikey=63
-        <global> sw_default=24 sample=a.wav lokey=60 hikey=62
-        <group> sw_last=25 sw_label=Pizz seq_length=2
-        <region> seq_position=1
-        <region> seq_position=2 hikey=61
-        <group> sw_last=24 sw_label=Arco
-        <region> lokey=61
-        """,
-    )
+    write_map("violin.sfz", (60, 63), """
+      <global> sw_default=24 sample=a.wav lokey=60 hikey=62
+      <group> sw_last=25 sw_label=Pizz seq_length=2
+      <region> seq_position=1
+      <region> seq_position=2 hikey=61
+      <group> sw_last=24 sw_label=Arco
+      <region> lokey=61
+      """)
     expect run_command("-i studio.csv violin.sfz") == CommandResult {
       exit_code: 1,
       stdout: """
@@ -556,15 +499,11 @@ test "one articulation's lost take is reported under its label" with scenarios {
 
 test "a switch outside its region's range of switches is refused" with scenarios {
   with_studio(() => {
-    write_file(
-      "violin.sfz",
-      """
-        <control> check_lokey=60 check_hikey=60
-        <global> sw_lokey=24 sw_hikey=25 sw_default=24 key=60
-        <region> sample=a.wav sw_last=24
-        <region> sample=a.wav sw_last=26
-        """,
-    )
+    write_map("violin.sfz", (60, 60), """
+      <global> sw_lokey=24 sw_hikey=25 sw_default=24 key=60
+      <region> sample=a.wav sw_last=24
+      <region> sample=a.wav sw_last=26
+      """)
     expect run_command("-i studio.csv violin.sfz") == CommandResult {
       exit_code: 2,
       stderr: "mapcheck: violin.sfz:4: sw_last=26 is outside sw_lokey=24 to sw_hikey=25\n",
@@ -574,19 +513,15 @@ test "a switch outside its region's range of switches is refused" with scenarios
 
 test "an articulation may declare its own keys" with scenarios {
   with_studio(() => {
-    write_file(
-      "violin.sfz",
-      """
-        <control> check_lokey=60 check_hikey=62
-        <global> sw_lokey=c1 sw_hikey=d1 sw_default=c1 lokey=60 hikey=62
-        <group> sw_last=d1 check_lokey=62 check_hikey=63
-        <region> sample=a.wav lokey=62 hikey=63
-        <group> sw_last=c1 sw_label=Long bow
-        <region> sample=a.wav
-        <group> check_layer=bow
-        <region> sample=noise.wav pan=10
-        """,
-    )
+    write_map("violin.sfz", (60, 62), """
+      <global> sw_lokey=c1 sw_hikey=d1 sw_default=c1 lokey=60 hikey=62
+      <group> sw_last=d1 check_lokey=62 check_hikey=63
+      <region> sample=a.wav lokey=62 hikey=63
+      <group> sw_last=c1 sw_label=Long bow
+      <region> sample=a.wav
+      <group> check_layer=bow
+      <region> sample=noise.wav pan=10
+      """)
     expect run_command("-i studio.csv violin.sfz") == CommandResult {
       stdout: """
         violin.sfz: 3 regions, checked on keys C4 to D4 (60-62), velocity 1-127
@@ -602,16 +537,12 @@ test "an articulation may declare its own keys" with scenarios {
 
 test "regions that disagree on their articulation's keys are refused" with scenarios {
   with_studio(() => {
-    write_file(
-      "violin.sfz",
-      """
-        <control> check_lokey=60 check_hikey=62
-        <global> sw_default=24 sample=a.wav
-        <region> sw_last=24 key=60 check_hikey=60
-        <region> sw_last=25 key=60 check_hikey=61
-        <region> sw_last=25 key=61 check_hikey=62
-        """,
-    )
+    write_map("violin.sfz", (60, 62), """
+      <global> sw_default=24 sample=a.wav
+      <region> sw_last=24 key=60 check_hikey=60
+      <region> sw_last=25 key=60 check_hikey=61
+      <region> sw_last=25 key=61 check_hikey=62
+      """)
     expect run_command("-i studio.csv violin.sfz") == CommandResult {
       exit_code: 2,
       stderr: "mapcheck: violin.sfz:5: check_hikey=62 disagrees with an earlier check_hikey=61\n",
@@ -621,16 +552,12 @@ test "regions that disagree on their articulation's keys are refused" with scena
 
 test "a note on a switch's key is a clash, inside the declared range or outside it" with scenarios {
   with_studio(() => {
-    write_file(
-      "horn.sfz",
-      """
-        <control> check_lokey=60 check_hikey=61
-        <global> sw_default=24
-        <region> sample=noise.wav sw_last=24 lokey=25 hikey=61
-        <region> sample=a.wav sw_last=25 lokey=60 hikey=61
-        <region> sample=a.wav sw_last=61 lokey=60 hikey=61
-        """,
-    )
+    write_map("horn.sfz", (60, 61), """
+      <global> sw_default=24
+      <region> sample=noise.wav sw_last=24 lokey=25 hikey=61
+      <region> sample=a.wav sw_last=25 lokey=60 hikey=61
+      <region> sample=a.wav sw_last=61 lokey=60 hikey=61
+      """)
     expect run_command("-i studio.csv horn.sfz") == CommandResult {
       exit_code: 1,
       stdout: """
@@ -653,17 +580,13 @@ test "a note on a switch's key is a clash, inside the declared range or outside 
 
 test "a humanized map is checked in each articulation, on its own tuning" with scenarios {
   with_studio(() => {
-    write_file(
-      "viola.sfz",
-      """
-        <control> check_lokey=60 check_hikey=64
-        <global> sw_default=24 lokey=60 hikey=64
-        <master> sw_last=24 sw_label=Arco pitch_random=50
-        <region> sample=c.wav
-        <master> sw_last=25 sw_label=Pizz delay_random=1 seq_length=2
-        <region> sample=d.wav pitch_keycenter=62 seq_position=1
-        """,
-    )
+    write_map("viola.sfz", (60, 64), """
+      <global> sw_default=24 lokey=60 hikey=64
+      <master> sw_last=24 sw_label=Arco pitch_random=50
+      <region> sample=c.wav
+      <master> sw_last=25 sw_label=Pizz delay_random=1 seq_length=2
+      <region> sample=d.wav pitch_keycenter=62 seq_position=1
+      """)
     expect run_command("-i studio.csv viola.sfz") == CommandResult {
       exit_code: 1,
       stdout: """
@@ -683,14 +606,7 @@ test "a humanized map is checked in each articulation, on its own tuning" with s
 
 test "too wide a pitch_random is refused, though its region overrides it" with scenarios {
   with_studio(() => {
-    write_file(
-      "wide.sfz",
-      """
-        <control> check_lokey=60 check_hikey=62
-        <group> lokey=60 hikey=62 pitch_random=50.5
-        <region> sample=c.wav pitch_random=10
-        """,
-    )
+    write_group("wide.sfz", "pitch_random=50.5", "<region> sample=c.wav pitch_random=10")
     expect run_command("-i studio.csv wide.sfz") == CommandResult {
       exit_code: 2,
       stderr: "mapcheck: wide.sfz:2: pitch_random=50.5 must be a number from 0 to 50\n",
@@ -700,38 +616,10 @@ test "too wide a pitch_random is refused, though its region overrides it" with s
 
 test "a delay_random or a pitch_random outside its range is refused" with scenarios {
   with_studio(() => {
-    write_file(
-      "late.sfz",
-      """
-        <control> check_lokey=60 check_hikey=62
-        <group> lokey=60 hikey=62
-        <region> sample=c.wav delay_random=1.5
-        """,
-    )
-    write_file(
-      "early.sfz",
-      """
-        <control> check_lokey=60 check_hikey=62
-        <group> lokey=60 hikey=62
-        <region> sample=c.wav delay_random=-0.1
-        """,
-    )
-    write_file(
-      "flat.sfz",
-      """
-        <control> check_lokey=60 check_hikey=62
-        <group> lokey=60 hikey=62
-        <region> sample=c.wav pitch_random=-5
-        """,
-    )
-    write_file(
-      "word.sfz",
-      """
-        <control> check_lokey=60 check_hikey=62
-        <group> lokey=60 hikey=62
-        <region> sample=c.wav pitch_random=some
-        """,
-    )
+    write_group("late.sfz", "", "<region> sample=c.wav delay_random=1.5")
+    write_group("early.sfz", "", "<region> sample=c.wav delay_random=-0.1")
+    write_group("flat.sfz", "", "<region> sample=c.wav pitch_random=-5")
+    write_group("word.sfz", "", "<region> sample=c.wav pitch_random=some")
     expect run_command("-i studio.csv late.sfz early.sfz flat.sfz word.sfz") == CommandResult {
       exit_code: 2,
       stderr: """
@@ -747,13 +635,10 @@ test "a delay_random or a pitch_random outside its range is refused" with scenar
 
 test "a humanized map that chooses regions at random is refused" with scenarios {
   with_studio(() => {
-    write_file(
+    write_group(
       "dice.sfz",
-      """
-        <control> check_lokey=60 check_hikey=62
-        <group> lokey=60 hikey=62 pitch_random=12 delay_random=0.01
-        <region> sample=c.wav lorand=0 hirand=0.5
-        """,
+      "pitch_random=12 delay_random=0.01",
+      "<region> sample=c.wav lorand=0 hirand=0.5",
     )
     expect run_command("-i studio.csv dice.sfz") == CommandResult {
       exit_code: 2,
@@ -764,15 +649,11 @@ test "a humanized map that chooses regions at random is refused" with scenarios 
 
 test "a humanized map with no faults is clean" with scenarios {
   with_studio(() => {
-    write_file(
-      "violin.sfz",
-      """
-        <control> check_lokey=60 check_hikey=62
-        <global> pitch_random=12 offset_random=400 delay_random=0.012 amp_random=1.5
-        <region> sample=c.wav lokey=60 hikey=61 loop_start=20000 loop_end=90000
-        <region> sample=d.wav key=62 loop_start=20000 loop_end=90000
-        """,
-    )
+    write_map("violin.sfz", (60, 62), """
+      <global> pitch_random=12 offset_random=400 delay_random=0.012 amp_random=1.5
+      <region> sample=c.wav lokey=60 hikey=61 loop_start=20000 loop_end=90000
+      <region> sample=d.wav key=62 loop_start=20000 loop_end=90000
+      """)
     expect run_command("-i studio.csv violin.sfz") == CommandResult {
       stdout: """
         violin.sfz: 2 regions, checked on keys C4 to D4 (60-62), velocity 1-127
@@ -786,16 +667,12 @@ test "a humanized map with no faults is clean" with scenarios {
 
 test "a humanized map has its faults reported" with scenarios {
   with_studio(() => {
-    write_file(
-      "violin.sfz",
-      """
-        <control> check_lokey=60 check_hikey=64
-        <group> pitch_random=7.5 offset_random=200 pan=-20
-        <region> sample=c.wav lokey=60 hikey=61
-        <region> sample=d.wav lokey=61 hikey=62 pitch_keycenter=62 pitch_random=20
-        <region> sample=lost.wav key=64
-        """,
-    )
+    write_map("violin.sfz", (60, 64), """
+      <group> pitch_random=7.5 offset_random=200 pan=-20
+      <region> sample=c.wav lokey=60 hikey=61
+      <region> sample=d.wav lokey=61 hikey=62 pitch_keycenter=62 pitch_random=20
+      <region> sample=lost.wav key=64
+      """)
     expect run_command("-i studio.csv violin.sfz") == CommandResult {
       exit_code: 1,
       stdout: """
@@ -817,23 +694,12 @@ test "a humanized map has its faults reported" with scenarios {
 test "a humanizing setting is named even if it's 0, and only for the map that has it"
     with scenarios {
   with_studio(() => {
-    write_file(
-      "snare.sfz",
-      """
-        <control> check_lokey=38 check_hikey=38
-        <group> key=38 seq_length=2 offset=100 pitch_random=0 delay_random=0 offset_random=0
-        <region> sample=snare1.wav seq_position=1
-        <region> sample=snare2.wav seq_position=2 offset_random=64
-        """,
-    )
-    write_file(
-      "plain.sfz",
-      """
-        <control> check_lokey=60 check_hikey=62
-        <group> lokey=60 hikey=62
-        <region> sample=c.wav
-        """,
-    )
+    write_map("snare.sfz", (38, 38), """
+      <group> key=38 seq_length=2 offset=100 pitch_random=0 delay_random=0 offset_random=0
+      <region> sample=snare1.wav seq_position=1
+      <region> sample=snare2.wav seq_position=2 offset_random=64
+      """)
+    write_group("plain.sfz", "", "<region> sample=c.wav")
     expect run_command("-i studio.csv snare.sfz plain.sfz") == CommandResult {
       stdout: """
         snare.sfz: 2 regions, checked on key D2 (38), velocity 1-127
@@ -849,30 +715,9 @@ test "a humanizing setting is named even if it's 0, and only for the map that ha
 
 test "an offset_random that isn't a whole number from 0 up is refused" with scenarios {
   with_studio(() => {
-    write_file(
-      "half.sfz",
-      """
-        <control> check_lokey=60 check_hikey=62
-        <group> lokey=60 hikey=62
-        <region> sample=c.wav offset_random=1.5
-        """,
-    )
-    write_file(
-      "back.sfz",
-      """
-        <control> check_lokey=60 check_hikey=62
-        <group> lokey=60 hikey=62
-        <region> sample=c.wav offset_random=-1
-        """,
-    )
-    write_file(
-      "good.sfz",
-      """
-        <control> check_lokey=60 check_hikey=62
-        <group> lokey=60 hikey=62
-        <region> sample=c.wav offset_random=1
-        """,
-    )
+    write_group("half.sfz", "", "<region> sample=c.wav offset_random=1.5")
+    write_group("back.sfz", "", "<region> sample=c.wav offset_random=-1")
+    write_group("good.sfz", "", "<region> sample=c.wav offset_random=1")
     expect run_command("-i studio.csv half.sfz back.sfz good.sfz") == CommandResult {
       exit_code: 2,
       stdout: """
@@ -892,18 +737,14 @@ test "an offset_random that isn't a whole number from 0 up is refused" with scen
 
 test "a switch that has lost all its regions is listed, with its hole" with scenarios {
   with_studio(() => {
-    write_file(
-      "violin.sfz",
-      """
-        <control> check_lokey=60 check_hikey=62
-        <global> sw_default=24 lokey=60 hikey=62
-        <group> sw_last=24 sw_label=Arco
-        <region> sample=c.wav
-        <group> sw_last=25 sw_label=Pizz
-        <group> sw_last=26 sw_label=Trem
-        <region> sample=d.wav pitch_keycenter=62
-        """,
-    )
+    write_map("violin.sfz", (60, 62), """
+      <global> sw_default=24 lokey=60 hikey=62
+      <group> sw_last=24 sw_label=Arco
+      <region> sample=c.wav
+      <group> sw_last=25 sw_label=Pizz
+      <group> sw_last=26 sw_label=Trem
+      <region> sample=d.wav pitch_keycenter=62
+      """)
     expect run_command("-i studio.csv violin.sfz") == CommandResult {
       exit_code: 1,
       stdout: """
@@ -921,19 +762,15 @@ test "a switch that has lost all its regions is listed, with its hole" with scen
 
 test "a header with no region declares its switch's keys, and adds no layer" with scenarios {
   with_studio(() => {
-    write_file(
-      "cut.sfz",
-      """
-        <control> check_lokey=60 check_hikey=62
-        <global> sw_default=24 lokey=60 hikey=62
-        <group> check_layer=bow
-        <region> sample=noise.wav hikey=61
-        <master> sw_last=24 sw_label=Arco
-        <region> sample=c.wav
-        <master> sw_last=27 sw_label=Harmonics check_lokey=61
-        <group> check_layer=room check_whole=yes
-        """,
-    )
+    write_map("cut.sfz", (60, 62), """
+      <global> sw_default=24 lokey=60 hikey=62
+      <group> check_layer=bow
+      <region> sample=noise.wav hikey=61
+      <master> sw_last=24 sw_label=Arco
+      <region> sample=c.wav
+      <master> sw_last=27 sw_label=Harmonics check_lokey=61
+      <group> check_layer=room check_whole=yes
+      """)
     expect run_command("-i studio.csv cut.sfz") == CommandResult {
       exit_code: 1,
       stdout: """
@@ -952,30 +789,22 @@ test "a header with no region declares its switch's keys, and adds no layer" wit
 test "a header with no region gives a default and a label, and is refused by its own line"
     with scenarios {
   with_studio(() => {
-    write_file(
-      "plain.sfz",
-      """
-        <control> check_lokey=60 check_hikey=62
-        <global> lokey=60 hikey=62
-        <region> sample=c.wav
-        <group> sw_last=24 sw_default=24 sw_label=Plain
-        <group> sw_last=25 sw_label=Buzz
-        <group> sw_last=25 check_layer=buzz
-        <region> sample=noise.wav
-        <group> sw_last=26
-        <region> sample=noise.wav sw_last=25 check_layer=pick
-        """,
-    )
-    write_file(
-      "outside.sfz",
-      """
-        <control> check_lokey=60 check_hikey=62
-        <global> sw_default=24 sw_lokey=24 sw_hikey=25 lokey=60 hikey=62
-        <group> sw_last=24
-        <region> sample=c.wav
-        <group> sw_last=26
-        """,
-    )
+    write_map("plain.sfz", (60, 62), """
+      <global> lokey=60 hikey=62
+      <region> sample=c.wav
+      <group> sw_last=24 sw_default=24 sw_label=Plain
+      <group> sw_last=25 sw_label=Buzz
+      <group> sw_last=25 check_layer=buzz
+      <region> sample=noise.wav
+      <group> sw_last=26
+      <region> sample=noise.wav sw_last=25 check_layer=pick
+      """)
+    write_map("outside.sfz", (60, 62), """
+      <global> sw_default=24 sw_lokey=24 sw_hikey=25 lokey=60 hikey=62
+      <group> sw_last=24
+      <region> sample=c.wav
+      <group> sw_last=26
+      """)
     expect run_command("-i studio.csv plain.sfz outside.sfz") == CommandResult {
       exit_code: 2,
       stdout: """
@@ -992,11 +821,10 @@ test "a header with no region gives a default and a label, and is refused by its
 
 test "a setting that has lost its = doesn't make a new layer" with scenarios {
   with_studio(() => {
-    write_file(
+    write_group(
       "typo.sfz",
+      "",
       """
-        <control> check_lokey=60 check_hikey=62
-        <group> lokey=60 hikey=62
         <region> sample=c.wav
         <region> sample=noise.wav check_layer=main hivel 60
         """,
@@ -1010,55 +838,41 @@ test "a setting that has lost its = doesn't make a new layer" with scenarios {
 
 test "a layer's name or a label that may have swallowed a setting is refused" with scenarios {
   with_studio(() => {
-    write_file(
-      "pasted.sfz",
-      """
-        <control> check_lokey=60 check_hikey=62
-        <group> lokey=60 hikey=62 group_label=soft\u{A0}hivel=60
-        <region> sample=c.wav
-        """,
-    )
-    write_file(
+    write_group("pasted.sfz", "group_label=soft\u{A0}hivel=60", "<region> sample=c.wav")
+    write_group(
       "unseen.sfz",
+      "",
       """
-        <control> check_lokey=60 check_hikey=62
-        <group> lokey=60 hikey=62
         <region> sample=c.wav
         <region> sample=noise.wav check_layer=main\u{A0}
         """,
     )
-    write_file(
+    write_group(
       "comma.sfz",
+      "",
       """
-        <control> check_lokey=60 check_hikey=62
-        <group> lokey=60 hikey=62
         <region> sample=c.wav
         <region> sample=noise.wav check_layer=main,hivel=60
         """,
     )
-    write_file(
+    write_group(
       "words.sfz",
+      "",
       """
-        <control> check_lokey=60 check_hikey=62
-        <group> lokey=60 hikey=62
         <region> sample=c.wav
         <group> lokey=60 hikey=62 check_layer=close mic
         <region> sample=noise.wav check_layer=room
         """,
     )
-    write_file(
+    write_group(
       "switch.sfz",
-      """
-        <control> check_lokey=60 check_hikey=62
-        <group> lokey=60 hikey=62 sw_default=24 sw_last=24 sw_label=Arco,hivel=60
-        <region> sample=c.wav
-        """,
+      "sw_default=24 sw_last=24 sw_label=Arco,hivel=60",
+      "<region> sample=c.wav",
     )
-    write_file(
+    write_group(
       "good.sfz",
+      "",
       """
-        <control> check_lokey=60 check_hikey=62
-        <group> lokey=60 hikey=62
         <region> sample=c.wav
         <group> lokey=60 hikey=62 group_label=Close mic, full volume check_layer=close_mic
         <region> sample=noise.wav
@@ -1089,37 +903,17 @@ test "a layer's name or a label that may have swallowed a setting is refused" wi
 
 test "a loop that lacks a point is named as not checked, after the settings" with scenarios {
   with_studio(() => {
-    write_file(
-      "pad.sfz",
-      """
-        <control> check_lokey=60 check_hikey=62
-        <group> lokey=60 hikey=62 volume=-3 pan=10 loop_mode=loop_continuous
-        <region> sample=c.wav
-        """,
-    )
-    write_file(
-      "half.sfz",
-      """
-        <control> check_lokey=60 check_hikey=62
-        <group> lokey=60 hikey=62
-        <region> sample=c.wav loop_start=20000
-        """,
-    )
-    write_file(
+    write_group("pad.sfz", "volume=-3 pan=10 loop_mode=loop_continuous", "<region> sample=c.wav")
+    write_group("half.sfz", "", "<region> sample=c.wav loop_start=20000")
+    write_group(
       "both.sfz",
-      """
-        <control> check_lokey=60 check_hikey=62
-        <group> lokey=60 hikey=62 loop_mode=loop_sustain loop_start=20000
-        <region> sample=c.wav loop_end=90000
-        """,
+      "loop_mode=loop_sustain loop_start=20000",
+      "<region> sample=c.wav loop_end=90000",
     )
-    write_file(
+    write_group(
       "shot.sfz",
-      """
-        <control> check_lokey=60 check_hikey=62
-        <group> lokey=60 hikey=62 loop_mode=loop_continuous loop_start=20000
-        <region> sample=c.wav loop_mode=one_shot
-        """,
+      "loop_mode=loop_continuous loop_start=20000",
+      "<region> sample=c.wav loop_mode=one_shot",
     )
     expect run_command("-i studio.csv pad.sfz half.sfz both.sfz shot.sfz") == CommandResult {
       stdout: """
@@ -1150,17 +944,13 @@ test "a recording that's listed with its accents encoded differently is missing,
         B\u{FC}hne/d.wav,96000,
         """,
     )
-    write_file(
-      "piano.sfz",
-      """
-        <control> check_lokey=60 check_hikey=60
-        <region> key=60 sample=Fl\u{FC}gel.wav
-        <region> key=62 sample=Bu\u{308}hne/d.wav
-        <region> key=64 sample=Flugel.wav
-        <region> key=66 sample=room/Fl\u{FC}gel.wav
-        <region> key=68 sample=Flu\u{308}gel.wav
-        """,
-    )
+    write_map("piano.sfz", (60, 60), """
+      <region> key=60 sample=Fl\u{FC}gel.wav
+      <region> key=62 sample=Bu\u{308}hne/d.wav
+      <region> key=64 sample=Flugel.wav
+      <region> key=66 sample=room/Fl\u{FC}gel.wav
+      <region> key=68 sample=Flu\u{308}gel.wav
+      """)
     expect run_command("-i inv.csv piano.sfz") == CommandResult {
       exit_code: 1,
       stdout: """
