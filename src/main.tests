@@ -2,7 +2,6 @@
 // codes, and the studio that the tests in command/ use too. Those have a file for each subject.
 import file_details
 import server/scenarios { CommandResult, main_host, run_command, write_file }
-import ./studios { Studio }
 
 const studio_inventory = """
   file,frames,pitch
@@ -33,6 +32,20 @@ pub fn write_map(name: Str, keys: (Int, Int), rest: Str) {
 // and `rest` begins on line 3.
 pub fn write_group(name: Str, settings: Str, rest: Str) {
   write_map(name, (60, 62), "<group> lokey=60 hikey=62 {settings}\n{rest}")
+}
+
+pub fn make_link(at: Str, target: Str) {
+  write_file("{at}.txt", "")  // This makes the link's folder.
+  main_host().edit_disk(disk => {
+    with Fs, Disk, FileInfo, FileControl = edit disk {
+      file_details.make_symlink(system.any_path(target), system.any_path(at))
+    }
+  })
+}
+
+// Returns the lines that blame a region.
+pub fn blames(run: CommandResult) -> List<Text> {
+  run.stdout.lines().filter_map(line => line.strip_prefix("    ")).map(line => Text(line))
 }
 
 const good_report =
@@ -197,126 +210,6 @@ test "a layer that's both whole and not is refused" with scenarios {
       exit_code: 2,
       stderr: "mapcheck: piano.sfz:4: layer strings has both check_whole=yes and check_whole=no\n",
     }
-  })
-}
-
-test "the piano's recording doesn't stand in for the harp's" with scenarios {
-  with_studio(() => {
-    write_file("studio.csv", "file,frames,pitch\nC4.wav,1000,C4\npiano/C4.wav,1000,C4\n")
-    write_map("piano/map.sfz", (60, 60), "<region> sample=C4.wav key=60")
-    write_map("harp/map.sfz", (60, 60), "<region> sample=C4.wav key=60")
-    expect run_command("-i studio.csv piano/map.sfz harp/map.sfz") == CommandResult {
-      exit_code: 1,
-      stdout: """
-        piano/map.sfz: 1 region, checked on key C4 (60), velocity 1-127
-        piano/map.sfz: no faults
-        harp/map.sfz: 1 region, checked on key C4 (60), velocity 1-127
-          missing recording: key C4 (60), velocity 1-127
-            line 2: C4.wav isn't in the inventory
-        harp/map.sfz: 1 fault
-
-        """,
-    }
-  })
-}
-
-test "names may step up a folder, or be absolute" with scenarios {
-  with_studio(() => {
-    write_file(
-      "grand/samples/list.csv",
-      "file,frames,pitch\nclose/C4.wav,1000,C4\n../../common/D4.wav,1000,D4\nD:/Library/Ds4.wav,1000,D#4\n",
-    )
-    write_map("grand/maps/piano.sfz", (60, 63), """
-      <region> sample=D:\\Library\\Ds4.wav key=63
-      <control> default_path=../samples/
-      <region> sample=close\\C4.wav key=60
-      <region> sample=close/Cs4.wav key=61
-      <region> sample=../../common/D4.wav key=62
-      """)
-    expect run_command("-i grand/samples/list.csv grand/maps/piano.sfz") == CommandResult {
-      exit_code: 1,
-      stdout: """
-        grand/maps/piano.sfz: 4 regions, checked on keys C4 to D#4 (60-63), velocity 1-127
-          missing recording: key C#4 (61), velocity 1-127
-            line 5: ../samples/close/Cs4.wav isn't in the inventory
-        grand/maps/piano.sfz: 1 fault
-
-        """,
-    }
-  })
-}
-
-test "two rows that lead to one place are refused" with scenarios {
-  with_studio(() => {
-    write_file("studio.csv", "file,frames,pitch\nC4.wav,1000,C4\nold/../C4.wav,500,C4\n")
-    write_map("piano.sfz", (60, 60), "<region> sample=C4.wav key=60")
-    expect run_command("-i studio.csv piano.sfz") == CommandResult {
-      exit_code: 2,
-      stderr: "mapcheck: studio.csv:3: old/../C4.wav is listed twice\n",
-    }
-  })
-}
-
-test "a recording is found exactly if its own place is listed, however it's named" (seed: u32)
-    with scenarios {
-  studio = studios.draw(seed)
-  expect_found(studio, studio.repeated_row)
-}
-
-test "so it is whatever links lie between" (seed: u32) with scenarios {
-  studio = studios.draw(seed, link_count: 5)
-  expect_found(studio, studio.repeated_row.replace(",1000,", ",999,"))
-}
-
-fn expect_found(studio: Studio, refused_row: Str) {
-  arguments = "-i {studio.path} {studio.maps.map(map => map.path).join(" ")}"
-  inventory = "file,frames,pitch\n{studio.rows.join("")}"
-  with_studio(() => {
-    for link in studio.links { make_link(link.at.join("/"), link.target) }
-    for map in studio.maps { write_file(map.file, map.text) }
-    write_file(studio.file, inventory)
-    run = run_command(arguments)
-    expect run.stderr == ""
-    expect blames(run) == studio.maps.flat_map(map => map.missing)
-
-    write_file(studio.file, inventory + refused_row)
-    refused = run_command(arguments)
-    expect refused.exit_code == 2 and refused.stderr.ends_with(" is listed twice\n")
-    expect refused.stderr.starts_with("mapcheck: {studio.path}:{studio.rows.size + 2}: ")
-  })
-}
-
-fn make_link(at: Str, target: Str) {
-  write_file("{at}.txt", "")  // This makes the link's folder.
-  main_host().edit_disk(disk => {
-    with Fs, Disk, FileInfo, FileControl = edit disk {
-      file_details.make_symlink(system.any_path(target), system.any_path(at))
-    }
-  })
-}
-
-// Returns the lines that blame a region.
-fn blames(run: CommandResult) -> List<Text> {
-  run.stdout.lines().filter_map(line => line.strip_prefix("    ")).map(line => Text(line))
-}
-
-test "an instrument in a linked folder has its recordings" with scenarios {
-  with_studio(() => {
-    write_file("/drive/piano/map.sfz", "<region> sample=a.wav")
-    write_file("studio/inv.csv", "file,frames,pitch\npiano/a.wav,1000,\n")
-    make_link("studio/piano", "/drive/piano")
-    expect run_command("-i studio/inv.csv studio/piano/map.sfz").exit_code == 0
-  })
-}
-
-test ".. steps up from where a link leads" with scenarios {
-  with_studio(() => {
-    write_file("/drive/samples/b.wav", "")
-    write_file("piano/map.sfz", "<region> sample=samples/../a.wav")
-    write_file("studio.csv", "file,frames,pitch\npiano/a.wav,1000,\n")
-    make_link("piano/samples", "/drive/samples")
-    expect blames(run_command("-i studio.csv piano/map.sfz"))
-      == ["line 1: samples/../a.wav isn't in the inventory"]
   })
 }
 
@@ -928,93 +821,6 @@ test "a loop that lacks a point is named as not checked, after the settings" wit
 
         """,
     }
-  })
-}
-
-test "a recording that's listed with its accents encoded differently is missing, and says why"
-    with scenarios {
-  with_studio(() => {
-    write_file(
-      "inv.csv",
-      """
-        file,frames,pitch
-        Flu\u{308}gel.wav,96000,
-        B\u{FC}hne/d.wav,96000,
-        """,
-    )
-    write_map("piano.sfz", (60, 60), """
-      <region> key=60 sample=Fl\u{FC}gel.wav
-      <region> key=62 sample=Bu\u{308}hne/d.wav
-      <region> key=64 sample=Flugel.wav
-      <region> key=66 sample=room/Fl\u{FC}gel.wav
-      <region> key=68 sample=Flu\u{308}gel.wav
-      """)
-    expect run_command("-i inv.csv piano.sfz") == CommandResult {
-      exit_code: 1,
-      stdout: """
-        piano.sfz: 5 regions, checked on key C4 (60), velocity 1-127
-          missing recording: key C4 (60), velocity 1-127
-            line 2: Fl\u{FC}gel.wav isn't in the inventory, which has it with its accents encoded differently
-          missing recording: key D4 (62), velocity 1-127
-            line 3: Bu\u{308}hne/d.wav isn't in the inventory, which has it with its accents encoded differently
-          missing recording: key E4 (64), velocity 1-127
-            line 4: Flugel.wav isn't in the inventory
-          missing recording: key F#4 (66), velocity 1-127
-            line 5: room/Fl\u{FC}gel.wav isn't in the inventory
-        piano.sfz: 4 faults
-
-        """,
-    }
-  })
-}
-
-table Spelling | text: Str  | is_accented: Bool {
-  composed     | "\u{FC}"   | true
-  decomposed   | "u\u{308}" | true
-  plain        | "u"        | false
-}
-
-// A recording's folder and its own name each have a letter that may be spelled in any way.
-data Spelled { folder: Spelling, file: Spelling }
-
-type Layout = side_by_side | map_in_folder | inventory_in_folder | linked | map_in_linked_folder
-
-test "accents are blamed exactly if they're all that keeps a row from matching" (
-  row: Spelled,
-  wanted: Spelled,
-) with scenarios {
-  layout = each(Layout.all)
-  (row_folder, map_folder) = ("B{row.folder.text}hne", "B{wanted.folder.text}hne")
-  (row_file, map_file) = ("Fl{row.file.text}gel.wav", "Fl{wanted.file.text}gel.wav")
-  (inventory, listed) = match layout {
-    :inventory_in_folder => ("{row_folder}/inv.csv", row_file)
-    else => (Text("inv.csv"), "{row_folder}/{row_file}")
-  }
-
-  (map, sample) = match layout {
-    :map_in_folder => ("{map_folder}/map.sfz", map_file)
-    :map_in_linked_folder => (Text("/drive/map.sfz"), map_file)
-    else => (Text("map.sfz"), "{map_folder}/{map_file}")
-  }
-
-  // A map in the linked folder doesn't spell that folder's name at all.
-  var pairs: List<(Spelling, Spelling)> = [(row.file, wanted.file)]
-  if layout != :map_in_linked_folder { pairs.push((row.folder, wanted.folder)) }
-  missing = "line 1: {sample} isn't in the inventory"
-  expected: List<Text> = if pairs.all(((ours, theirs)) => ours == theirs) {
-    []
-  } else if pairs.all(((ours, theirs)) => ours.is_accented == theirs.is_accented) {
-    ["{missing}, which has it with its accents encoded differently"]
-  } else {
-    [missing]
-  }
-
-  with_studio(() => {
-    if layout is :linked | :map_in_linked_folder { make_link(row_folder, "/drive") }
-    write_file(inventory, "file,frames,pitch\n{listed},1000,\n")
-    write_file(map, "<region> sample={sample}")
-    run = run_command("-i {inventory} {map}")
-    expect blames(run) == expected and run.exit_code == expected.size
   })
 }
 
