@@ -22,7 +22,7 @@ test "a header that gives sw_last is a switch if no region is under it" {
   expect switches_of("<group> sw_last=24 <control> <curve> <region> sw_last=25") == [none, 25]
 }
 
-test "such a header is refused as a region in its place would be, but only over its switch" {
+test "a header with no region is refused as a region there would be, but only over its switch" {
   setting = each("sw_default=25", "check_lokey=61", "check_hikey=59", "sw_lokey=25")
   start = "<region> sw_default=24 sw_last=24 check_lokey=60\n"
   lost = "sw_last=24 {setting}\n<group> <region> sw_default=26"

@@ -185,7 +185,7 @@ const labels: List<Text> = [
 const spaces = "\t\u{B}\u{C} \u{85}\u{A0}\u{1680}\u{2000}\u{2001}\u{2002}\u{2003}\u{2004}\u{2005}"
   + "\u{2006}\u{2007}\u{2008}\u{2009}\u{200A}\u{2028}\u{2029}\u{202F}\u{205F}\u{3000}"
 
-test "whatever parts a setting from a name or a label, it takes effect or is refused" (
+test "a setting after a name or a label takes effect or is refused, whatever parts them" (
   other: Char,
 ) {
   for name in labels + ["check_layer"] {
@@ -266,7 +266,7 @@ test "a humanizing setting is accepted under any header, at both ends of its ran
   expect unchecked.keys().filter(listed => listed != "<curve>") == [name]
 }
 
-test "any other value of one is refused, even where it's overridden" {
+test "a humanizing setting outside its range is refused, even where it's overridden" {
   (name, near_miss, allowed) = each(
     ("pitch_random", "50.001", "a number from 0 to 50"),
     ("delay_random", "1.001", "a number from 0 to 1"),

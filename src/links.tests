@@ -27,21 +27,21 @@ test "a folder that doesn't exist is taken as written, and links after it are st
   expect from_piano(`gone\..\samples\gone\a.wav`) == "/drive/samples/gone/a.wav"
 }
 
-test "so is a folder that can't be looked into" {
+test "a folder that can't be looked into is taken as written" {
   make_piano()
   file_details.make_symlink("/piano", "/drive/samples/back")
   file_details.chmod("/drive/samples", 0)
   expect from_piano("samples/back/a.wav") == "/drive/samples/back/a.wav"
 }
 
-test "so is a link that leads around in a loop" {
+test "a link that leads around in a loop is taken as written" {
   make_piano()
   file_details.make_symlink("ring", "/piano/round")
   file_details.make_symlink(system.any_path(each("round", "ring", "gone/../round")), "/piano/ring")
   expect from_piano("round/a.wav") == "/piano/round/a.wav"
 }
 
-test "so is a name with a drive letter" {
+test "a name with a drive letter is taken as written" {
   make_piano()
   io.make_folders("D:")
   file_details.make_symlink("/drive/samples", "D:/samples")

@@ -121,7 +121,7 @@ const example_map: [u8] = embed "../example/piano.sfz"
 const example_inventory: [u8] = embed "../example/recordings.csv"
 const example_report: [u8] = embed "../example/report.txt"
 
-test "the README's example" with scenarios {
+test "the example in example/ prints its saved report" with scenarios {
   with_studio(() => {
     write_file("example/piano.sfz", example_map)
     write_file("example/recordings.csv", example_inventory)

@@ -52,7 +52,7 @@ test "two rows that only meet through a link count as one if they agree" {
   expect linked_refusal("/drive/piano/a.wav,10,C4") == "accepted"
 }
 
-test "otherwise they're listed twice" {
+test "two rows that only meet through a link are listed twice if they disagree" {
   expect linked_refusal("/drive/piano/a.wav,{each("11,60", "10,61", "10,")}")
     == "3: /drive/piano/a.wav is listed twice"
 }

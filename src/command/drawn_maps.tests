@@ -11,11 +11,12 @@ test "the printed report agrees with a model that tries every strike" (seed: u32
   expect_modeled_report(drawing.draw(seed))
 }
 
-test "so does the report of a map with key switches" (seed: u32) with scenarios {
+test "the report of a map with key switches agrees with the model" (seed: u32) with scenarios {
   expect_modeled_report(drawing.draw_switched(seed))
 }
 
-test "so does the report of a humanized map" (seed: u32, has_switches: Bool) with scenarios {
+test "the report of a humanized map agrees with the model" (seed: u32, has_switches: Bool)
+    with scenarios {
   map = if has_switches { drawing.draw_switched(seed) } else { drawing.draw(seed) }
   expect_modeled_report(map.humanized(seed))
 }

@@ -9,7 +9,9 @@ test "a recording is found exactly if its own place is listed, however it's name
   expect_found(studio, studio.repeated_row)
 }
 
-test "so it is whatever links lie between" (seed: u32) with scenarios {
+test "a recording is found exactly if its own place is listed, whatever links lie between" (
+  seed: u32,
+) with scenarios {
   studio = studios.draw(seed, link_count: 5)
   expect_found(studio, studio.repeated_row.replace(",1000,", ",999,"))
 }
