@@ -6,10 +6,7 @@ fn articulations_of(map: Str) -> List<Articulation> {
 
 fn switches_of(map: Str) -> List<Midi?> { articulations_of(map).map(found => found.switch) }
 
-fn refusal(map: Str) -> Text {
-  _ = articulations_of(map) catch mistake { return "{mistake.line}: {mistake.message}" }
-  "accepted"
-}
+fn switch_refusal(map: Str) -> Text { input.refusal(() => articulations_of(map)) }
 
 test "a map without switches has one articulation" {
   expect switches_of(each("", "<region>", "<region> sw_default=24")) == [none]
@@ -26,9 +23,10 @@ test "a header with no region is refused as a region there would be, but only ov
   setting = each("sw_default=25", "check_lokey=61", "check_hikey=59", "sw_lokey=25")
   start = "<region> sw_default=24 sw_last=24 check_lokey=60\n"
   lost = "sw_last=24 {setting}\n<group> <region> sw_default=26"
-  expect refusal("{start}<group> {lost}").starts_with("2: ")
-  expect refusal("{start}<group> {lost}") == refusal("{start}<region> {lost}")
-  expect refusal("<global> sw_last=24 hivel=0 lokey=61 hikey=60 seq_position=2") == "accepted"
+  expect switch_refusal("{start}<group> {lost}").starts_with("2: ")
+  expect switch_refusal("{start}<group> {lost}") == switch_refusal("{start}<region> {lost}")
+  expect switch_refusal("<global> sw_last=24 hivel=0 lokey=61 hikey=60 seq_position=2")
+    == "accepted"
 }
 
 test "switches are inherited, and listed once from the lowest" {
@@ -45,14 +43,14 @@ test "a map loads before any switch, unless its default is one" {
 }
 
 test "the first region that disagrees on the default is refused" {
-  expect refusal(
+  expect switch_refusal(
     "<region> sw_default=24 <region> sw_default=c1\n<region> sw_default=25\n<region> sw_default=26"
   ) == "2: sw_default=25 disagrees with an earlier sw_default=24"
 }
 
 test "the settings of a switch are keys" {
   name = each("sw_last", "sw_default", "sw_lokey", "sw_hikey", "check_lokey", "check_hikey")
-  expect refusal("{name}=128") == "1: {name}=128 must be a key from 0 to 127, or C-1 to G9"
+  expect switch_refusal("{name}=128") == "1: {name}=128 must be a key from 0 to 127, or C-1 to G9"
 }
 
 test "a switch's label is the first that isn't empty, among its own regions" {
@@ -66,11 +64,11 @@ test "a switch's label is the first that isn't empty, among its own regions" {
 }
 
 test "a switch has to lie in its own region's range of switches" {
-  expect refusal(
+  expect switch_refusal(
     "<region> sw_last=0 <region> sw_last=127 <region> sw_lokey=24 sw_hikey=24 sw_last=24"
   ) == "accepted"
   switch = each(23, 26)
-  expect refusal("sw_lokey=24 sw_hikey=25 <region>\n<region> sw_last={switch}")
+  expect switch_refusal("sw_lokey=24 sw_hikey=25 <region>\n<region> sw_last={switch}")
     == "2: sw_last={switch} is outside sw_lokey=24 to sw_hikey=25"
 }
 
@@ -89,21 +87,24 @@ test "one region decides an end of its articulation's keys, and <control> the re
 
 test "only a region with a switch may declare keys" {
   name = each("check_lokey", "check_hikey")
-  expect refusal("{name}=60 <region> sw_last=24\n<region>")
+  expect switch_refusal("{name}=60 <region> sw_last=24\n<region>")
     == "2: a region can't have check_lokey or check_hikey without sw_last"
 }
 
 test "the first region that disagrees on its articulation's keys is refused" {
   name = each("check_lokey", "check_hikey")
-  expect refusal("sw_last=24 <region> {name}=60 <region> sw_last=25 {name}=61\n<region> {name}=61")
-    == "2: {name}=61 disagrees with an earlier {name}=60"
+  expect switch_refusal(
+    "sw_last=24 <region> {name}=60 <region> sw_last=25 {name}=61\n<region> {name}=61"
+  ) == "2: {name}=61 disagrees with an earlier {name}=60"
 }
 
 test "keys that run backward are refused at the region that settles them" {
-  expect refusal("sw_last=24 <region>\n<region> check_lokey=61\n<region> check_hikey=60\n<region>")
-    == "3: check_lokey=61 is above check_hikey=60 for sw_last=24"
-  expect refusal("sw_last=24 <region>\n<region> check_lokey=61\n<region> <control> check_hikey=60")
-    == "2: check_lokey=61 is above check_hikey=60 for sw_last=24"
+  expect switch_refusal(
+    "sw_last=24 <region>\n<region> check_lokey=61\n<region> check_hikey=60\n<region>"
+  ) == "3: check_lokey=61 is above check_hikey=60 for sw_last=24"
+  expect switch_refusal(
+    "sw_last=24 <region>\n<region> check_lokey=61\n<region> <control> check_hikey=60"
+  ) == "2: check_lokey=61 is above check_hikey=60 for sw_last=24"
 }
 
 test "of several regions at fault, the first in the map is named" {
@@ -115,5 +116,6 @@ test "of several regions at fault, the first in the map is named" {
     "sw_default=1",
   ]
   regions = "<region> {each(faults)}\n<region> {each(faults)}"
-  expect refusal("<region> sw_default=0\n{regions} <control> check_hikey=60").starts_with("2: ")
+  expect switch_refusal("<region> sw_default=0\n{regions} <control> check_hikey=60")
+    .starts_with("2: ")
 }

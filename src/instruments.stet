@@ -221,24 +221,24 @@ fn Draft.add_region(
 
 fn declared_range(control: Control, line: Int) -> Area {
   Area {
-    keys: span(control.low_key, control.high_key, "check_", "key", line),
-    velocities: span(control.low_velocity, control.high_velocity, "check_", "vel", line),
+    keys: ordered_span(control.low_key, control.high_key, "check_", "key", line),
+    velocities: ordered_span(control.low_velocity, control.high_velocity, "check_", "vel", line),
     pedal: zones.full_span,
   }
 }
 
 fn response(bounds: Bounds, suffix: Str, line: Int) -> Response {
-  rise = span(bounds.fade_in_low, bounds.fade_in_high, "xfin_", suffix, line)
-  fall = span(bounds.fade_out_low, bounds.fade_out_high, "xfout_", suffix, line)
+  rise = ordered_span(bounds.fade_in_low, bounds.fade_in_high, "xfin_", suffix, line)
+  fall = ordered_span(bounds.fade_out_low, bounds.fade_out_high, "xfout_", suffix, line)
   Response {
-    span: span(bounds.low, bounds.high, "", suffix, line),
+    span: ordered_span(bounds.low, bounds.high, "", suffix, line),
     fade_in: if rise.high > 0 { rise } else { none },
     fade_out: if fall.low < 127 { fall } else { none },
   }
 }
 
 // `prefix` and `suffix` are what comes around lo and hi in the two settings' names.
-fn span(low: Midi, high: Midi, prefix: Str, suffix: Str, line: Int) -> Span {
+fn ordered_span(low: Midi, high: Midi, prefix: Str, suffix: Str, line: Int) -> Span {
   if low > high {
     fail Mistake { line, message: "{prefix}lo{suffix}={low} is above {prefix}hi{suffix}={high}" }
   }

@@ -1,15 +1,11 @@
 import system { FakeDisk }
+import ./zones { span }
 
 with Fs, Disk, FileInfo, FileControl = FakeDisk.new()
 
-fn between(low: Midi, high: Midi) -> Span { Span { low, high } }
-
 fn parse_map(text: Str) -> Instrument { parse(text, places.folder_of("/studio/map.sfz")) }
 
-fn refusal(text: Str) -> Text {
-  _ = parse_map(text) catch mistake { return "{mistake.line}: {mistake.message}" }
-  "accepted"
-}
+fn map_refusal(text: Str) -> Text { input.refusal(() => parse_map(text)) }
 
 test "the nearest header's setting wins, and a header forgets those at and below its level" {
   instrument = parse_map("""
@@ -37,9 +33,9 @@ test "every setting reaches the region's voice" {
     region: 1,
     layer: 1,
     trigger: :release,
-    keys: Response { span: between(60, 62) },
-    velocities: Response { span: between(0, 90), fade_in: between(10, 20) },
-    pedal: Response { span: between(64, 127), fade_out: between(100, 127) },
+    keys: Response { span: span(60, 62) },
+    velocities: Response { span: span(0, 90), fade_in: span(10, 20) },
+    pedal: Response { span: span(64, 127), fade_out: span(100, 127) },
     takes: Takes { first: 2, last: 2, cycle: 3 },
   }
 }
@@ -65,12 +61,12 @@ test "check_whole counts only where a region inherits it" {
 
 test "check_whole is yes or no" {
   value = each("", "Yes", "1", "true")
-  expect refusal("<group>\ncheck_whole={value}") == "2: check_whole={value} must be yes or no"
+  expect map_refusal("<group>\ncheck_whole={value}") == "2: check_whole={value} must be yes or no"
 }
 
 test "a layer that's both whole and not is refused at the first region that disagrees" {
   (first, second) = each(("yes", "no"), ("no", "yes"))
-  expect refusal("""
+  expect map_refusal("""
     <global> sample=a <region> <region> check_whole={first}
     <group> check_whole={second} <region> check_layer=room
     <region>
@@ -92,9 +88,9 @@ test "a setting's other spelling means the same" {
 
 test "the range is all of MIDI unless the map declares one" {
   expect parse_map("").range
-    == Area { keys: between(0, 127), velocities: between(1, 127), pedal: between(0, 127) }
+    == Area { keys: span(0, 127), velocities: span(1, 127), pedal: span(0, 127) }
   expect parse_map("<control> check_lokey=a0 check_hikey=c8 check_lovel=5 check_hivel=99").range
-    == Area { keys: between(21, 108), velocities: between(5, 99), pedal: between(0, 127) }
+    == Area { keys: span(21, 108), velocities: span(5, 99), pedal: span(0, 127) }
 }
 
 test "settings that don't choose regions are listed as unchecked" {
@@ -126,14 +122,15 @@ test "a setting that could change the verdict is refused" {
     "polyphony=0",
     "set_cc07=0",
   )
-  expect refusal("<group>\n{setting}") == "2: {setting} isn't supported under <group>"
+  expect map_refusal("<group>\n{setting}") == "2: {setting} isn't supported under <group>"
 }
 
 type Header = control | global | master | group | region | curve
 
 test "a setting that nobody has heard of is refused under any header" (header: Header, n: u32) {
   name = each("x{n}", "volume{n}", "set_cc{n}x", "label_cc", "v{n}x", "v")
-  expect refusal("<{header.name}>\n{name}=1") == "2: {name}=1 isn't supported under <{header.name}>"
+  expect map_refusal("<{header.name}>\n{name}=1")
+    == "2: {name}=1 isn't supported under <{header.name}>"
 }
 
 test "under any header, a setting that matters either takes effect or is refused" {
@@ -201,7 +198,7 @@ test "a setting after a name or a label takes effect or is refused, whatever par
 test "a layer's name is one word, even where it's overridden" {
   gap = each(spaces.char_list())
   setting = "check_layer=main{gap}{each("mic", "hivel{gap}60")}"
-  expect refusal(
+  expect map_refusal(
     "<{each("global", "master", "group", "region")}>\n{setting}\ncheck_layer=b sample=a"
   ) == "2: {setting} must be a name with no = or white space"
 }
@@ -209,14 +206,14 @@ test "a layer's name is one word, even where it's overridden" {
 test "a stray = is refused with its setting's line and name, even where that's overridden" {
   name = each(labels + ["check_layer"])
   value = each("=", "a=b", "a = b", "a b\u{A0}hivel=60", "a b,hivel=60")
-  message = refusal("<{each(Header.all).name}>\n{name}={value}\n{name}=b sample=a")
+  message = map_refusal("<{each(Header.all).name}>\n{name}={value}\n{name}=b sample=a")
   expect message.starts_with("2: ") and message.contains("{name}=")
 }
 
 test "a label may have any space, and a layer's name any letter" {
-  expect refusal("<region> sample=a=b {each(labels)}=Close{each(spaces.char_list())}mic, full")
+  expect map_refusal("<region> sample=a=b {each(labels)}=Close{each(spaces.char_list())}mic, full")
     == "accepted"
-  expect refusal("<region> sample=a check_layer={each("close_mic", "Bühne-2", "à", "近")}")
+  expect map_refusal("<region> sample=a check_layer={each("close_mic", "Bühne-2", "à", "近")}")
     == "accepted"
 }
 
@@ -241,13 +238,13 @@ test "a setting that's otherwise harmless is refused where it could silence a no
     "set_cc7=0",
     "set_cc11=0",
   )
-  expect refusal("<{each(Header.all).name}>\n{setting}").starts_with("2: {setting} must be ")
+  expect map_refusal("<{each(Header.all).name}>\n{setting}").starts_with("2: {setting} must be ")
 }
 
-expect refusal("<group> amplitude=0") == "1: amplitude=0 must be a number from 0.01 up"
-expect refusal("<group> pan=101") == "1: pan=101 must be a number from -100 to 100"
-expect refusal("<group> xf_velcurve=x") == "1: xf_velcurve=x must be gain or power"
-expect refusal("<effect> directtomain=0") == "1: <effect> isn't supported"
+expect map_refusal("<group> amplitude=0") == "1: amplitude=0 must be a number from 0.01 up"
+expect map_refusal("<group> pan=101") == "1: pan=101 must be a number from -100 to 100"
+expect map_refusal("<group> xf_velcurve=x") == "1: xf_velcurve=x must be gain or power"
+expect map_refusal("<effect> directtomain=0") == "1: <effect> isn't supported"
 
 test "a humanizing setting is accepted under any header, at both ends of its range" {
   (name, value) = each(
@@ -273,7 +270,7 @@ test "a humanizing setting outside its range is refused, even where it's overrid
     ("offset_random", "1.5", "a whole frame number from 0 up"),
   )
   setting = "{name}={each(near_miss, "-1", "-0.001", "", "some", "nan", "inf")}"
-  expect refusal("<{each(Header.all).name}>\n{setting}\n{name}=0 <region> sample=a {name}=0")
+  expect map_refusal("<{each(Header.all).name}>\n{setting}\n{name}=0 <region> sample=a {name}=0")
     == "2: {setting} must be {allowed}"
 }
 
@@ -289,7 +286,7 @@ test "offset_random is inherited as usual, and so not from <control> or <curve>"
 }
 
 test "the usual settings of a piano are accepted" {
-  expect refusal("""
+  expect map_refusal("""
     <control> set_cc7=100 set_cc64=0 label_cc64=Sustain pedal
     <master> ampeg_attack=100 rt_decay=200
     <global> amp_veltrack=73 ampeg_release=0.8 volume=-80 amplitude=0.01 xf_velcurve=power
@@ -301,29 +298,31 @@ test "the usual settings of a piano are accepted" {
 
 test "an end that mutes a region is refused, however it's written" {
   end = each("-1", "0", "-1.0", "0.0", "-1e0", "0.5", "")
-  expect refusal("<group>\nend={end}") == "2: end={end} must be a whole frame number from 1 up"
+  expect map_refusal("<group>\nend={end}") == "2: end={end} must be a whole frame number from 1 up"
 }
 
 test "a region has to start before it ends" {
-  expect refusal("<group> end=900.0\n<region> sample=a offset=899") == "accepted"
-  expect refusal("<group> end=900\n<region> sample=a offset=900")
+  expect map_refusal("<group> end=900.0\n<region> sample=a offset=899") == "accepted"
+  expect map_refusal("<group> end=900\n<region> sample=a offset=900")
     == "2: offset=900 isn't before end=900"
-  expect refusal("<group> offset=-1") == "1: offset=-1 must be a whole frame number from 0 up"
+  expect map_refusal("<group> offset=-1") == "1: offset=-1 must be a whole frame number from 0 up"
 }
 
 test "a region that makes no sense is refused" {
-  expect refusal("<regoin>") == "1: <regoin> isn't supported"
-  expect refusal("<region> key=60") == "1: the region has no sample"
-  expect refusal("<region> sample=a hivel=0") == "1: hivel=0 can't be struck"
-  expect refusal("<region> sample= key=60") == "1: sample= must be given a name"
-  expect refusal("<group> hivel=128") == "1: hivel=128 must be a whole number from 0 to 127"
-  expect refusal("<group> key=h4") == "1: key=h4 must be a key from 0 to 127, or C-1 to G9"
-  expect refusal("<group> tune=flat") == "1: tune=flat must be a number from -9600 to 9600"
-  expect refusal("<group> loop_mode=on")
+  expect map_refusal("<regoin>") == "1: <regoin> isn't supported"
+  expect map_refusal("<region> key=60") == "1: the region has no sample"
+  expect map_refusal("<region> sample=a hivel=0") == "1: hivel=0 can't be struck"
+  expect map_refusal("<region> sample= key=60") == "1: sample= must be given a name"
+  expect map_refusal("<group> hivel=128") == "1: hivel=128 must be a whole number from 0 to 127"
+  expect map_refusal("<group> key=h4") == "1: key=h4 must be a key from 0 to 127, or C-1 to G9"
+  expect map_refusal("<group> tune=flat") == "1: tune=flat must be a number from -9600 to 9600"
+  expect map_refusal("<group> loop_mode=on")
     == "1: loop_mode=on must be no_loop, one_shot, loop_continuous or loop_sustain"
-  expect refusal("<group> trigger=legato")
+  expect map_refusal("<group> trigger=legato")
     == "1: trigger=legato must be attack, release or release_key"
-  expect refusal("<group> lokey=61\n<region> sample=a hikey=60") == "2: lokey=61 is above hikey=60"
-  expect refusal("<region> sample=a xfin_lovel=9") == "1: xfin_lovel=9 is above xfin_hivel=0"
-  expect refusal("<region> sample=a seq_position=2") == "1: seq_position=2 is above seq_length=1"
+  expect map_refusal("<group> lokey=61\n<region> sample=a hikey=60")
+    == "2: lokey=61 is above hikey=60"
+  expect map_refusal("<region> sample=a xfin_lovel=9") == "1: xfin_lovel=9 is above xfin_hivel=0"
+  expect map_refusal("<region> sample=a seq_position=2")
+    == "1: seq_position=2 is above seq_length=1"
 }

@@ -6,10 +6,7 @@ with Fs, Disk, FileInfo, FileControl = FakeDisk.new()
 
 const studio = places.folder_of("/studio/list.csv")
 
-fn refusal(text: Str) -> Text {
-  _ = parse(text, studio) catch mistake { return "{mistake.line}: {mistake.message}" }
-  "accepted"
-}
+fn inventory_refusal(text: Str) -> Text { input.refusal(() => parse(text, studio)) }
 
 test "columns are found by name, as a spreadsheet saves them" {
   inventory = parse(
@@ -29,15 +26,17 @@ test "a name matches however its folders are separated, but only in its own case
 
 test "a damaged inventory is refused" {
   head = "file,frames,pitch\na,1,60\n"
-  expect refusal("") == "1: no column is named file"
-  expect refusal("file,frames") == "1: no column is named pitch"
-  expect refusal(head + "./a,2,60") == "3: a is listed twice"
-  expect refusal(head + "b,2") == "3: a row has a different number of cells than the header"
-  expect refusal("file,frames,pitch,Frames\na,10,60,0") == "1: two columns have the same name"
-  expect refusal(head + ",2,60") == "3: the file has no name"
-  expect refusal(head + "b,{each("1.5", "-1", "")},60").starts_with("3: frames must be")
-  expect refusal(head + "b,1,440").starts_with("3: pitch must be")
-  expect refusal(head + "\"b,1,60") == "3: a quote isn't closed"
+  expect inventory_refusal("") == "1: no column is named file"
+  expect inventory_refusal("file,frames") == "1: no column is named pitch"
+  expect inventory_refusal(head + "./a,2,60") == "3: a is listed twice"
+  expect inventory_refusal(head + "b,2")
+    == "3: a row has a different number of cells than the header"
+  expect inventory_refusal("file,frames,pitch,Frames\na,10,60,0")
+    == "1: two columns have the same name"
+  expect inventory_refusal(head + ",2,60") == "3: the file has no name"
+  expect inventory_refusal(head + "b,{each("1.5", "-1", "")},60").starts_with("3: frames must be")
+  expect inventory_refusal(head + "b,1,440").starts_with("3: pitch must be")
+  expect inventory_refusal(head + "\"b,1,60") == "3: a quote isn't closed"
 }
 
 // Takes the rows after one for piano/a.wav, where piano is a link to /drive/piano.
@@ -45,7 +44,7 @@ fn linked_refusal(rows: Str) -> Text {
   io.make_folders("/studio")
   io.make_folders("/drive/piano")
   file_details.make_symlink("/drive/piano", "/studio/piano")
-  refusal("file,frames,pitch\npiano/a.wav,10,60\n{rows}")
+  inventory_refusal("file,frames,pitch\npiano/a.wav,10,60\n{rows}")
 }
 
 test "two rows that only meet through a link count as one if they agree" {

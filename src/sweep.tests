@@ -1,6 +1,4 @@
-import ./midi { Midi }
-
-fn span(low: Midi, high: Midi) -> zones.Span { zones.Span { low, high } }
+import ./zones { span }
 
 fn take_of(position: Take, cycle: Take) -> zones.Takes {
   zones.Takes { first: position, last: position, cycle }

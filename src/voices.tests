@@ -1,4 +1,4 @@
-fn span(low: Midi, high: Midi) -> Span { Span { low, high } }
+import ./zones { span }
 
 fn voice(region: Size, fade_in: Span? = none, fade_out: Span? = none) -> Voice {
   always = Response { span: zones.full_span }

@@ -1,5 +1,7 @@
+pub fn span(low: Midi, high: Midi) -> Span { Span { low, high } }
+
 fn keys(low: Midi, high: Midi, takes: Takes = every_take) -> Zone {
-  Zone { area: Area { keys: Span { low, high }, velocities: full_span, pedal: full_span }, takes }
+  Zone { area: Area { keys: span(low, high), velocities: full_span, pedal: full_span }, takes }
 }
 
 test "a take comes around again" {
