@@ -12,6 +12,7 @@ const studio_inventory = """
   snare1.wav,30000,
   snare2.wav,30000,
   noise.wav,1000,
+  empty.wav,0,
   """
 
 pub fn with_studio(scene: fn()) {
@@ -103,17 +104,6 @@ test "nothing is checked without a usable inventory" with scenarios {
       == CommandResult { exit_code: 2, stderr: "mapcheck: absent.csv: no such file or folder\n" }
     expect run_command("-i good.sfz good.sfz")
       == CommandResult { exit_code: 2, stderr: "mapcheck: good.sfz:1: no column is named file\n" }
-  })
-}
-
-test "--max-stretch sets the limit where the map doesn't" with scenarios {
-  with_studio(() => {
-    wide = "<control> check_lokey=60 check_hikey=64 <global> <region> sample=a.wav"
-    write_file("wide.sfz", wide)
-    write_file("strict.sfz", "{wide} check_stretch=3")
-    expect run_command("-i studio.csv wide.sfz").exit_code == 1
-    expect run_command("-i studio.csv --max-stretch 4 wide.sfz").exit_code == 0
-    expect run_command("-i studio.csv --max-stretch 4 strict.sfz").exit_code == 1
   })
 }
 

@@ -84,3 +84,57 @@ test "a loop that lacks a point is named as not checked, after the settings" wit
     }
   })
 }
+
+test "a late start leaves nothing to play, or a loop that isn't reached" with scenarios {
+  with_studio(() => {
+    write_map("late.sfz", (60, 65), """
+      <group> sample=noise.wav offset=900
+      <region> key=60 offset_random=99
+      <region> key=61 offset_random=100
+      <region> key=62 offset_random=50 end=950
+      <region> key=63 offset=1000
+      <region> key=64 offset_random=51 loop_start=10 loop_end=950
+      <region> key=65 sample=empty.wav
+      """)
+    expect run_command("-i studio.csv late.sfz") == CommandResult {
+      exit_code: 1,
+      stdout: """
+        late.sfz: 6 regions, checked on keys C4 to F4 (60-65), velocity 1-127
+          missing recording: key F4 (65), velocity 1-127
+            line 8: empty.wav has no frames
+          nothing to play: keys C#4 to D#4 (61-63), velocity 1-127
+            line 4: noise.wav can start at frame 1000 with offset_random, but its last frame is 999
+            line 5: noise.wav can start at frame 950 with offset_random, which isn't before the end at 950
+            line 6: noise.wav starts at frame 1000, but its last frame is 999
+          bad loop: key E4 (64), velocity 1-127
+            line 7: noise.wav loops to frame 950, but playing can start at frame 951 with offset_random
+          not checked: offset_random
+        late.sfz: 3 faults
+
+        """,
+    }
+  })
+}
+
+test "loop points are whole frames from 0, and aren't checked under no_loop" with scenarios {
+  with_studio(() => {
+    write_map("loops.sfz", (60, 63), """
+      <group> sample=noise.wav
+      <region> key=60 loop_start=-1 loop_end=900
+      <region> key=61 loop_start=10 loop_end=900.5
+      <region> key=62 loop_start=10.0 loop_end=999
+      <region> key=63 loop_mode=no_loop loop_end=900 hivel 60
+      """)
+    expect run_command("-i studio.csv loops.sfz") == CommandResult {
+      exit_code: 1,
+      stdout: """
+        loops.sfz: 4 regions, checked on keys C4 to D#4 (60-63), velocity 1-127
+          bad loop: keys C4 to C#4 (60-61), velocity 1-127
+            line 3: noise.wav loops from frame -1, but its first frame is 0
+            line 4: noise.wav loops at "900.5", which isn't a whole frame number
+        loops.sfz: 1 fault
+
+        """,
+    }
+  })
+}

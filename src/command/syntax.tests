@@ -1,6 +1,6 @@
 // How a map is written, and the typos that mustn't pass.
 import server/scenarios { CommandResult, run_command, write_file }
-import ../main { with_studio, write_group }
+import ../main { with_studio, write_group, write_map }
 
 test "a region whose header was lost after a curve is never called clean" with scenarios {
   with_studio(() => {
@@ -98,5 +98,49 @@ test "a layer's name or a label that may have swallowed a setting is refused" wi
 
           """,
       }
+  })
+}
+
+test "a label that's cut short by a stray = is named in the refusal" with scenarios {
+  with_studio(() => {
+    write_map("label.sfz", (60, 60), """
+      <region> sample=c.wav key=60 sw_default=24 sw_last=24 sw_label=Long bow,hivel=60
+      """)
+    expect run_command("-i studio.csv label.sfz") == CommandResult {
+      exit_code: 2,
+      stderr: "mapcheck: label.sfz:2: expected <header> or name=value, but found bow,hivel=60 after sw_label=Long\n",
+    }
+  })
+}
+
+test "files that were saved on Windows are read, with their comments and aliases" with scenarios {
+  with_studio(() => {
+    write_file(
+      "studio.csv",
+      "\u{FEFF}Pitch,File,Mic,Frames\r\nC4,\"Soft hits/c, close.wav\",close,1000\r\n",
+    )
+    map = """
+      \u{FEFF}// Saved on Windows
+      <control> check_lokey=c4 check_hikey=db4 check_lovel=20 check_hivel=100
+      /* <region> sample=old.wav
+      */ <curve> curve_index=7 v000=0 v127=1
+      <group> sample=Soft hits\\c, close.wav lovel=20 hivel=100 // hivel=10
+      <region> key=c4 loopmode=loop_sustain loopstart=10 loopend=1000
+      <region> lokey=c#4 hikey=c#4 seq_length=3
+
+      """
+    write_file("edited.sfz", map.replace("\n", "\r\n"))
+    expect run_command("-i studio.csv edited.sfz") == CommandResult {
+      exit_code: 1,
+      stdout: """
+        edited.sfz: 2 regions, checked on keys C4 to C#4 (60-61), velocity 20-100
+          hole: key C#4 (61), velocity 20-100, takes 2-3 of 3
+          bad loop: key C4 (60), velocity 20-100
+            line 6: Soft hits\\c, close.wav loops to frame 1000, but its last frame is 999
+          not checked: <curve>
+        edited.sfz: 2 faults
+
+        """,
+    }
   })
 }
