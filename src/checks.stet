@@ -26,8 +26,7 @@ pub data Finding { fault: Fault, patch: Patch, only_in: Articulation? }
 // The ranges that have one kind of fault in one articulation.
 data Search { articulation: Articulation, patches: List<Patch> }
 
-// Every kind of fault to look for, in the order that they're reported.
-fn faults(instrument: Instrument) -> List<Fault> {
+fn kinds_in_report_order(instrument: Instrument) -> List<Fault> {
   claim every fault: Fault {
     result.has(fault)
       == not (fault is :hole_in_layer(layer) | :release_hole(layer)
@@ -50,7 +49,7 @@ fn faults(instrument: Instrument) -> List<Fault> {
 }
 
 // What each fault means, for one strike in one articulation. This mustn't call the functions that
-// `find` judges regions by, or a slip in one of those would change both.
+// the search judges regions by, or a slip in one of those would change both.
 spec fn is_faulty(
   fault: Fault,
   instrument: Instrument,
@@ -236,7 +235,7 @@ spec fn is_found(
 }
 
 // Returns the faults in the order that they're reported.
-pub fn find_all(instrument: Instrument, inventory: Inventory) -> List<Finding> {
+pub fn all_findings(instrument: Instrument, inventory: Inventory) -> List<Finding> {
   // Every kind of fault is searched for, in every layer of every articulation.
   claim if succeeds {
     every articulation in instrument.articulations {
@@ -252,7 +251,7 @@ pub fn find_all(instrument: Instrument, inventory: Inventory) -> List<Finding> {
   claim if succeeds { result.is_empty() == is_clean(instrument, inventory) }
 
   var findings = List<Finding>()
-  kinds = faults(instrument)
+  kinds = kinds_in_report_order(instrument)
   for at, fault in kinds {
     invariant every finding in findings {
       if finding.only_in is some(only) { instrument.articulations.has(only) }
@@ -268,7 +267,7 @@ pub fn find_all(instrument: Instrument, inventory: Inventory) -> List<Finding> {
       }
     }
 
-    findings.append(find_in_each(fault, instrument, inventory))
+    findings.append(findings_of_kind(fault, instrument, inventory))
   }
 
   // No range is empty.
@@ -285,7 +284,7 @@ pub fn find_all(instrument: Instrument, inventory: Inventory) -> List<Finding> {
 }
 
 // Looks for one kind of fault in each articulation.
-fn find_in_each(fault: Fault, instrument: Instrument, inventory: Inventory) -> List<Finding> {
+fn findings_of_kind(fault: Fault, instrument: Instrument, inventory: Inventory) -> List<Finding> {
   claim if succeeds {
     every finding in result {
       finding.fault == fault
@@ -312,8 +311,8 @@ fn find_in_each(fault: Fault, instrument: Instrument, inventory: Inventory) -> L
       }
     }
 
-    patches =
-      find(fault, instrument, articulation, inventory).sorted_by(patch => position(patch.zone))
+    patches = ranges_in_articulation(fault, instrument, articulation, inventory)
+      .sorted_by(patch => position(patch.zone))
     searches.push(Search { articulation, patches })
   }
 
@@ -379,7 +378,7 @@ fn position(zone: Zone) -> (Int, Int, Int, Int) {
   (zone.area.keys.low, zone.area.velocities.low, zone.area.pedal.low, zone.takes.first)
 }
 
-fn find(
+fn ranges_in_articulation(
   fault: Fault,
   instrument: Instrument,
   articulation: Articulation,
@@ -406,10 +405,14 @@ fn find(
     }
     :overlap => sweep.find(:doubled, all_voices(instrument, articulation), articulation.range)
     :missing_recording =>
-      find_regions(instrument, articulation, region => is_missing(region, inventory))
-    :nothing_to_play =>
-      find_regions(instrument, articulation, region => starts_too_late(region, inventory))
-    :bad_loop => find_regions(instrument, articulation, region => has_bad_loop(region, inventory))
+      ranges_of_broken_regions(instrument, articulation, region => is_missing(region, inventory))
+    :nothing_to_play => ranges_of_broken_regions(
+      instrument,
+      articulation,
+      region => starts_too_late(region, inventory),
+    )
+    :bad_loop =>
+      ranges_of_broken_regions(instrument, articulation, region => has_bad_loop(region, inventory))
     :overstretched => {
       stretched = instrument.regions.flat_map(region => {
         if articulation.has(region) { overstretched_parts(region, inventory) } else { [] }
@@ -417,9 +420,12 @@ fn find(
 
       sweep.find(:sounding, stretched, articulation.range)
     }
-    :wrong_pitch =>
-      find_regions(instrument, articulation, region => has_wrong_pitch(region, inventory))
-    :switch_clash => find_clashes(instrument, articulation)
+    :wrong_pitch => ranges_of_broken_regions(
+      instrument,
+      articulation,
+      region => has_wrong_pitch(region, inventory),
+    )
+    :switch_clash => ranges_of_clashes(instrument, articulation)
   }
 }
 
@@ -513,7 +519,7 @@ fn layer_extent(
 }
 
 // A broken region is a fault wherever it's triggered, even outside the declared range.
-fn find_regions(
+fn ranges_of_broken_regions(
   instrument: Instrument,
   articulation: Articulation,
   is_broken: fn(Region) -> Bool,
@@ -556,7 +562,7 @@ fn overstretched_parts(region: Region, inventory: Inventory) -> List<Voice> {
   runs.map(span => voice.on_keys(span))
 }
 
-fn find_clashes(instrument: Instrument, articulation: Articulation) -> List<Patch> {
+fn ranges_of_clashes(instrument: Instrument, articulation: Articulation) -> List<Patch> {
   claim if succeeds {
     every strike: Strike {
       sweep.covers(result, strike) == is_clash(instrument, articulation, strike)

@@ -19,7 +19,7 @@ pub fn of(name: Str, instrument: Instrument, inventory: Inventory) -> Report {
   }
 
   // Each range that's found is counted, and has its line.
-  claim if succeeds and checks.find_all(instrument, inventory) returns findings {
+  claim if succeeds and checks.all_findings(instrument, inventory) returns findings {
     result.fault_count == findings.size
       and every finding in findings { result.lines.has(heading(finding, instrument)) }
   }
@@ -33,7 +33,7 @@ pub fn of(name: Str, instrument: Instrument, inventory: Inventory) -> Report {
     report.add_line("  checked with {describe_articulation(articulation)}: {keys}")
   }
 
-  findings = checks.find_all(instrument, inventory)
+  findings = checks.all_findings(instrument, inventory)
   for at, finding in findings {
     invariant every done in findings[..at] { report.lines.has(heading(done, instrument)) }
 
