@@ -1,5 +1,6 @@
-// Finds an instrument's faults.
+// Finds the ranges that have each fault, and combines those of an instrument's articulations.
 import ./articulations { Articulation }
+import ./faults { Fault, is_clean, is_faulty, plays_layer }
 import ./instruments { Instrument, Region }
 import ./loops { Loop, Playback }
 import ./midi { Midi }
@@ -7,18 +8,6 @@ import ./recordings { Inventory }
 import ./sweep { Patch }
 import ./voices { Trigger, Voice }
 import ./zones { Area, Axis, Span, Strike, Zone }
-
-pub type Fault =
-  | hole
-  | hole_in_layer(Size)  // Without this, a layer of hammer noise would hide every missing string.
-  | release_hole(Size)
-  | overlap
-  | missing_recording
-  | nothing_to_play
-  | bad_loop
-  | overstretched
-  | wrong_pitch
-  | switch_clash
 
 // `only_in` is none for a range that every articulation has.
 pub data Finding { fault: Fault, patch: Patch, only_in: Articulation? }
@@ -46,181 +35,6 @@ fn kinds_in_report_order(instrument: Instrument) -> List<Fault> {
     :switch_clash,
   ])
   kinds
-}
-
-// What each fault means, for one strike in one articulation. This mustn't call the functions that
-// the search judges regions by, or a slip in one of those would change both.
-pub spec fn is_faulty(
-  fault: Fault,
-  instrument: Instrument,
-  articulation: Articulation,
-  inventory: Inventory,
-  strike: Strike,
-) -> Bool {
-  regions = instrument.regions
-  match fault {
-    :hole => articulation.range.has(strike)
-      and every region in regions { not starts_note(region, articulation, strike) }
-    :hole_in_layer(layer) => is_note_expected(instrument, articulation, layer, strike)
-      and (any region in regions { starts_note(region, articulation, strike) })
-      and every region in regions {
-        region.voice.layer != layer or not starts_note(region, articulation, strike)
-      }
-    :release_hole(layer) => is_within_layer(instrument, articulation, layer, :release, strike)
-      and not plays_release(instrument, articulation, layer, strike)
-    :overlap => articulation.range.has(strike) and any region in regions {
-      any other in regions {
-        plays_in(region, articulation)
-          and plays_in(other, articulation)
-          and region.voice.doubles(other.voice, strike)
-      }
-    }
-    :missing_recording => any region in regions {
-      is_triggered(region, articulation, strike) and frames_of(region, inventory) == 0
-    }
-    :nothing_to_play => any region in regions {
-      is_triggered(region, articulation, strike) and may_play_nothing(region, inventory)
-    }
-    :bad_loop => any region in regions {
-      is_triggered(region, articulation, strike) and not loops_well(region, inventory)
-    }
-    :overstretched => articulation.range.has(strike) and any region in regions {
-      is_heard(region, articulation, strike) and is_overstretched(region, inventory, strike.key)
-    }
-    :wrong_pitch => any region in regions {
-      is_triggered(region, articulation, strike) and is_misrooted(region, inventory)
-    }
-    :switch_clash => is_clash(instrument, articulation, strike)
-  }
-}
-
-pub spec fn plays_in(region: Region, articulation: Articulation) -> Bool {
-  if region.switching.switch is some(key) { articulation.switch == key }
-}
-
-pub spec fn is_heard(region: Region, articulation: Articulation, strike: Strike) -> Bool {
-  plays_in(region, articulation) and region.voice.sounds(strike)
-}
-
-pub spec fn starts_note(region: Region, articulation: Articulation, strike: Strike) -> Bool {
-  region.voice.trigger == :attack and is_heard(region, articulation, strike)
-}
-
-pub spec fn plays_release(
-  instrument: Instrument,
-  articulation: Articulation,
-  layer: Size,
-  strike: Strike,
-) -> Bool {
-  articulation.range.has(strike) and any region in instrument.regions {
-    region.voice.layer == layer
-      and region.voice.trigger == :release
-      and is_heard(region, articulation, strike)
-  }
-}
-
-spec fn is_triggered(region: Region, articulation: Articulation, strike: Strike) -> Bool {
-  plays_in(region, articulation)
-    and zones.playable.has(strike)
-    and region.voice.is_triggered(strike)
-}
-
-spec fn is_clash(instrument: Instrument, articulation: Articulation, strike: Strike) -> Bool {
-  zones.playable.has(strike)
-    and articulations.is_switch(instrument.declarations, strike.key)
-    and any region in instrument.regions { is_heard(region, articulation, strike) }
-}
-
-spec fn is_note_expected(
-  instrument: Instrument,
-  articulation: Articulation,
-  layer: Size,
-  strike: Strike,
-) -> Bool {
-  if must_cover_range(instrument, layer) { return articulation.range.has(strike) }
-  is_within_layer(instrument, articulation, layer, :attack, strike)
-}
-
-// The layer is whole, and has a region that isn't a release sample, in any articulation.
-pub spec fn must_cover_range(instrument: Instrument, layer: Size) -> Bool {
-  instrument.layers.get(layer) is some(declared)
-    and (declared.check_whole == true or (declared.check_whole is none and declared.name == "main"))
-    and any region in instrument.regions {
-      region.voice.layer == layer and region.voice.trigger == :attack
-    }
-}
-
-spec fn plays_layer(
-  regions: [Region],
-  articulation: Articulation,
-  layer: Size,
-  trigger: Trigger,
-  strike: Strike,
-) -> Bool {
-  articulation.range.has(strike) and any region in regions {
-    region.voice.layer == layer
-      and region.voice.trigger == trigger
-      and is_heard(region, articulation, strike)
-  }
-}
-
-// On every axis, the layer plays somewhere at or below the strike, and somewhere at or above it.
-spec fn is_within_layer(
-  instrument: Instrument,
-  articulation: Articulation,
-  layer: Size,
-  trigger: Trigger,
-  strike: Strike,
-) -> Bool {
-  regions = instrument.regions
-  every axis: Axis {
-    (any below: Strike {
-      plays_layer(regions, articulation, layer, trigger, below)
-        and below.value(axis) <= strike.value(axis)
-    })
-      and any above: Strike {
-        plays_layer(regions, articulation, layer, trigger, above)
-          and above.value(axis) >= strike.value(axis)
-      }
-  }
-}
-
-spec fn frames_of(region: Region, inventory: Inventory) -> Int {
-  if inventory.get(region.place) is some(recording) { recording.frames } else { 0 }
-}
-
-spec fn may_play_nothing(region: Region, inventory: Inventory) -> Bool {
-  frames = frames_of(region, inventory)
-  latest = region.playback.offset + region.playback.offset_random
-  frames > 0 and (latest >= frames or (region.playback.end is some(end) and latest >= end))
-}
-
-spec fn loops_well(region: Region, inventory: Inventory) -> Bool {
-  played = region.played_loop else return true
-  recording = inventory.get(region.place) else return played.could_fit(region.playback)
-  played.fits(recording.frames, region.playback)
-}
-
-spec fn is_overstretched(region: Region, inventory: Inventory, key: Midi) -> Bool {
-  inventory.get(region.place) is some(recording)
-    and recording.pitch is some(recorded)
-    and region.tuning.is_too_far(key, recorded)
-}
-
-spec fn is_misrooted(region: Region, inventory: Inventory) -> Bool {
-  inventory.get(region.place) is some(recording)
-    and recording.pitch is some(recorded)
-    and region.tuning.is_misrooted(recorded)
-}
-
-pub spec fn is_clean(instrument: Instrument, inventory: Inventory) -> Bool {
-  every articulation in instrument.articulations {
-    every fault: Fault {
-      every strike: Strike {
-        not is_faulty(fault, instrument, articulation, inventory, strike)
-      }
-    }
-  }
 }
 
 spec fn is_found(
@@ -446,7 +260,7 @@ fn notes(instrument: Instrument, articulation: Articulation) -> List<Voice> {
 fn area_to_cover(instrument: Instrument, articulation: Articulation, layer: Size) -> Area? {
   claim every strike: Strike {
     (result is some(area) and area.has(strike))
-      == is_note_expected(instrument, articulation, layer, strike)
+      == faults.is_note_expected(instrument, articulation, layer, strike)
   }
 
   has_notes = instrument.regions.any(
@@ -466,7 +280,7 @@ fn layer_extent(
 ) -> Area? {
   claim every strike: Strike {
     (result is some(area) and area.has(strike))
-      == is_within_layer(instrument, articulation, layer, trigger, strike)
+      == faults.is_within_layer(instrument, articulation, layer, trigger, strike)
   } by {
     prove strike.value(:key) == strike.key
     prove strike.value(:velocity) == strike.velocity
@@ -553,7 +367,7 @@ fn has_bad_loop(region: Region, inventory: Inventory) -> Bool {
 fn overstretched_parts(region: Region, inventory: Inventory) -> List<Voice> {
   claim every strike: Strike {
     (any part in result { part.sounds(strike) })
-      == (region.voice.sounds(strike) and is_overstretched(region, inventory, strike.key))
+      == (region.voice.sounds(strike) and faults.is_overstretched(region, inventory, strike.key))
   }
 
   recorded = inventory.pitch(region.place) else return []
@@ -565,7 +379,7 @@ fn overstretched_parts(region: Region, inventory: Inventory) -> List<Voice> {
 fn ranges_of_clashes(instrument: Instrument, articulation: Articulation) -> List<Patch> {
   claim if succeeds {
     every strike: Strike {
-      sweep.covers(result, strike) == is_clash(instrument, articulation, strike)
+      sweep.covers(result, strike) == faults.is_clash(instrument, articulation, strike)
     }
   }
 

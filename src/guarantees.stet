@@ -1,6 +1,6 @@
 // What an engineer can rely on, proved from what each fault means. None of this is ever run.
 import ./articulations { Articulation }
-import ./checks {
+import ./faults {
   Fault, is_clean, is_faulty, is_heard, must_cover_range, plays_in, plays_release, starts_note,
 }
 import ./instruments { Instrument, Region }

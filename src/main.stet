@@ -3,7 +3,7 @@ import cli
 import file_details
 import io
 import system
-import ./checks
+import ./faults
 import ./input { Mistake }
 import ./instruments
 import ./pitches { Semitones }
@@ -105,7 +105,7 @@ fn check_map(file: cli.File, inventory: Inventory, max_stretch: Semitones) -> u8
         read == text
           and (any find_folder(map) returned found { map == file and found == folder })
           and limit == max_stretch
-          and result == if checks.is_clean(instrument, inventory) { 0 } else { 1 }
+          and result == if faults.is_clean(instrument, inventory) { 0 } else { 1 }
       }
     })
 

@@ -1,7 +1,8 @@
 // Words an instrument's faults for the engineer.
 import printf
 import ./articulations { Articulation }
-import ./checks { Fault, Finding }
+import ./checks { Finding }
+import ./faults { Fault }
 import ./instruments { Instrument, Region }
 import ./loops { Playback }
 import ./midi { Midi }
@@ -13,9 +14,9 @@ pub data Report { lines: List<Text> = [], fault_count: Int = 0 }
 pub fn of(name: Str, instrument: Instrument, inventory: Inventory) -> Report {
   // The count is 0, and the last line says "no faults", exactly if no strike has a fault.
   claim if succeeds {
-    (result.fault_count == 0) == checks.is_clean(instrument, inventory)
+    (result.fault_count == 0) == faults.is_clean(instrument, inventory)
       and result.lines.last() is some(last)
-      and last.ends_with(": no faults") == checks.is_clean(instrument, inventory)
+      and last.ends_with(": no faults") == faults.is_clean(instrument, inventory)
   }
 
   // Each range that's found is counted, and has its line.
