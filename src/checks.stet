@@ -2,7 +2,6 @@
 import ./articulations { Articulation }
 import ./faults { Fault, is_clean, is_faulty, plays_layer }
 import ./instruments { Instrument, Region }
-import ./loops { Loop, Playback }
 import ./midi { Midi }
 import ./recordings { Inventory }
 import ./sweep { Patch }

@@ -37,7 +37,7 @@ pub spec fn is_faulty(
         region.voice.layer != layer or not starts_note(region, articulation, strike)
       }
     :release_hole(layer) => is_within_layer(instrument, articulation, layer, :release, strike)
-      and not plays_release(instrument, articulation, layer, strike)
+      and not plays_layer(regions, articulation, layer, :release, strike)
     :overlap => articulation.range.has(strike) and any region in regions {
       any other in regions {
         plays_in(region, articulation)
@@ -74,19 +74,6 @@ pub spec fn is_heard(region: Region, articulation: Articulation, strike: Strike)
 
 pub spec fn starts_note(region: Region, articulation: Articulation, strike: Strike) -> Bool {
   region.voice.trigger == :attack and is_heard(region, articulation, strike)
-}
-
-pub spec fn plays_release(
-  instrument: Instrument,
-  articulation: Articulation,
-  layer: Size,
-  strike: Strike,
-) -> Bool {
-  articulation.range.has(strike) and any region in instrument.regions {
-    region.voice.layer == layer
-      and region.voice.trigger == :release
-      and is_heard(region, articulation, strike)
-  }
 }
 
 spec fn is_triggered(region: Region, articulation: Articulation, strike: Strike) -> Bool {

@@ -1,7 +1,7 @@
 // What an engineer can rely on, proved from what each fault means. None of this is ever run.
 import ./articulations { Articulation }
 import ./faults {
-  Fault, is_clean, is_faulty, is_heard, must_cover_range, plays_in, plays_release, starts_note,
+  Fault, is_clean, is_faulty, is_heard, must_cover_range, plays_in, plays_layer, starts_note,
 }
 import ./instruments { Instrument, Region }
 import ./loops { Loop, Playback }
@@ -9,12 +9,14 @@ import ./midi { Midi }
 import ./recordings { Inventory }
 import ./zones { Area, Axis, Strike }
 
+// Playing doesn't stop before the loop has come around.
 spec fn comes_around(played: Loop, playback: Playback) -> Bool {
   not (playback.end is some(end) and played.start is :frame(first) and end <= first)
     and not (playback.end is some(end) and played.end is some(:frame(last)) and end < last)
-    and not (played.end is some(:frame(last)) and last < playback.offset)
 }
 
+// Every note has frames to play, and doesn't start after its loop, from `offset` itself to as late
+// as offset_random allows.
 spec fn always_starts_in_time(region: Region, frames: Int) -> Bool {
   every further in 0..=region.playback.offset_random {
     start = region.playback.offset + further
@@ -63,7 +65,6 @@ pub proof fn a_clean_map_plays_well(
   claim every region in instrument.regions {
     not plays_in(region, articulation)
       or (inventory.get(region.place) is some(recording)
-        and region.playback.offset < recording.frames
         and always_starts_in_time(region, recording.frames)
         and if region.played_loop is some(played) {
           played.fits(recording.frames, region.playback) and comes_around(played, region.playback)
@@ -119,10 +120,10 @@ pub proof fn a_clean_map_skips_no_release(
   high: Strike,
 ) {
   require is_clean(instrument, inventory), instrument.articulations.has(articulation)
-  require plays_release(instrument, articulation, layer, low),
-    plays_release(instrument, articulation, layer, high)
+  require plays_layer(instrument.regions, articulation, layer, :release, low),
+    plays_layer(instrument.regions, articulation, layer, :release, high)
   require every axis: Axis { low.value(axis) <= strike.value(axis) <= high.value(axis) }
-  claim plays_release(instrument, articulation, layer, strike)
+  claim plays_layer(instrument.regions, articulation, layer, :release, strike)
 
   prove not is_faulty(:release_hole(layer), instrument, articulation, inventory, strike)
 }
