@@ -180,8 +180,9 @@ fn Draft.add_region(
     fail Mistake { line, message: "seq_position={position} is above seq_length={cycle}" }
   }
 
-  if settings.end is some(end) and settings.offset >= end {
-    fail Mistake { line, message: "offset={settings.offset} isn't before end={end}" }
+  playback = settings.playback
+  if playback.end is some(end) and playback.offset >= end {
+    fail Mistake { line, message: "offset={playback.offset} isn't before end={end}" }
   }
 
   layer = @layers.find_where(known => known.name == settings.layer) else @layers.size
@@ -209,11 +210,7 @@ fn Draft.add_region(
     switching: settings.switching,
     voice,
     tuning: settings.tuning,
-    playback: Playback {
-      offset: settings.offset,
-      offset_random: settings.offset_random,
-      end: settings.end,
-    },
+    playback,
     played_loop: settings.played_loop(),
     uses_stored_loop: settings.uses_stored_loop(),
   })

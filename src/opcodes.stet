@@ -2,7 +2,7 @@
 import ./articulations { Switching }
 import ./harmless { Values }
 import ./input { Mistake }
-import ./loops { Loop }
+import ./loops { Loop, Playback }
 import ./midi { Midi }
 import ./pitches { Tuning }
 import ./recordings { Frames }
@@ -87,9 +87,7 @@ pub data Inherited {
   seq_length: Take = 1,
   seq_position: Take = 1,
   tuning: Tuning,
-  offset: Frames = 0,
-  offset_random: Frames = 0,
-  end: Frames? = none,
+  playback: Playback = Playback {},
   loop_mode: LoopMode? = none,
   loop_start: loops.Point? = none,
   loop_end: loops.Point? = none,
@@ -125,9 +123,9 @@ pub fn Inherited.apply(edit self, setting: Setting) -> Bool {
     "trigger" => @trigger = trigger(setting)
     "seq_length" => @seq_length = number(setting, 1, max_seq_length)
     "seq_position" => @seq_position = number(setting, 1, max_seq_length)
-    "offset" => @offset = frame(setting, 0)
-    "offset_random" => @offset_random = frame(setting, 0)
-    "end" => @end = frame(setting, 1)  // An end of 0 or -1 is how SFZ mutes a region.
+    "offset" => @playback.offset = frame(setting, 0)
+    "offset_random" => @playback.offset_random = frame(setting, 0)
+    "end" => @playback.end = frame(setting, 1)  // An end of 0 or -1 is how SFZ mutes a region.
     "loop_mode" | "loopmode" => @loop_mode = loop_mode(setting)
     "loop_start" | "loopstart" => @loop_start = loops.parse_point(setting.value)
     "loop_end" | "loopend" => @loop_end = loops.parse_point(setting.value)
