@@ -11,7 +11,7 @@ import ./zones { Area, Axis, Strike }
 
 // Playing doesn't stop before the loop has come around.
 spec fn comes_around(played: Loop, playback: Playback) -> Bool {
-  not (playback.end is some(end) and played.start is :frame(first) and end <= first)
+  not (playback.end is some(end) and played.first_point() is :frame(first) and end <= first)
     and not (playback.end is some(end) and played.end is some(:frame(last)) and end < last)
 }
 

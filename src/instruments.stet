@@ -21,7 +21,6 @@ pub data Region {
   tuning: Tuning,
   playback: Playback,
   played_loop: Loop?,
-  uses_stored_loop: Bool,
 }
 
 // `check_whole` is none if none of the layer's regions has that setting.
@@ -212,7 +211,6 @@ fn Draft.add_region(
     tuning: settings.tuning,
     playback,
     played_loop: settings.played_loop(),
-    uses_stored_loop: settings.uses_stored_loop(),
   })
 }
 

@@ -26,9 +26,15 @@ spec fn Playback.reaches(self, frame: Int) -> Bool {
   @offset + @offset_random <= frame and not (@end is some(end) and end < frame)
 }
 
-// Frames are counted from 0, and `end` is the last one played. With no end, the loop runs to the
-// playback's end or the recording's last frame, whichever comes first.
-pub data Loop { start: Point, end: Point? }
+// Frames are counted from 0, and `end` is the last one played. A point is none if the map leaves it
+// out. The loop is then judged from frame 0, or to the playback's end or the recording's last
+// frame, whichever comes first.
+pub data Loop { start: Point?, end: Point? }
+
+// A player takes any point that the map leaves out from the audio.
+pub fn Loop.has_stored_point(self) -> Bool { @start is none or @end is none }
+
+pub spec fn Loop.first_point(self) -> Point { @start else :frame(0) }
 
 pub type Defect =
   | not_whole(Text)
@@ -48,14 +54,15 @@ pub fn Loop.defect(self, frames: Int?, playback: Playback) -> Defect? {
   // A player that follows a loop that passed never reads outside the recording.
   claim if result is none
       and frames is some(length)
-      and @start is :frame(start)
+      and @first_point() is :frame(start)
       and @end is some(:frame(end)) {
     every frame in start..=end { 0 <= frame < length }
   }
 
   start = match @start {
-    :frame(frame) => frame
-    :not_whole(text) => return :not_whole(text)
+    some(:frame(frame)) => frame
+    some(:not_whole(text)) => return :not_whole(text)
+    none => 0
   }
 
   if start < 0 { return :before_recording(start) }
@@ -76,7 +83,7 @@ pub fn Loop.defect(self, frames: Int?, playback: Playback) -> Defect? {
 // "A loop must start before it ends and lie wholly within its recording, counted in whole frames."
 // Playing has to reach its last frame too.
 pub spec fn Loop.fits(self, frames: Int, playback: Playback) -> Bool {
-  match (@start, @end) {
+  match (@first_point(), @end) {
     (:frame(start), some(:frame(end))) => 0 <= start < end < frames and playback.reaches(end)
     (:frame(start), none) => {
       end = min(frames - 1, playback.end else frames)
@@ -88,7 +95,7 @@ pub spec fn Loop.fits(self, frames: Int, playback: Playback) -> Bool {
 
 // Whether the loop would fit a recording that was long enough.
 pub spec fn Loop.could_fit(self, playback: Playback) -> Bool {
-  match (@start, @end) {
+  match (@first_point(), @end) {
     (:frame(start), some(:frame(end))) => 0 <= start < end and playback.reaches(end)
     (:frame(start), none) => 0 <= start
       and if playback.end is some(end) { start < end and playback.reaches(end) }

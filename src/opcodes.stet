@@ -96,12 +96,7 @@ pub data Inherited {
 // With no loop_mode, giving either point asks for a loop.
 pub fn Inherited.played_loop(self) -> Loop? {
   is_looped = @loop_mode?.is_looped else (@loop_start is not none or @loop_end is not none)
-  if is_looped { Loop { start: @loop_start else :frame(0), end: @loop_end } } else { none }
-}
-
-// A player takes any point that a loop lacks from the audio.
-pub fn Inherited.uses_stored_loop(self) -> Bool {
-  @played_loop() is not none and (@loop_start is none or @loop_end is none)
+  if is_looped { Loop { start: @loop_start, end: @loop_end } } else { none }
 }
 
 // Returns false for a setting that it doesn't know.

@@ -50,7 +50,12 @@ pub fn of(name: Str, instrument: Instrument, inventory: Inventory) -> Report {
 
 fn list_unchecked(instrument: Instrument) -> List<Text> {
   var names = instrument.unchecked.keys().sorted()
-  if instrument.regions.any(region => region.uses_stored_loop) { names.push("stored loop points") }
+  if instrument.regions.any(
+    region => region.played_loop is some(played) and played.has_stored_point()
+  ) {
+    names.push("stored loop points")
+  }
+
   names
 }
 
