@@ -16,7 +16,8 @@ pub data Switching {
 }
 
 // What a region says about key switches, or a header that gives sw_last and has no region under it.
-pub data Declaration { line: Int, switching: Switching }
+// `section` is its position among the map's sections, since a line may have several.
+pub data Declaration { section: Size, line: Int, switching: Switching }
 
 // `switch` is none before any switch is pressed, and in a map that has no switches.
 pub data Articulation { switch: Midi?, label: Text = "", range: Area }
@@ -71,7 +72,8 @@ data Switch {
   settled_on: Int,  // The line by which declarations have decided all that they will of those keys.
 }
 
-// Returns the articulations in the order that they're reported. `range` is <control>'s.
+// Returns the articulations in the order that they're reported. `declarations` are in the map's
+// order, and `range` is <control>'s.
 pub fn of(declarations: [Declaration], range: Area) -> List<Articulation> {
   claim if succeeds { are_complete(result, declarations) }
   claim if succeeds {

@@ -63,6 +63,15 @@ test "a switch's label is the first that isn't empty, among its own regions" {
   expect found.map(articulation => articulation.label) == ["", "Long bow", "Shared", ""]
 }
 
+test "headers with no regions have their say in the map's order, even on one line" {
+  map = each(
+    "<group> sw_last=24 sw_label=First <group> <region> sw_last=24 sw_label=Second",
+    "<region> sw_last=24 sw_label=First <group> sw_last=24 sw_label=Second",
+    "<master> sw_last=24 sw_label=First <group> sw_last=24 sw_label=Second <group>",
+  )
+  expect articulations_of(map).map(found => found.label) == ["", "First"]
+}
+
 test "a switch has to lie in its own region's range of switches" {
   expect switch_refusal(
     "<region> sw_last=0 <region> sw_last=127 <region> sw_lokey=24 sw_hikey=24 sw_last=24"

@@ -384,7 +384,7 @@ fn ranges_of_clashes(instrument: Instrument, articulation: Articulation) -> List
 
   switches = instrument.articulations.filter_map(other => other.switch)
   prove every key: Midi {
-    switches.has(key) == articulations.is_switch(instrument.declarations, key)
+    switches.has(key) == articulations.is_switch(instrument.declarations(), key)
   }
 
   clashing = all_voices(instrument, articulation).flat_map(voice => parts_on(switches, voice))

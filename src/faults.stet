@@ -84,7 +84,7 @@ spec fn is_triggered(region: Region, articulation: Articulation, strike: Strike)
 
 pub spec fn is_clash(instrument: Instrument, articulation: Articulation, strike: Strike) -> Bool {
   zones.playable.has(strike)
-    and articulations.is_switch(instrument.declarations, strike.key)
+    and articulations.is_switch(instrument.declarations(), strike.key)
     and any region in instrument.regions { is_heard(region, articulation, strike) }
 }
 

@@ -139,12 +139,12 @@ pub proof fn a_clean_map_is_never_silent(
   strike: Strike,
 ) {
   require is_clean(instrument, inventory)
-  require articulations.is_switch(instrument.declarations, chosen)
-    or every given in instrument.declarations {
+  require articulations.is_switch(instrument.declarations(), chosen)
+    or every given in instrument.declarations() {
       given.switching.default is none or given.switching.default == chosen
     }
 
-  require articulations.is_declared(range, chosen, instrument.declarations, instrument.range),
+  require articulations.is_declared(range, chosen, instrument.declarations(), instrument.range),
     range.has(strike)
   claim any region in instrument.regions {
     (region.switching.switch is none or region.switching.switch == chosen)
@@ -202,7 +202,7 @@ pub proof fn humanizing_hides_no_fault(
   inventory: Inventory,
   strike: Strike,
 ) {
-  require plain.layers == humanized.layers, plain.declarations == humanized.declarations
+  require plain.layers == humanized.layers, plain.declarations() == humanized.declarations()
   require plain.regions == humanized.regions.map(region => without_humanizing(region))
   claim if is_faulty(fault, plain, articulation, inventory, strike) {
     is_faulty(fault, humanized, articulation, inventory, strike)

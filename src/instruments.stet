@@ -12,6 +12,7 @@ import ./voices { Response, Voice }
 import ./zones { Area, Span, Takes }
 
 pub data Region {
+  section: Size,  // Its position among the map's sections.
   line: Int,
   sample: Text,                  // The recording's name, as the map gives it.
   place: Place,                  // Where that leads.
@@ -21,6 +22,10 @@ pub data Region {
   tuning: Tuning,
   playback: Playback,
   played_loop: Loop?,
+}
+
+fn Region.declaration(self) -> Declaration {
+  Declaration { section: @section, line: @line, switching: @switching }
 }
 
 // `check_whole` is none if none of the layer's regions has that setting.
@@ -41,15 +46,19 @@ pub type Instrument {
   pub readonly range: Area,  // As <control> declares it.
   pub readonly regions: List<Region>,
   pub readonly layers: List<Layer>,
-  pub readonly declarations: List<Declaration>,
+  pub readonly lost_headers: List<Declaration>,  // Those that give sw_last, but have no region.
   pub readonly articulations: List<Articulation>,
   pub readonly unchecked: Set<Text>,  // The harmless settings that it has, such as pan.
 }
   claim are_well_formed(@regions, @layers)
-  claim are_declared(@regions, @declarations)
-  claim articulations.are_complete(@articulations, @declarations)
+  claim articulations.are_complete(@articulations, declarations_of(@regions, @lost_headers))
   claim every listed in @articulations {
-    articulations.is_declared(listed.range, listed.switch, @declarations, @range)
+    articulations.is_declared(
+      listed.range,
+      listed.switch,
+      declarations_of(@regions, @lost_headers),
+      @range,
+    )
   }
 
 // An instrument that's still being read, so that its articulations aren't known yet.
@@ -57,11 +66,10 @@ type Draft {
   range: Area = zones.playable,
   regions: List<Region> = [],
   layers: List<Layer> = [],
-  declarations: List<Declaration> = [],
+  lost_headers: List<Declaration> = [],
   unchecked: Set<Text> = Set(),
 }
   claim are_well_formed(@regions, @layers)
-  claim are_declared(@regions, @declarations)
 
 // No two regions can be taken for one, and no layer goes unlisted. Every region can be struck, so a
 // fault in it has a range to be reported on.
@@ -73,11 +81,17 @@ spec fn are_well_formed(regions: [Region], layers: [Layer]) -> Bool {
   }
 }
 
-// Every region has its say on the switches.
-spec fn are_declared(regions: [Region], declarations: [Declaration]) -> Bool {
-  every region in regions {
-    any given in declarations { given.switching == region.switching }
-  }
+// Every region has its say on the switches, and so does every header that has lost its regions.
+spec fn declarations_of(regions: [Region], lost_headers: [Declaration]) -> [Declaration] {
+  regions.map(region => Declaration {
+    section: region.section,
+    line: region.line,
+    switching: region.switching,
+  }) + lost_headers
+}
+
+pub spec fn Instrument.declarations(self) -> [Declaration] {
+  declarations_of(@regions, @lost_headers)
 }
 
 // `folder` is the one that the map is in.
@@ -111,7 +125,7 @@ pub fn parse(
       "group" => group = draft.inherit(master, section)
       "region" => {
         settings = draft.inherit(group, section)
-        draft.add_region(settings, edit finder, control.default_path, section.line)
+        draft.add_region(settings, edit finder, control.default_path, section)
       }
       "curve" => {
         // The settings that would use a curve are all refused, so its shape doesn't matter.
@@ -125,7 +139,11 @@ pub fn parse(
 
     // After any of the three headers, `group` has what a region there would inherit.
     if has_lost_its_regions(section, sections[at + 1..]) {
-      draft.declarations.push(Declaration { line: section.line, switching: group.switching })
+      draft.lost_headers.push(Declaration {
+        section: section.position,
+        line: section.line,
+        switching: group.switching,
+      })
     }
   }
 
@@ -145,9 +163,11 @@ fn has_lost_its_regions(section: sfz.Section, later: [sfz.Section]) -> Bool {
 }
 
 fn Draft.finish(take self) -> Instrument {
-  found = articulations.of(@declarations, @range)
-  Draft { range, regions, layers, declarations, unchecked } = take self
-  Instrument { range, regions, layers, declarations, articulations: found, unchecked }
+  var declarations = @regions.map(region => region.declaration()) + @lost_headers
+  declarations.sort_by_int(given => given.section)
+  found = articulations.of(declarations, @range)
+  Draft { range, regions, layers, lost_headers, unchecked } = take self
+  Instrument { range, regions, layers, lost_headers, articulations: found, unchecked }
 }
 
 fn Draft.inherit(edit self, take parent: Inherited, section: sfz.Section) -> Inherited {
@@ -170,8 +190,9 @@ fn Draft.add_region(
   settings: Inherited,
   edit finder: Finder,
   default_path: Str,
-  line: Int,
+  section: sfz.Section,
 ) {
+  line = section.line
   if settings.sample.is_empty() { fail Mistake { line, message: "the region has no sample" } }
   if settings.velocities.high == 0 { fail Mistake { line, message: "hivel=0 can't be struck" } }
   (position, cycle) = (settings.seq_position, settings.seq_length)
@@ -200,8 +221,8 @@ fn Draft.add_region(
 
   sample = default_path + settings.sample
   place = finder.follow(sample)
-  @declarations.push(Declaration { line, switching: settings.switching })
   @regions.push(Region {
+    section: section.position,
     line,
     sample,
     place,

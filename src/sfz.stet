@@ -5,7 +5,7 @@ import ./opcodes
 pub data Setting { line: Int, name: Text, value: Text }
 
 // A header such as `<group>`, and the settings up to the next one.
-pub data Section { line: Int, header: Text, settings: List<Setting> = [] }
+pub data Section { position: Size, line: Int, header: Text, settings: List<Setting> = [] }
 
 const name_letters = ascii_set_where(c => c is 'a'..='z' | '0'..='9' | '_')
 
@@ -47,7 +47,7 @@ fn add_line(edit sections: List<Section>, text: Str, line: Int) {
     if rest.strip_prefix("<") is some(inside) {
       (header, some(beyond)) = inside.cut('>')
         else fail Mistake { line, message: "a header isn't closed by >" }
-      sections.push(Section { line, header })
+      sections.push(Section { position: sections.size, line, header })
       rest = beyond.trim_start()
     } else if starts_setting(rest) and rest.cut('=') is (name, some(beyond)) {
       edit section = sections.last()
