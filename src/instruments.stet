@@ -4,6 +4,7 @@ import ./input { Mistake }
 import ./links { Finder }
 import ./loops { Loop, Playback }
 import ./midi { Midi }
+import ./nesting { Level, Nesting }
 import ./opcodes { Bounds, Control, Inherited }
 import ./pitches { Semitones, Tuning }
 import ./places { Place }
@@ -66,7 +67,6 @@ type Draft {
   range: Area = zones.playable,
   regions: List<Region> = [],
   layers: List<Layer> = [],
-  lost_headers: List<Declaration> = [],
   unchecked: Set<Text> = Set(),
 }
   claim are_well_formed(@regions, @layers)
@@ -100,11 +100,9 @@ pub fn parse(
   folder: Place,
   max_stretch: Semitones = pitches.default_max_stretch,
 ) -> Instrument {
-  defaults = Inherited { tuning: Tuning { max_stretch } }
-  var control = Control {}, global = defaults, master = defaults, group = defaults
-  var draft = Draft {}, finder = Finder.new(folder)
-  sections = sfz.parse(text)
-  for at, section in sections {
+  var headers = Nesting.new(Inherited { tuning: Tuning { max_stretch } })
+  var control = Control {}, draft = Draft {}, finder = Finder.new(folder)
+  for section in sfz.parse(text) {
     match section.header {
       "control" => {
         for setting in section.settings {
@@ -113,19 +111,10 @@ pub fn parse(
 
         draft.range = declared_range(control, section.line)
       }
-      "global" => {
-        global = draft.inherit(defaults, section)
-        master = global
-        group = global
-      }
-      "master" => {
-        master = draft.inherit(global, section)
-        group = master
-      }
-      "group" => group = draft.inherit(master, section)
       "region" => {
-        settings = draft.inherit(group, section)
+        settings = draft.inherit(headers.inherited(), section)
         draft.add_region(settings, edit finder, control.default_path, section)
+        headers.add_region()
       }
       "curve" => {
         // The settings that would use a curve are all refused, so its shape doesn't matter.
@@ -134,39 +123,23 @@ pub fn parse(
           if not opcodes.defines_curve(setting) { draft.ignore(setting, section) }
         }
       }
-      else => fail Mistake { line: section.line, message: "<{section.header}> isn't supported" }
-    }
-
-    // After any of the three headers, `group` has what a region there would inherit.
-    if has_lost_its_regions(section, sections[at + 1..]) {
-      draft.lost_headers.push(Declaration {
-        section: section.position,
-        line: section.line,
-        switching: group.switching,
-      })
+      else => {
+        level = Level.from_name(section.header)
+          else fail Mistake { line: section.line, message: "<{section.header}> isn't supported" }
+        headers.close(level)
+        headers.open(level, section, draft.inherit(headers.inherited(), section))
+      }
     }
   }
 
-  draft.finish()
+  draft.finish(headers.finish())
 }
 
-// The headers that regions inherit from, from the widest.
-const scopes: List<Text> = ["global", "master", "group"]
-
-// Whether a header gives sw_last, but has no region before the next header that's at least as wide.
-fn has_lost_its_regions(section: sfz.Section, later: [sfz.Section]) -> Bool {
-  depth = scopes.find(section.header) else return false
-  if not section.settings.any(setting => setting.name == "sw_last") { return false }
-  next =
-    later.first_where(other => other.header == "region" or scopes[..depth + 1].has(other.header))
-  next?.header != "region"
-}
-
-fn Draft.finish(take self) -> Instrument {
-  var declarations = @regions.map(region => region.declaration()) + @lost_headers
+fn Draft.finish(take self, take lost_headers: List<Declaration>) -> Instrument {
+  var declarations = @regions.map(region => region.declaration()) + lost_headers
   declarations.sort_by_int(given => given.section)
   found = articulations.of(declarations, @range)
-  Draft { range, regions, layers, lost_headers, unchecked } = take self
+  Draft { range, regions, layers, unchecked } = take self
   Instrument { range, regions, layers, lost_headers, articulations: found, unchecked }
 }
 
