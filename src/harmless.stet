@@ -1,9 +1,8 @@
 // The settings that the checker may ignore, since they can't silence a note or choose a region.
 //
 // Whatever isn't listed here gets a map refused, so a setting that nobody thought of can't pass.
-import ./loops
 
-pub type Values = label | one_of(List<Text>) | at_least(F64) | between(F64, F64) | whole_frames
+pub type Values = label | one_of(List<Text>) | at_least(F64) | between(F64, F64)
 
 // Returns the values at which a setting is harmless, or none if it isn't known to be at any.
 pub fn values(name: Str) -> Values? {
@@ -31,9 +30,6 @@ pub fn values(name: Str) -> Values? {
     // Small touches that humanize a note, in cents and in seconds.
     "pitch_random" => :between(0.0, 50.0)
     "delay_random" => :between(0.0, 1.0)
-
-    // How much of this is harmless depends on the recording, so each region is checked for it too.
-    "offset_random" => :whole_frames
 
     // A low-pass filter that stays open.
     "fil_type" => :one_of(["lpf_1p", "lpf_2p", "lpf_4p", "lpf_6p"])
@@ -68,7 +64,6 @@ pub fn Values.has(self, value: Str) -> Bool {
     :one_of(words) => words.any(word => word == value)
     :at_least(low) => value.to_float() is some(number) and low <= number
     :between(low, high) => value.to_float() is some(number) and low <= number <= high
-    :whole_frames => loops.parse_point(value) is :frame(count) and count >= 0
   }
 }
 
@@ -78,6 +73,5 @@ pub fn Values.describe(self) -> Text {
     :one_of(words) => words.join(" or ")
     :at_least(low) => "a number from {low} up"
     :between(low, high) => "a number from {low} to {high}"
-    :whole_frames => "a whole frame number from 0 up"
   }
 }

@@ -49,7 +49,7 @@ pub type Instrument {
   pub readonly layers: List<Layer>,
   pub readonly lost_headers: List<Declaration>,  // Those that give sw_last, but have no region.
   pub readonly articulations: List<Articulation>,
-  pub readonly unchecked: Set<Text>,  // The harmless settings that it has, such as pan.
+  pub readonly unchecked: Set<Text>,  // What the report names as not checked, such as pan.
 }
   claim are_well_formed(@regions, @layers)
   claim articulations.are_complete(@articulations, declarations_of(@regions, @lost_headers))
@@ -146,15 +146,25 @@ fn Draft.finish(take self, take lost_headers: List<Declaration>) -> Instrument {
 fn Draft.inherit(edit self, take parent: Inherited, section: sfz.Section) -> Inherited {
   var settings = parent
   for setting in section.settings {
-    // A region inherits offset_random, but the report still names it as not checked.
-    if not settings.apply(setting) or setting.name == "offset_random" { @ignore(setting, section) }
+    if not settings.apply(setting) { @add_unchecked(setting, section, edit settings.playback) }
   }
 
   settings
 }
 
+// No region inherits from <control> or <curve>, so whatever the setting would change is dropped.
 fn Draft.ignore(edit self, setting: sfz.Setting, section: sfz.Section) {
-  opcodes.check_harmless(setting, section.header)
+  var dropped = Playback {}
+  @add_unchecked(setting, section, edit dropped)
+}
+
+fn Draft.add_unchecked(
+  edit self,
+  setting: sfz.Setting,
+  section: sfz.Section,
+  edit playback: Playback,
+) {
+  opcodes.apply_unchecked(setting, section.header, edit playback)
   @unchecked.add(setting.name)
 }
 

@@ -23,7 +23,7 @@ pub data Control {
   high_velocity: Midi = 127,
 }
 
-// Returns false for a setting that it doesn't know.
+// Returns false for a setting that it leaves to `apply_unchecked`.
 pub fn Control.apply(edit self, setting: Setting) -> Bool {
   match setting.name {
     "default_path" => @default_path = setting.value
@@ -99,7 +99,7 @@ pub fn Inherited.played_loop(self) -> Loop? {
   if is_looped { Loop { start: @loop_start, end: @loop_end } } else { none }
 }
 
-// Returns false for a setting that it doesn't know.
+// Returns false for a setting that it leaves to `apply_unchecked`.
 pub fn Inherited.apply(edit self, setting: Setting) -> Bool {
   match setting.name {
     "sample" => @sample = name(setting)
@@ -119,7 +119,6 @@ pub fn Inherited.apply(edit self, setting: Setting) -> Bool {
     "seq_length" => @seq_length = number(setting, 1, max_seq_length)
     "seq_position" => @seq_position = number(setting, 1, max_seq_length)
     "offset" => @playback.offset = frame(setting, 0)
-    "offset_random" => @playback.offset_random = frame(setting, 0)
     "end" => @playback.end = frame(setting, 1)  // An end of 0 or -1 is how SFZ mutes a region.
     "loop_mode" | "loopmode" => @loop_mode = loop_mode(setting)
     "loop_start" | "loopstart" => @loop_start = loops.parse_point(setting.value)
@@ -147,8 +146,14 @@ pub fn defines_curve(setting: Setting) -> Bool {
   setting.name == "curve_index" or setting.name.strip_prefix("v")?.to_u64() is not none
 }
 
-// Refuses a setting that's to be named as not checked, unless it's known to be harmless.
-pub fn check_harmless(setting: Setting, header: Str) {
+// Reads a setting that the report will name as not checked, which any header may have. All but
+// offset_random have to be harmless. That one can silence a note, so it's kept in `playback`.
+pub fn apply_unchecked(setting: Setting, header: Str, edit playback: Playback) {
+  if setting.name == "offset_random" {
+    playback.offset_random = frame(setting, 0)
+    return
+  }
+
   values = harmless.values(setting.name) else {
     message = "{setting.name}={setting.value} isn't supported under <{header}>"
     fail Mistake { line: setting.line, message }
