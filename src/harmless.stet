@@ -2,9 +2,9 @@
 //
 // Whatever isn't listed here gets a map refused, so a setting that nobody thought of can't pass.
 
-pub type Values = label | one_of(List<Text>) | at_least(F64) | between(F64, F64)
+pub type Values = one_of(List<Text>) | at_least(F64) | between(F64, F64)
 
-// Returns the values at which a setting is harmless, or none if it isn't known to be at any.
+// Returns the values at which a setting is harmless, or none for a label or an unknown setting.
 pub fn values(name: Str) -> Values? {
   match name {
     // The least of each of these is about 80 dB down.
@@ -39,7 +39,6 @@ pub fn values(name: Str) -> Values? {
     // These cut off what an earlier strike started.
     "group" | "off_by" | "off_time" => :at_least(0.0)
     "off_mode" => :one_of(["fast", "normal", "time"])
-    "global_label" | "master_label" | "group_label" | "region_label" => :label
     else => numbered_values(name)
   }
 }
@@ -47,8 +46,14 @@ pub fn values(name: Str) -> Values? {
 fn numbered_values(name: Str) -> Values? {
   if is_numbered(name, "amp_velcurve_") { return :between(0.0001, 1.0) }
   if is_numbered(name, "set_cc") { return :between(0.0, 127.0) }
-  if is_numbered(name, "label_cc") or is_numbered(name, "label_key") { return :label }
   none
+}
+
+// These only name something for a player to show, so they have no list of values.
+pub fn is_label(name: Str) -> Bool {
+  name is "global_label" | "master_label" | "group_label" | "region_label"
+    or is_numbered(name, "label_cc")
+    or is_numbered(name, "label_key")
 }
 
 // Only a number's usual spelling counts, or set_cc07 would get past the limit on set_cc7.
@@ -60,7 +65,6 @@ fn is_numbered(name: Str, stem: Str) -> Bool {
 
 pub fn Values.has(self, value: Str) -> Bool {
   match self {
-    :label => not value.has('=')  // Otherwise it may have swallowed a setting.
     :one_of(words) => words.any(word => word == value)
     :at_least(low) => value.to_float() is some(number) and low <= number
     :between(low, high) => value.to_float() is some(number) and low <= number <= high
@@ -69,7 +73,6 @@ pub fn Values.has(self, value: Str) -> Bool {
 
 pub fn Values.describe(self) -> Text {
   match self {
-    :label => "a label with no ="
     :one_of(words) => words.join(" or ")
     :at_least(low) => "a number from {low} up"
     :between(low, high) => "a number from {low} to {high}"

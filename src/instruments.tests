@@ -210,6 +210,13 @@ test "a stray = is refused with its setting's line and name, even where that's o
   expect message.starts_with("2: ") and message.contains("{name}=")
 }
 
+test "sw_label is refused where no region could inherit it, unlike the other labels" {
+  header = each("control", "curve")
+  expect map_refusal("<{header}> group_label=a") == "accepted"
+  setting = each("sw_label=a", "sw_label=a=b")
+  expect map_refusal("<{header}> {setting}") == "1: {setting} isn't supported under <{header}>"
+}
+
 test "a label may have any space, and a layer's name any letter" {
   expect map_refusal("<region> sample=a=b {each(labels)}=Close{each(spaces.char_list())}mic, full")
     == "accepted"

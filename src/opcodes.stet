@@ -1,6 +1,6 @@
 // What SFZ's settings, which it calls opcodes, mean to the checker.
 import ./articulations { Switching }
-import ./harmless { Values }
+import ./harmless
 import ./input { Mistake }
 import ./loops { Loop, Playback }
 import ./midi { Midi }
@@ -103,16 +103,13 @@ pub fn Inherited.played_loop(self) -> Loop? {
 pub fn Inherited.apply(edit self, setting: Setting) -> Bool {
   match setting.name {
     "sample" => @sample = name(setting)
-    "check_layer" => @layer = layer_name(setting)
+    "check_layer" => @layer = free_text(setting)
     "check_whole" => @check_whole = yes_or_no(setting)
     "sw_last" => @switching.switch = key(setting)
     "sw_default" => @switching.default = key(setting)
     "sw_lokey" => @switching.lowest_switch = key(setting)
     "sw_hikey" => @switching.highest_switch = key(setting)
-    "sw_label" => {
-      check_value(setting, :label)
-      @switching.label = setting.value
-    }
+    "sw_label" => @switching.label = free_text(setting)
     "check_lokey" => @switching.check_lokey = key(setting)
     "check_hikey" => @switching.check_hikey = key(setting)
     "trigger" => @trigger = trigger(setting)
@@ -151,23 +148,32 @@ pub fn defines_curve(setting: Setting) -> Bool {
 pub fn apply_unchecked(setting: Setting, header: Str, edit playback: Playback) {
   if setting.name == "offset_random" {
     playback.offset_random = frame(setting, 0)
-    return
-  }
-
-  values = harmless.values(setting.name) else {
+  } else if harmless.values(setting.name) is some(values) {
+    if not values.has(setting.value) { fail must_be(setting, values.describe()) }
+  } else if harmless.is_label(setting.name) {
+    _ = free_text(setting)
+  } else {
     message = "{setting.name}={setting.value} isn't supported under <{header}>"
     fail Mistake { line: setting.line, message }
   }
-
-  check_value(setting, values)
 }
 
-fn check_value(setting: Setting, values: Values) {
-  if not values.has(setting.value) { fail must_be(setting, values.describe()) }
+// These values are the engineer's own words, so a mistyped setting can run into them unseen.
+type FreeText = layer_name | label
+
+fn free_text_kind(setting: Setting) -> FreeText? {
+  if setting.name == "check_layer" { return :layer_name }
+  if setting.name == "sw_label" or harmless.is_label(setting.name) { :label } else { none }
 }
 
-pub fn is_layer_or_label(setting: Setting) -> Bool {
-  setting.name is "check_layer" | "sw_label" or harmless.values(setting.name) is some(:label)
+pub fn is_free_text(setting: Setting) -> Bool { free_text_kind(setting) is not none }
+
+// Returns the value, unless it may have swallowed a setting.
+fn free_text(setting: Setting) -> Text {
+  match free_text_kind(setting) else panic("only a layer's name or a label is free text") {
+    :layer_name => layer_name(setting)
+    :label => label(setting)
+  }
 }
 
 fn must_be(setting: Setting, expected: Str) -> Mistake {
@@ -210,6 +216,11 @@ fn layer_name(setting: Setting) -> Text {
   }
 
   name(setting)
+}
+
+fn label(setting: Setting) -> Text {
+  if setting.value.has('=') { fail must_be(setting, "a label with no =") }
+  setting.value
 }
 
 fn yes_or_no(setting: Setting) -> Bool {

@@ -65,7 +65,7 @@ fn add_line(edit sections: List<Section>, text: Str, line: Int) {
 // A later word with a stray = cuts a layer's name or a label short, so its refusal names that too.
 fn cut_short(sections: [Section], line: Int) -> Text {
   last = sections.last()?.settings.last() else return ""
-  if last.line != line or not opcodes.is_layer_or_label(last) { return "" }
+  if last.line != line or not opcodes.is_free_text(last) { return "" }
   " after {last.name}={last.value}"
 }
 
