@@ -102,7 +102,7 @@ pub fn parse(
 ) -> Instrument {
   var headers = Nesting.new(Inherited { tuning: Tuning { max_stretch } })
   var control = Control {}, draft = Draft {}, finder = Finder.new(folder)
-  for section in sfz.parse(text) {
+  for section in sfz.parse(text, opcodes.is_free_text) {
     match section.header {
       "control" => {
         for setting in section.settings {

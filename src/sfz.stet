@@ -1,6 +1,5 @@
 // Splits SFZ text into its sections and their settings, without knowing what any of them mean.
 import ./input { Mistake }
-import ./opcodes
 
 pub data Setting { line: Int, name: Text, value: Text }
 
@@ -9,10 +8,15 @@ pub data Section { position: Size, line: Int, header: Text, settings: List<Setti
 
 const name_letters = ascii_set_where(c => c is 'a'..='z' | '0'..='9' | '_')
 
-pub fn parse(text: Str) -> List<Section> {
+// A later word with a stray = cuts a value short. If `is_free_text` holds of that value's setting,
+// the refusal names it too.
+pub fn parse(text: Str, is_free_text: fn(Setting) -> Bool) -> List<Section> {
   var sections = List<Section>()
   plain = text.trim_prefix("\u{FEFF}").replace("\r\n", "\n").replace("\r", "\n")
-  for index, line in without_comments(plain).lines() { add_line(edit sections, line, index + 1) }
+  for index, line in without_comments(plain).lines() {
+    add_line(edit sections, line, index + 1, is_free_text)
+  }
+
   sections
 }
 
@@ -37,7 +41,7 @@ fn without_comments(text: Str) -> Text {
   }
 }
 
-fn add_line(edit sections: List<Section>, text: Str, line: Int) {
+fn add_line(edit sections: List<Section>, text: Str, line: Int, is_free_text: fn(Setting) -> Bool) {
   var rest = text.trim()
   while not rest.is_empty() {
     if starts_directive(rest) {
@@ -56,17 +60,16 @@ fn add_line(edit sections: List<Section>, text: Str, line: Int) {
       section.settings.push(Setting { line, name, value: beyond.first_bytes(size).trim() })
       rest = beyond.last_bytes(beyond.size - size).trim_start()
     } else {
-      message = "expected <header> or name=value, but found {rest}{cut_short(sections, line)}"
+      var message = "expected <header> or name=value, but found {rest}"
+      if sections.last()?.settings.last() is some(last)
+          and last.line == line
+          and is_free_text(last) {
+        message.add(" after {last.name}={last.value}")
+      }
+
       fail Mistake { line, message }
     }
   }
-}
-
-// A later word with a stray = cuts a layer's name or a label short, so its refusal names that too.
-fn cut_short(sections: [Section], line: Int) -> Text {
-  last = sections.last()?.settings.last() else return ""
-  if last.line != line or not opcodes.is_free_text(last) { return "" }
-  " after {last.name}={last.value}"
 }
 
 fn starts_directive(text: [u8]) -> Bool {

@@ -1,5 +1,5 @@
 fn outline(text: Str) -> Text {
-  parse(text)
+  parse(text, _ => false)
     .map(section => {
       settings = section.settings.map(setting => " {setting.line}:{setting.name}=[{setting.value}]")
       "{section.line}:<{section.header}>{settings.join("")}"
