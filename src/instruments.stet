@@ -203,7 +203,7 @@ fn Draft.add_region(
   }
 
   sample = default_path + settings.sample
-  place = finder.follow(sample)
+  place = finder.locate(sample)
   @regions.push(Region {
     section: section.position,
     line,

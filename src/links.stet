@@ -14,13 +14,14 @@ pub type Finder { home: Place, folders: Map<(Place, Text), Place> = Map() }
 // `home` is the folder that names count from.
 pub fn Finder.new(home: Place) -> Finder { Finder { home } }
 
-// The name's last step is the recording, which isn't followed even if it's a link.
-pub fn Finder.follow(edit self, name: Str) -> Place {
+// Returns the place of the recording that a name leads to. Its last step is the recording itself,
+// which isn't followed even if it's a link.
+pub fn Finder.locate(edit self, name: Str) -> Place {
   (start, path) = @home.route(name)
   steps = places.steps(path)
   file = steps.last() else return start
   way = steps[..steps.size - 1]
-  folder = @folders.get_or_insert_by((start, way.join("/")), () => find_folder(start, way))
+  folder = @folders.get_or_insert_by((start, way.join("/")), () => walk_through_links(start, way))
   folder.walk([file])
 }
 
@@ -29,10 +30,10 @@ pub fn Finder.follow(edit self, name: Str) -> Place {
 pub fn Finder.composed_places(edit self, name: Str, place: Place) -> List<Place> {
   composed = unicode.nfc(name)
   if composed == name { return [place.composed()] }
-  [place.composed(), @follow(composed).composed()]
+  [place.composed(), @locate(composed).composed()]
 }
 
-fn find_folder(start: Place, way: [Str]) -> Place {
+fn walk_through_links(start: Place, way: [Str]) -> Place {
   var folder = start
   for step in way { folder = enter(folder, step) }
   folder

@@ -11,7 +11,7 @@ fn make_piano() {
 
 fn from_piano(name: Str) -> Text? {
   var finder = Finder.new(places.folder_of("/piano/map.sfz"))
-  Text(try finder.follow(name).on_disk())
+  Text(try finder.locate(name).on_disk())
 }
 
 test "a recording that's itself a link isn't followed" {
@@ -47,7 +47,7 @@ test "a name with a drive letter is taken as written" {
   file_details.make_symlink("/drive/samples", "D:/samples")
   var finder = Finder.new(places.disk_root)
   name = each("D:/samples/a.wav", "D:/piano/samples/../a.wav")
-  expect finder.follow(name) == places.disk_root.follow(name)
+  expect finder.locate(name) == places.disk_root.as_written(name)
 }
 
 test "a link to an unplugged drive still leads there" {

@@ -58,9 +58,11 @@ fn main() -> u8 {
     any cli.read<Options>(_, _, _, _, _) returned options {
       max_stretch == options.max_stretch and any io.read_text(path, _) returned text {
         path == options.inventory.path() and any recordings.parse(read, folder) returned parsed {
-          read == text and identical(parsed, inventory) and any find_folder(file) returned found {
-            file == options.inventory and found == folder
-          }
+          read == text
+            and identical(parsed, inventory)
+            and any real_folder_of(file) returned found {
+              file == options.inventory and found == folder
+            }
         }
       }
     }
@@ -69,7 +71,7 @@ fn main() -> u8 {
   options = cli.read<Options>("mapcheck") catch e { return cli.report(e) }
   inventory = {
     text = io.read_text(options.inventory.path())
-    recordings.parse(text, find_folder(options.inventory))
+    recordings.parse(text, real_folder_of(options.inventory))
   } catch e {
     return match e {
       io.Error(error) => give_up("{error.unquoted()}")
@@ -103,7 +105,7 @@ fn check_map(file: cli.File, inventory: Inventory, max_stretch: Semitones) -> u8
     or (any io.read_text(path, _) returned text {
       path == file.path() and any instruments.parse(read, folder, limit) returned instrument {
         read == text
-          and (any find_folder(map) returned found { map == file and found == folder })
+          and (any real_folder_of(map) returned found { map == file and found == folder })
           and limit == max_stretch
           and result == if faults.is_clean(instrument, inventory) { 0 } else { 1 }
       }
@@ -118,7 +120,7 @@ fn check_map(file: cli.File, inventory: Inventory, max_stretch: Semitones) -> u8
   claim never uses Console except [print_lines]
 
   checked = {
-    instrument = instruments.parse(io.read_text(file.path()), find_folder(file), max_stretch)
+    instrument = instruments.parse(io.read_text(file.path()), real_folder_of(file), max_stretch)
     report.of(file.text(), instrument, inventory)
   } catch e {
     return match e {
@@ -139,7 +141,7 @@ fn check_map(file: cli.File, inventory: Inventory, max_stretch: Semitones) -> u8
 
 // Following links makes the answer the same by whatever path the file was named. The file has just
 // been read, so if it's in no folder it's a pipe, and has only its given name, such as /dev/stdin.
-fn find_folder(file: cli.File) -> Place {
+fn real_folder_of(file: cli.File) -> Place {
   path = io.real_path(file.path()) catch io.Error { reason: :missing, .. } { file.text() }
   places.folder_of(path)
 }

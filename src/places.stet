@@ -45,10 +45,21 @@ pub fn Place.route(self, name: Str) -> (Place, Text) {
   (self, path)
 }
 
-// Returns where a name would lead from this folder if there were no links.
-pub fn Place.follow(self, name: Str) -> Place {
+// Returns where a name would lead from this folder if there were no links. That's only used to spot
+// repeated rows. Recordings are found by `Finder.locate`, in links.stet.
+pub fn Place.as_written(self, name: Str) -> Place {
   (start, way) = @route(name)
   start.walk(steps(way))
+}
+
+// As it's written, one name in two folders leads to two places, unless it can lead out of them.
+// Links may still bring those together. The rule on folders is `no_recording_stands_in`.
+pub proof fn written_names_differ_by_folder(one: Place, other: Place, name: Str) {
+  require one != other
+  claim if with_slashes(name) returns path
+      and not (path.starts_with("/") or path.has(':') or path.contains("..")) {
+    one.as_written(name) != other.as_written(name)
+  }
 }
 
 // As on a disk, `..` at the top stays there.
@@ -69,16 +80,8 @@ pub fn Place.walk(self, way: [Str]) -> Place {
 
 spec fn way_down(way: [Str]) -> [u8] { way.flat_map(step => "/".bytes + step.bytes) }
 
-// As it's written, one name in two folders means two recordings, unless it can lead out of them.
-pub proof fn folders_keep_names_apart(one: Place, other: Place, name: Str) {
-  require one != other
-  claim if with_slashes(name) returns path
-      and not (path.starts_with("/") or path.has(':') or path.contains("..")) {
-    one.follow(name) != other.follow(name)
-  }
-}
-
-// This is a name's last step, once links have been followed to its folder.
+// The rule on folders: a recording in one never stands in for one in another. This is about the
+// last step of `Finder.locate`, once links have been followed to the recording's folder.
 pub proof fn no_recording_stands_in(one: Place, file: Str, other: Place, other_file: Str) {
   require file != "..", other_file != "..", not file.has('/'), not other_file.has('/')
   claim if one.walk([file]) == other.walk([other_file]) { one == other and file == other_file }

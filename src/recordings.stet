@@ -42,9 +42,9 @@ fn parse_rows(text: Str, folder: Place) -> Inventory {
   while rows.next() {
     line = rows.line
     file = rows.row[file_at].trim()
-    (name, place) = (places.tidy(file), finder.follow(file))
+    (name, place) = (places.tidy(file), finder.locate(file))
     if name.is_empty() { fail Mistake { line, message: "the file has no name" } }
-    if not spellings.add((place, folder.follow(file))) { fail listed_twice(name, line) }
+    if not spellings.add((place, folder.as_written(file))) { fail listed_twice(name, line) }
     recording = Recording {
       frames: parse_frames(rows.row[frames_at].trim(), line),
       pitch: parse_pitch(rows.row[pitch_at].trim(), line),

@@ -13,15 +13,15 @@ test "columns are found by name, as a spreadsheet saves them" {
     "\u{FEFF}Pitch, File,mic,Frames\r\nF#4,\"a, soft.wav\",x, 900\r\n,thump.wav,y,20\r\n",
     studio,
   )
-  expect inventory.get(studio.follow("a, soft.wav")) == Recording { frames: 900, pitch: 66 }
-  expect inventory.get(studio.follow("thump.wav")) == Recording { frames: 20, pitch: none }
+  expect inventory.get(studio.as_written("a, soft.wav")) == Recording { frames: 900, pitch: 66 }
+  expect inventory.get(studio.as_written("thump.wav")) == Recording { frames: 20, pitch: none }
 }
 
 test "a name matches however its folders are separated, but only in its own case" {
   inventory = parse("file,frames,pitch\n./piano/a.wav,1,60", studio)
-  expect inventory.get(studio.follow(each("piano/a.wav", `piano\a.wav`, "piano//./a.wav")))
+  expect inventory.get(studio.as_written(each("piano/a.wav", `piano\a.wav`, "piano//./a.wav")))
     is not none
-  expect inventory.get(studio.follow(each("piano/A.wav", "/piano/a.wav", "a.wav"))) is none
+  expect inventory.get(studio.as_written(each("piano/A.wav", "/piano/a.wav", "a.wav"))) is none
 }
 
 test "a damaged inventory is refused" {
