@@ -1,4 +1,5 @@
 // Reads a map into regions that each have all of their inherited settings.
+import ./accents
 import ./articulations { Articulation, Declaration, Switching }
 import ./input { Mistake }
 import ./links { Finder }
@@ -15,9 +16,9 @@ import ./zones { Area, Span, Takes }
 pub data Region {
   section: Size,  // Its position among the map's sections.
   line: Int,
-  sample: Text,                  // The recording's name, as the map gives it.
-  place: Place,                  // Where that leads.
-  composed_places: List<Place>,  // These only explain why it's missing.
+  sample: Text,              // The recording's name, as the map gives it.
+  place: Place,              // Where that leads.
+  respellings: List<Place>,  // Only for accents.stet.
   switching: Switching,
   voice: Voice,
   tuning: Tuning,
@@ -209,7 +210,7 @@ fn Draft.add_region(
     line,
     sample,
     place,
-    composed_places: finder.composed_places(sample, place),
+    respellings: accents.respellings(edit finder, sample, place),
     switching: settings.switching,
     voice,
     tuning: settings.tuning,

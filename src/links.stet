@@ -3,7 +3,6 @@
 import file_details
 import io
 import system
-import unicode
 import ./places { Place }
 
 const max_links = 40  // Linux takes any more in a row for a loop.
@@ -23,14 +22,6 @@ pub fn Finder.locate(edit self, name: Str) -> Place {
   way = steps[..steps.size - 1]
   folder = @folders.get_or_insert_by((start, way.join("/")), () => walk_through_links(start, way))
   folder.walk([file])
-}
-
-// Returns the composed forms of a name that leads to `place`. It may have two, since a link is only
-// found under its own spelling.
-pub fn Finder.composed_places(edit self, name: Str, place: Place) -> List<Place> {
-  composed = unicode.nfc(name)
-  if composed == name { return [place.composed()] }
-  [place.composed(), @locate(composed).composed()]
 }
 
 fn walk_through_links(start: Place, way: [Str]) -> Place {

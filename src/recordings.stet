@@ -1,5 +1,6 @@
 // The studio's inventory of recordings.
 import csv
+import ./accents
 import ./input { Mistake }
 import ./links { Finder }
 import ./midi { Midi }
@@ -12,16 +13,12 @@ pub data Recording { frames: Frames, pitch: Midi? }
 
 pub type Inventory {
   by_place: Map<Place, Recording>,
-  composed: Set<Place>,  // The rows' composed places, where those aren't their own.
+  pub readonly respellings: Set<Place>,  // Only for accents.stet.
 }
 
 pub fn Inventory.get(self, file: Place) -> Recording? { @by_place.get(file) }
 
 pub fn Inventory.pitch(self, file: Place) -> Midi? { (try @get(file)).pitch }
-
-pub fn Inventory.has_composed(self, file: Place) -> Bool {
-  @by_place.has(file) or @composed.has(file)
-}
 
 // Reads CSV that has the columns file, frames and pitch, and perhaps others. Its files count from
 // `folder`.
@@ -37,7 +34,7 @@ fn parse_rows(text: Str, folder: Place) -> Inventory {
   (file_at, frames_at, pitch_at) =
     (column(rows, "file"), column(rows, "frames"), column(rows, "pitch"))
 
-  var by_place = Map<Place, Recording>(), composed = Set<Place>(), finder = Finder.new(folder)
+  var by_place = Map<Place, Recording>(), respellings = Set<Place>(), finder = Finder.new(folder)
   var spellings = Set<(Place, Place)>()  // Where each row leads, with links and without.
   while rows.next() {
     line = rows.line
@@ -52,10 +49,10 @@ fn parse_rows(text: Str, folder: Place) -> Inventory {
 
     // Two rows that only meet through a link count as one if they agree.
     if by_place.get_or_insert(place, recording) != recording { fail listed_twice(name, line) }
-    composed.extend(finder.composed_places(file, place).filter(other => other != place))
+    respellings.extend(accents.respellings(edit finder, file, place))
   }
 
-  Inventory { by_place, composed }
+  Inventory { by_place, respellings }
 }
 
 fn listed_twice(name: Str, line: Int) -> Mistake {

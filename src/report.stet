@@ -1,5 +1,6 @@
 // Words an instrument's faults for the engineer.
 import printf
+import ./accents
 import ./articulations { Articulation }
 import ./checks { Finding }
 import ./faults { Fault }
@@ -112,7 +113,7 @@ fn explain(fault: Fault, zone: Zone, region: Region, inventory: Inventory) -> Te
   match fault {
     :hole | :hole_in_layer(_) | :release_hole(_) | :overlap | :switch_clash => sample
     :missing_recording if recording is not none => "{sample} has no frames"
-    :missing_recording if region.composed_places.any(place => inventory.has_composed(place)) =>
+    :missing_recording if accents.are_to_blame(region, inventory) =>
       "{sample} isn't in the inventory, which has it with its accents encoded differently"
     :missing_recording => "{sample} isn't in the inventory"
     :nothing_to_play => {
