@@ -34,29 +34,43 @@ fn parse_rows(text: Str, folder: Place) -> Inventory {
   (file_at, frames_at, pitch_at) =
     (column(rows, "file"), column(rows, "frames"), column(rows, "pitch"))
 
-  var by_place = Map<Place, Recording>(), respellings = Set<Place>(), finder = Finder.new(folder)
-  var spellings = Set<(Place, Place)>()  // Where each row leads, with links and without.
+  var listing = Listing {}, respellings = Set<Place>(), finder = Finder.new(folder)
   while rows.next() {
-    line = rows.line
-    file = rows.row[file_at].trim()
+    (line, file) = (rows.line, rows.row[file_at].trim())
     (name, place) = (places.tidy(file), finder.locate(file))
     if name.is_empty() { fail Mistake { line, message: "the file has no name" } }
-    if not spellings.add((place, folder.as_written(file))) { fail listed_twice(name, line) }
-    recording = Recording {
-      frames: parse_frames(rows.row[frames_at].trim(), line),
-      pitch: parse_pitch(rows.row[pitch_at].trim(), line),
+    destination = Destination { place, as_written: folder.as_written(file) }
+    row = Row { line, frames: rows.row[frames_at].trim(), pitch: rows.row[pitch_at].trim() }
+    if not listing.add(destination, row) {
+      fail Mistake { line, message: "{name} is listed twice" }
     }
 
-    // Two rows that only meet through a link count as one if they agree.
-    if by_place.get_or_insert(place, recording) != recording { fail listed_twice(name, line) }
     respellings.extend(accents.respellings(edit finder, file, place))
   }
 
-  Inventory { by_place, respellings }
+  Inventory { by_place: take listing.by_place, respellings }
 }
 
-fn listed_twice(name: Str, line: Int) -> Mistake {
-  Mistake { line, message: "{name} is listed twice" }
+// Where a row's name leads, and where it would if no link in it were followed.
+data Destination { place: Place, as_written: Place }
+
+// The rows that have been read so far.
+data Listing { by_place: Map<Place, Recording> = Map(), destinations: Set<Destination> = Set() }
+
+// Returns false if the row is listed twice. That's so if an earlier row has its place, unless the
+// two only meet through a link, and agree.
+fn Listing.add(edit self, take destination: Destination, row: Row) -> Bool {
+  place = destination.place
+  if not @destinations.add(destination) { return false }
+  recording = row.recording()
+  @by_place.get_or_insert(place, recording) == recording
+}
+
+// A row's cells, other than its file. They're only read if it isn't plainly a repeat.
+data Row { line: Int, frames: Str, pitch: Str }
+
+fn Row.recording(self) -> Recording {
+  Recording { frames: parse_frames(@frames, @line), pitch: parse_pitch(@pitch, @line) }
 }
 
 fn column(rows: csv.Reader, name: Str) -> Size {

@@ -61,6 +61,12 @@ test "rows that would meet without the link are listed twice, even if they agree
   expect linked_refusal("/drive/piano/a.wav,10,60\n{name},10,60") == "4: {name} is listed twice"
 }
 
+test "a repeated row is refused for that before its cells are read, unless a link lies between" {
+  expect linked_refusal("piano/a.wav,x,60") == "3: piano/a.wav is listed twice"
+  expect inventory_refusal("file,frames,pitch\npiano/a.wav,10,60\n/drive/piano/a.wav,x,60")
+    .starts_with("3: frames must be")
+}
+
 test "rows that a link keeps apart are two recordings" {
   expect linked_refusal("piano/../b.wav,10,60\nb.wav,20,61") == "accepted"
 }
