@@ -62,9 +62,11 @@ test "rows that would meet without the link are listed twice, even if they agree
 }
 
 test "a repeated row is refused for that before its cells are read, unless a link lies between" {
-  expect linked_refusal("piano/a.wav,x,60") == "3: piano/a.wav is listed twice"
-  expect inventory_refusal("file,frames,pitch\npiano/a.wav,10,60\n/drive/piano/a.wav,x,60")
-    .starts_with("3: frames must be")
+  (name, reason) = each(
+    ("piano/a.wav", "piano/a.wav is listed twice"),
+    ("/drive/piano/a.wav", "frames must be a whole number from 0 up, and not \"x\""),
+  )
+  expect linked_refusal("{name},x,60") == "3: {reason}"
 }
 
 test "rows that a link keeps apart are two recordings" {
