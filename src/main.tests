@@ -119,3 +119,9 @@ test "the example in example/ prints its saved report" with scenarios {
       == CommandResult { exit_code: 1, stdout: example_report.utf8_lossy() }
   })
 }
+
+const readme: [u8] = embed "../README.md"
+
+test "README.md shows the example's map, inventory and report as they are" {
+  expect readme.contains(each(example_map, example_inventory, example_report))
+}
