@@ -182,7 +182,7 @@ A proved rule holds for every input, while a tested one has only been tried on s
 ### What's proved
 The proofs start from the regions, the headers that have lost theirs, the declared range and the inventory as they were read. They hold for any map that isn't refused, in each of its articulations. A *loop* here is one that the map sets, since any loop that's stored in the audio is never read.
 
-- **Each fault is found just as "What the faults mean" describes it.** For each kind of fault, the ranges that are found hold every strike that has it, and no other, at every pedal position and however long the takes rotate. Each range is counted, and its line is printed.
+- **Each fault is found just as "What the faults mean" describes it.** For each kind of fault, the ranges that are found hold every strike that has it, and no other, at every pedal position and however long the takes rotate. Each range is counted, and its line is printed. Looking a recording's name up, and crossfades other than the three kinds above, are only tested.
 - **The verdict is right.** A map ends in "no faults", with code 0, exactly if no strike has any of those faults. Otherwise its code is 1.
 - **Every map is tried** once the inventory is read. One that can't be checked gets code 2, and the command exits with the highest code.
 - **A map with no faults plays.** A note is heard on every strike in the declared range, and so is every whole layer that has notes. Every region's recording is listed and has frames to play, and every loop lies within its recording and is played to its last frame, wherever `offset_random` starts a note.
@@ -194,7 +194,7 @@ The proofs start from the regions, the headers that have lost theirs, the declar
 - **Only the files on the command line are read,** and none is changed.
 
 ### What's only tested
-The tests run the command on maps that are drawn at random, and compare what it prints with a slow model that tries every strike. That's the only check of these things:
+The tests run the command on maps that are drawn at random, and compare what it prints with a slow model that tries every strike. These things are tested that way, and aren't proved:
 - The files are read properly, settings are inherited, and the headers that have lost their regions are found.
 - A valid map isn't refused.
 - Stored loop points are named as not checked.
